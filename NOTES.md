@@ -1,0 +1,24 @@
+# Notes
+
+## Open questions about the spec
+- **What forces an order?** The spec doesn't say. These five rules are all that is assumed:
+  1. A message arrives after it is sent.
+  2. A process sends only after everything that's drawn above the send on its own line.
+  3. After a blocking send, the sender sends nothing more until that message has arrived.
+  4. Queued messages from one process to another arrive in the order in which they were sent.
+  5. A process takes no message while it is blocked.
+- **Can a process choose whose message to take?** Here it can't. It takes whichever comes, so an
+  arrival can happen before events that are drawn above it on the same line. A kernel that can
+  receive from one named sender has fewer races than are flagged.
+- **Can a blocking message overtake a queued one from the same sender?** Here it can, since it's
+  handed over directly and doesn't go through the queue.
+- **Does a blocking send wait for a reply?** Here it waits only until its message is taken. A reply
+  is another arrow.
+
+## Rules that must always hold
+1. Being higher on the page never by itself orders events in different processes.
+2. Two arrivals at a process are flagged as racing exactly when neither is forced to come first.
+3. Adding space or rearranging the columns never changes the findings.
+4. The alternative for a race has the same messages, swaps the two arrivals, and could really happen.
+5. A circle is reported exactly when the processes get stuck by following their lines as drawn.
+6. My chart isn't lost: what I drew is there when I come back, and a file that isn't mine is left alone.

@@ -1,7 +1,11 @@
-// A sequence chart as it's drawn. This module knows nothing about the screen.
+// A sequence chart as it's drawn: a column for each process, and an arrow for each message. This
+// module knows nothing about the screen, or about what the drawing means.
 
 // A process keeps its id when it's renamed or its column moves.
 pub type ProcessId = Size
+
+// Rows are counted from the top of the page.
+pub type Row = Size
 
 pub type Name = Text where is_name(it), "must be one line of text, with no space at its ends"
 
@@ -13,15 +17,68 @@ fn is_name(text: Str) -> Bool {
 
 pub data Process { id: ProcessId, name: Name }
 
+pub type Kind = queued | blocking
+
+pub data Message {
+  label: Name,
+  kind: Kind,
+  from: ProcessId,
+  to: ProcessId,
+  send_row: Row,
+  arrival_row: Row,
+}
+
+pub fn Message.uses_row(self, row: Int) -> Bool { @send_row == row or @arrival_row == row }
+
 // Why an edit wasn't made.
 pub table Refusal | message: Str {
   name_taken      | "Another process has that name."
+  same_process    | "A message has to go to another process."
 }
 
 // The processes are in the order of their columns.
-pub type Chart { pub readonly processes: List<Process> = [] }
+pub type Chart {
+  pub readonly processes: List<Process> = [],
+  pub readonly messages: List<Message> = [],
+}
+  // No two processes have the same id or name.
+  claim every i, a in @processes {
+    every j, b in @processes { i == j or (a.id != b.id and a.name != b.name) }
+  }
+  // Every arrow joins two different processes of this chart, and none points up the page.
+  claim every message in @messages {
+    message.from != message.to and message.send_row <= message.arrival_row
+  }
+  claim every message in @messages {
+    any process in @processes { process.id == message.from }
+  }
+  claim every message in @messages {
+    any process in @processes { process.id == message.to }
+  }
+  // The messages are in the order of their sends, and no two have an end on the same row.
+  claim every i, a in @messages {
+    every j, b in @messages {
+      if i < j { a.send_row < b.send_row and not b.uses_row(a.arrival_row) }
+    }
+  }
 
 pub fn Chart.new() -> Chart { Chart {} }
+
+pub fn Chart.column_of(self, id: ProcessId) -> Size {
+  @processes.find_where(process => process.id == id) else panic("the process is on the chart")
+}
+
+pub fn Chart.name_of(self, id: ProcessId) -> Str { @processes[@column_of(id)].name }
+
+// Returns the position of the message that has an end on this row.
+pub fn Chart.message_on(self, row: Int) -> Size? {
+  @messages.find_where(message => message.uses_row(row))
+}
+
+// Returns the number of rows down to the last arrival.
+pub fn Chart.height(self) -> Int {
+  @messages.map(message => message.arrival_row + 1).max() else 0
+}
 
 pub fn Chart.add_process(edit self, column: Size, take name: Name) {
   require column <= @processes.size
@@ -30,3 +87,66 @@ pub fn Chart.add_process(edit self, column: Size, take name: Name) {
   id = if @processes.map(process => process.id).max() is some(highest) { highest + 1 } else { 0 }
   @processes.insert(column, Process { id, name })
 }
+
+pub fn Chart.rename_process(edit self, column: Size, take name: Name) {
+  id = @processes[column].id
+  if @processes.any(other => other.name == name and other.id != id) { fail Refusal.name_taken }
+  @processes[column].name = name
+}
+
+// Removes the process, with all that it sends and receives.
+pub fn Chart.remove_process(edit self, column: Size) {
+  id = @processes.remove(column).id
+  @messages.retain(message => message.from != id and message.to != id)
+}
+
+pub fn Chart.move_column(edit self, from: Size, to: Size) {
+  process = @processes.remove(from)
+  @processes.insert(to, process)
+}
+
+// Makes this row blank, by moving it and everything below it down.
+pub fn Chart.add_space(edit self, row: Row) {
+  claim every at, was in old @messages {
+    @messages[at].send_row == was.send_row + Int(was.send_row >= row)
+      and @messages[at].arrival_row == was.arrival_row + Int(was.arrival_row >= row)
+  }
+
+  for edit message in @messages {
+    if message.send_row >= row { message.send_row += 1 }
+    if message.arrival_row >= row { message.arrival_row += 1 }
+  }
+}
+
+// Removes a blank row.
+pub fn Chart.remove_space(edit self, row: Row) {
+  require @message_on(row) is none
+
+  for edit message in @messages {
+    if message.send_row > row { message.send_row -= 1 }
+    if message.arrival_row > row { message.arrival_row -= 1 }
+  }
+}
+
+// Draws the message on exactly its rows, and moves down whatever is in the way.
+pub fn Chart.add_message(edit self, take message: Message) {
+  require message.send_row <= message.arrival_row
+  require @processes.any(process => process.id == message.from)
+  require @processes.any(process => process.id == message.to)
+
+  if message.from == message.to { fail Refusal.same_process }
+  if @message_on(message.send_row) is not none { @add_space(message.send_row) }
+  if @message_on(message.arrival_row) is not none { @add_space(message.arrival_row) }
+  prove every other in @messages {
+    not other.uses_row(message.send_row) and not other.uses_row(message.arrival_row)
+  }
+
+  at = @messages.find_where(other => other.send_row > message.send_row) else @messages.size
+  @messages.insert(at, message)
+}
+
+pub fn Chart.remove_message(edit self, at: Size) -> Message { @messages.remove(at) }
+
+pub fn Chart.relabel(edit self, at: Size, take label: Name) { @messages[at].label = label }
+
+pub fn Chart.set_kind(edit self, at: Size, kind: Kind) { @messages[at].kind = kind }

@@ -1,0 +1,69 @@
+// Charts for tests to work on: written out by hand, or generated.
+import ./chart { Chart, Kind, Message, Name }
+
+// Builds a chart from its rows, which are separated by semicolons. "x A -> B" is a queued message
+// and "x A => B" a blocking one. It arrives on the same row, unless a later row is just "x". An
+// empty row is space. The columns are in the order in which the processes are first named.
+pub fn sketch(rows: Str) -> Chart {
+  var drawn = Chart.new()
+  lines = rows.split(';').map(line => line.trim())
+  for row, line in lines {
+    [label, from, arrow, to] = line.words().list() else continue
+    drawn.add_message(Message {
+      label: Name.of(label) else panic("it's a word"),
+      kind: if arrow == "=>" { :blocking } else { :queued },
+      from: id_of(edit drawn, from),
+      to: id_of(edit drawn, to),
+      send_row: row,
+      arrival_row: lines.find(label) else row,
+    })
+  }
+
+  drawn
+}
+
+fn id_of(edit drawn: Chart, name: Str) -> Size {
+  if drawn.processes.first_where(process => process.name == name) is some(found) { return found.id }
+  drawn.add_process(drawn.processes.size, Name.of(name) else panic("it's a word"))
+  drawn.processes[drawn.processes.size - 1].id
+}
+
+// An arrow among four processes. Its numbers are small, so that arrows often get in each other's
+// way.
+pub data Stroke {
+  kind: Kind,
+  from: Int where 0 <= it <= 3,
+  hops: Int where 1 <= it <= 3,
+  row: Int where 0 <= it <= 9,
+  drop: Int where 0 <= it <= 6,
+}
+
+// Draws at most `limit` of the strokes.
+pub fn scribble(strokes: [Stroke], limit: Size) -> Chart {
+  var drawn = Chart.new()
+  for name in ["A", "B", "C", "D"] { _ = id_of(edit drawn, name) }
+  for at, stroke in strokes.first_items(limit) {
+    drawn.add_message(Message {
+      label: "m{at}",
+      kind: stroke.kind,
+      from: stroke.from,
+      to: (stroke.from + stroke.hops) % 4,
+      send_row: stroke.row,
+      arrival_row: stroke.row + stroke.drop,
+    })
+  }
+
+  drawn
+}
+
+// Returns the chart in the form that `sketch` reads.
+pub fn written(drawn: Chart) -> Text {
+  List
+    .filled_by(drawn.height(), row => {
+      message = drawn.messages[drawn.message_on(row) else return Text()]
+      if row != message.send_row { return "{message.label}" }
+      arrow = if message.kind is :blocking { "=>" } else { "->" }
+      "{message.label} {drawn.name_of(message.from)} {arrow} {drawn.name_of(message.to)}"
+    })
+    .join("; ")
+}

@@ -30,6 +30,11 @@ pub data Message {
 
 pub fn Message.uses_row(self, row: Int) -> Bool { @send_row == row or @arrival_row == row }
 
+// Whether one of its ends is on this process's line, above this row.
+pub fn Message.has_end_above(self, process: ProcessId, row: Int) -> Bool {
+  (@from == process and @send_row < row) or (@to == process and @arrival_row < row)
+}
+
 // Why an edit wasn't made.
 pub table Refusal | message: Str {
   name_taken      | "Another process has that name."
@@ -100,13 +105,33 @@ pub fn Chart.remove_process(edit self, column: Size) {
   @messages.retain(message => message.from != id and message.to != id)
 }
 
+// Whether two charts have the same messages, with their ends in the same order down each line.
+pub spec fn differ_only_in_layout(a: Chart, b: Chart) -> Bool {
+  a.messages.size == b.messages.size
+    and every i, x in a.messages {
+      y = b.messages[i]
+      x.kind == y.kind and x.from == y.from and x.to == y.to
+    }
+    and every i, x in a.messages {
+      every j, other in a.messages {
+        y = b.messages[i]
+        other.has_end_above(x.from, x.send_row) == b.messages[j].has_end_above(y.from, y.send_row)
+          and other.has_end_above(x.to, x.arrival_row)
+            == b.messages[j].has_end_above(y.to, y.arrival_row)
+      }
+    }
+}
+
 pub fn Chart.move_column(edit self, from: Size, to: Size) {
+  claim differ_only_in_layout(old self, self)
+
   process = @processes.remove(from)
   @processes.insert(to, process)
 }
 
 // Makes this row blank, by moving it and everything below it down.
 pub fn Chart.add_space(edit self, row: Row) {
+  claim differ_only_in_layout(old self, self)
   claim every at, was in old @messages {
     @messages[at].send_row == was.send_row + Int(was.send_row >= row)
       and @messages[at].arrival_row == was.arrival_row + Int(was.arrival_row >= row)
@@ -121,6 +146,8 @@ pub fn Chart.add_space(edit self, row: Row) {
 // Removes a blank row.
 pub fn Chart.remove_space(edit self, row: Row) {
   require @message_on(row) is none
+
+  claim differ_only_in_layout(old self, self)
 
   for edit message in @messages {
     if message.send_row > row { message.send_row -= 1 }

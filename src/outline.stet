@@ -1,0 +1,142 @@
+// What a chart says, without how it's laid out. An outline has the order of the events down each
+// process's own line, and has no rows or columns. All findings are worked out from one.
+import ./chart { Chart, Kind, Message, ProcessId, differ_only_in_layout }
+
+// A message. A place is the number of events above that end, on the same process's line.
+pub data Link { kind: Kind, from: ProcessId, to: ProcessId, send_place: Size, arrival_place: Size }
+
+// Message m is sent by event 2m, and arrives as event 2m + 1.
+pub type Event = Size
+
+pub fn send_of(message: Size) -> Event { 2 * message }
+pub fn arrival_of(message: Size) -> Event { 2 * message + 1 }
+pub fn message_of(event: Event) -> Size { event / 2 }
+pub fn is_send(event: Event) -> Bool { event % 2 == 0 }
+
+// The links are in the same order as the chart's messages.
+pub type Outline { pub readonly links: List<Link> }
+  claim every link in @links { link.from != link.to }
+  // A send is above any end of a later message that's on the same line.
+  claim every i, a in @links {
+    every j, b in @links {
+      if i < j {
+        (a.from != b.from or a.send_place < b.send_place)
+          and (a.from != b.to or a.send_place < b.arrival_place)
+      }
+    }
+  }
+
+fn place(messages: [Message], process: ProcessId, row: Int) -> Size {
+  messages.count(message => message.has_end_above(process, row))
+}
+
+fn link_for(messages: [Message], message: Message) -> Link {
+  Link {
+    kind: message.kind,
+    from: message.from,
+    to: message.to,
+    send_place: place(messages, message.from, message.send_row),
+    arrival_place: place(messages, message.to, message.arrival_row),
+  }
+}
+
+pub fn Outline.of(drawn: Chart) -> Outline {
+  // It has the chart's messages, and on each line their ends are in the order that's drawn.
+  claim result.links.size == drawn.messages.size
+  claim every at, message in drawn.messages {
+    link = result.links[at]
+    link.kind == message.kind and link.from == message.from and link.to == message.to
+  }
+
+  claim is_in_same_order(drawn.messages, result.links)
+
+  prove every a in drawn.messages {
+    every b in drawn.messages {
+      agree(a, b, link_for(drawn.messages, a), link_for(drawn.messages, b))
+    }
+  } by {
+    links_agree(drawn.messages, a, b)
+  }
+
+  Outline { links: drawn.messages.map(message => link_for(drawn.messages, message)) }
+}
+
+spec fn is_in_same_order(messages: [Message], links: [Link]) -> Bool {
+  messages.size == links.size and every i, a in messages {
+    every j, b in messages { agree(a, b, links[i], links[j]) }
+  }
+}
+
+spec fn agree(a: Message, b: Message, x: Link, y: Link) -> Bool {
+  (a.from != b.from or (a.send_row < b.send_row) == (x.send_place < y.send_place))
+    and (a.from != b.to or (a.send_row < b.arrival_row) == (x.send_place < y.arrival_place))
+    and (a.to != b.from or (a.arrival_row < b.send_row) == (x.arrival_place < y.send_place))
+    and (a.to != b.to or (a.arrival_row < b.arrival_row) == (x.arrival_place < y.arrival_place))
+}
+
+pub fn Outline.event_count(self) -> Size { 2 * @links.size }
+
+pub fn Outline.process_of(self, event: Event) -> ProcessId {
+  link = @links[message_of(event)]
+  if is_send(event) { link.from } else { link.to }
+}
+
+// Since the findings come from the outline alone, layout can't change them.
+pub proof fn layout_is_ignored(a: Chart, b: Chart) {
+  require differ_only_in_layout(a, b)
+  claim Outline.of(a) == Outline.of(b)
+
+  prove every at, x in a.messages {
+    link_for(a.messages, x) == link_for(b.messages, b.messages[at])
+  } by {
+    y = b.messages[at]
+    same_place(a.messages, b.messages, x.from, x.send_row, y.send_row)
+    same_place(a.messages, b.messages, x.to, x.arrival_row, y.arrival_row)
+  }
+}
+
+proof fn same_place(a: [Message], b: [Message], process: ProcessId, row_a: Size, row_b: Size) {
+  require a.size == b.size <= 1 << 48
+  require every at, x in a {
+    x.has_end_above(process, row_a) == b[at].has_end_above(process, row_b)
+  }
+
+  claim place(a, process, row_a) == place(b, process, row_b)
+
+  if a.size > 0 {
+    same_place(a[..a.size - 1], b[..b.size - 1], process, row_a, row_b)
+  }
+}
+
+proof fn links_agree(messages: [Message], a: Message, b: Message) {
+  require messages.size <= 1 << 48, messages.has(a), a.from != a.to
+  claim agree(a, b, link_for(messages, a), link_for(messages, b))
+
+  place_grows(messages, a.from, a.send_row, b.send_row)
+  place_grows(messages, a.from, b.send_row, a.send_row)
+  place_grows(messages, a.from, a.send_row, b.arrival_row)
+  place_grows(messages, a.from, b.arrival_row, a.send_row)
+  place_grows(messages, a.to, a.arrival_row, b.send_row)
+  place_grows(messages, a.to, b.send_row, a.arrival_row)
+  place_grows(messages, a.to, a.arrival_row, b.arrival_row)
+  place_grows(messages, a.to, b.arrival_row, a.arrival_row)
+}
+
+proof fn place_grows(messages: [Message], process: ProcessId, upper: Size, lower: Size) {
+  require messages.size <= 1 << 48
+  claim if upper <= lower {
+    place(messages, process, upper) <= place(messages, process, lower)
+  }
+
+  claim every message in messages {
+    if upper <= lower
+        and message.has_end_above(process, lower)
+        and not message.has_end_above(process, upper) {
+      place(messages, process, upper) < place(messages, process, lower)
+    }
+  }
+
+  if messages.size > 0 {
+    place_grows(messages[..messages.size - 1], process, upper, lower)
+  }
+}

@@ -1,0 +1,79 @@
+// A slow model of the rules in NOTES.md, which tries every run of a small chart. It reads the
+// drawing itself, and calls none of the code that it checks.
+import ./chart { Message }
+
+// The events that have happened. Bit 2m is message m's send, and bit 2m + 1 is its arrival.
+pub type State = Int
+
+fn is_sent(state: State, message: Int) -> Bool { has_happened(state, 2 * message) }
+fn has_arrived(state: State, message: Int) -> Bool { has_happened(state, 2 * message + 1) }
+pub fn has_happened(state: State, event: Int) -> Bool { ((state >> event) & 1) == 1 }
+
+fn is_blocked(messages: [Message], state: State, process: Int) -> Bool {
+  for at, message in messages {
+    is_in_flight = is_sent(state, at) and not has_arrived(state, at)
+    if message.from == process and message.kind is :blocking and is_in_flight { return true }
+  }
+
+  false
+}
+
+fn has_reached(messages: [Message], state: State, process: Int, row: Int) -> Bool {
+  for at, other in messages {
+    if other.from == process and other.send_row < row and not is_sent(state, at) { return false }
+    if other.to == process and other.arrival_row < row and not has_arrived(state, at) {
+      return false
+    }
+  }
+
+  true
+}
+
+fn is_first_in_queue(messages: [Message], state: State, message: Message) -> Bool {
+  for at, other in messages {
+    shares_queue = other.kind is :queued and other.from == message.from and other.to == message.to
+    if shares_queue and other.send_row < message.send_row and not has_arrived(state, at) {
+      return false
+    }
+  }
+
+  true
+}
+
+fn can_happen(messages: [Message], state: State, event: Int) -> Bool {
+  message = messages[event / 2]
+  if has_happened(state, event) { return false }
+  if event % 2 == 0 {
+    return not is_blocked(messages, state, message.from)
+      and has_reached(messages, state, message.from, message.send_row)
+  }
+
+  is_sent(state, event / 2)
+    and not is_blocked(messages, state, message.to)
+    and (message.kind is :blocking or is_first_in_queue(messages, state, message))
+}
+
+fn explore(messages: [Message], state: State, edit finishes: Map<State, Bool>) -> Bool {
+  if finishes.get(state) is some(known) { return known }
+  var can_finish = state == (1 << (2 * messages.size)) - 1
+  for event in 0..2 * messages.size {
+    if can_happen(messages, state, event)
+        and explore(messages, state | (1 << event), edit finishes) {
+      can_finish = true
+    }
+  }
+
+  finishes[state] = can_finish
+  can_finish
+}
+
+// Returns every state of every run that gets to the end.
+pub fn states_of(messages: [Message]) -> List<State> {
+  var finishes = Map<State, Bool>()
+  _ = explore(messages, 0, edit finishes)
+  finishes.filter_map((state, can_finish) => if can_finish { state } else { none })
+}
+
+pub fn can_come_first(states: [State], event: Int, other: Int) -> Bool {
+  states.any(state => has_happened(state, event) and not has_happened(state, other))
+}

@@ -1,0 +1,146 @@
+// Which events must precede which.
+import ./outline { Event, Link, Outline, is_send, message_of }
+import ./rules { keeps_order }
+
+// Whether one rule by itself puts `earlier` before `later`. An arrival doesn't wait for what's
+// above it on its line, since the receiver doesn't choose when a message comes.
+pub fn leads_to(links: [Link], earlier: Event, later: Event) -> Bool {
+  a = links[message_of(earlier)]
+  b = links[message_of(later)]
+  is_sent_earlier = a.from == b.from and a.send_place < b.send_place
+  match (is_send(earlier), is_send(later)) {
+    (true, true) => is_sent_earlier
+    (true, false) => message_of(earlier) == message_of(later)
+    (false, true) => (a.to == b.from and a.arrival_place < b.send_place)
+      or (is_sent_earlier and a.kind is :blocking)
+    (false, false) => is_sent_earlier and a.to == b.to and a.kind is :queued and b.kind is :queued
+  }
+}
+
+// causes[later][earlier] says whether a chain of rules leads from one event to the other. Chains
+// only lead to higher numbers, so each event's list stops short of the event itself.
+pub type Precedence { pub readonly links: List<Link>, causes: List<List<Bool>> }
+  claim @causes.size == 2 * @links.size
+  claim every event, row in @causes { row.size == event }
+
+pub fn Precedence.must_precede(self, earlier: Event, later: Event) -> Bool {
+  earlier < later and @causes[later][earlier]
+}
+
+pub fn Precedence.of(outline: Outline) -> Precedence {
+  claim result.links == outline.links
+
+  // No run that keeps the rules goes against an order that's reported.
+  claim every times: List<Int> {
+    if keeps_order(outline.links, times) { is_true_of(result.causes, times) }
+  }
+
+  // No rule is missed, and nor is a chain of them.
+  claim has_every_rule(outline.links, result.causes) and is_transitive(result.causes)
+
+  var causes = List<List<Bool>>()
+  for event in 0..outline.event_count() {
+    invariant causes.size == event and is_triangle(causes)
+    invariant has_every_rule(outline.links, causes) and is_transitive(causes)
+    invariant every times: List<Int> {
+      if keeps_order(outline.links, times) { is_true_of(causes, times) }
+    }
+
+    causes.push(causes_of_next(outline.links, causes))
+  }
+
+  Precedence { links: outline.links, causes }
+}
+
+// Returns the causes of the first event that `known` doesn't cover.
+fn causes_of_next(links: [Link], known: [List<Bool>]) -> List<Bool> {
+  proved require known.size < 2 * links.size and is_triangle(known) and is_transitive(known)
+
+  claim result.size == known.size
+  claim every earlier in 0..known.size {
+    if leads_to(links, earlier, known.size) { result[earlier] }
+  }
+
+  claim has_all_their_causes(known, result)
+  claim every times: List<Int> {
+    if keeps_order(links, times) and is_true_of(known, times) { all_come_first(result, times) }
+  }
+
+  var causes = List.filled(known.size, false)
+
+  // Going backward skips every event that a later cause has already brought in, so only a few
+  // lists are merged.
+  for earlier in reverse 0..known.size {
+    invariant causes.size == known.size and has_all_their_causes(known, causes)
+    invariant every done in earlier..known.size {
+      if leads_to(links, done, known.size) { causes[done] }
+    }
+
+    invariant every times: List<Int> {
+      if keeps_order(links, times) and is_true_of(known, times) { all_come_first(causes, times) }
+    }
+
+    if not causes[earlier] and leads_to(links, earlier, known.size) {
+      prove every times: List<Int> {
+        if keeps_order(links, times) { times[earlier] < times[known.size] }
+      } by {
+        rule_is_kept(links, times, earlier, known.size)
+      }
+
+      merge(edit causes, known[earlier])
+      causes[earlier] = true
+    }
+  }
+
+  causes
+}
+
+fn merge(edit causes: List<Bool>, more: [Bool]) {
+  require more.size <= causes.size
+
+  claim causes.size == (old causes).size
+  claim every at, was in old causes { causes[at] == (was or (at < more.size and more[at])) }
+
+  for at, is_cause in more { causes[at] = causes[at] or is_cause }
+}
+
+spec fn is_triangle(causes: [List<Bool>]) -> Bool {
+  every event, row in causes { row.size == event }
+}
+
+spec fn has_every_rule(links: [Link], causes: [List<Bool>]) -> Bool {
+  causes.size <= 2 * links.size and every later, row in causes {
+    every earlier, is_cause in row {
+      if earlier < later and leads_to(links, earlier, later) { is_cause }
+    }
+  }
+}
+
+spec fn has_all_their_causes(known: [List<Bool>], row: [Bool]) -> Bool {
+  row.size <= known.size and every middle, is_cause in row {
+    every first, is_earlier_cause in known[middle] {
+      if is_cause and is_earlier_cause { first < row.size and row[first] }
+    }
+  }
+}
+
+spec fn is_transitive(causes: [List<Bool>]) -> Bool {
+  every row in causes { has_all_their_causes(causes, row) }
+}
+
+spec fn all_come_first(row: [Bool], times: [Int]) -> Bool {
+  row.size < times.size and every earlier, is_cause in row {
+    if is_cause { times[earlier] < times[row.size] }
+  }
+}
+
+spec fn is_true_of(causes: [List<Bool>], times: [Int]) -> Bool {
+  every row in causes { all_come_first(row, times) }
+}
+
+proof fn rule_is_kept(links: [Link], times: [Int], earlier: Event, later: Event) {
+  require earlier < 2 * links.size, later < 2 * links.size, links.size <= 1 << 48
+  claim if keeps_order(links, times) and leads_to(links, earlier, later) {
+    times[earlier] < times[later]
+  }
+}

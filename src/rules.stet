@@ -1,0 +1,55 @@
+// What could really happen: the five rules of NOTES.md. Only claims use this, and the code that
+// finds races has its own statement of them.
+import ./outline { Link }
+
+// `times` says when each event happens, so message m is sent at times[2m] and arrives at
+// times[2m + 1]. Places are only ever compared on one process's line.
+pub spec fn is_possible(links: [Link], times: [Int]) -> Bool {
+  times.size == 2 * links.size
+    and (every i, s in times {
+      every j, t in times { i == j or s != t }
+    })
+    and keeps_order(links, times)
+    and nobody_takes_while_blocked(links, times)
+}
+
+pub spec fn keeps_order(links: [Link], times: [Int]) -> Bool {
+  times.size == 2 * links.size and every i, a in links {
+    every j, b in links {
+      pair_keeps_order(a, times[2 * i], times[2 * i + 1], b, times[2 * j], times[2 * j + 1])
+    }
+  }
+}
+
+spec fn pair_keeps_order(
+  a: Link,
+  a_sent: Int,
+  a_arrives: Int,
+  b: Link,
+  b_sent: Int,
+  b_arrives: Int,
+) -> Bool {
+  is_sent_earlier = a.from == b.from and a.send_place < b.send_place
+  shares_a_queue = a.from == b.from and a.to == b.to and a.kind is :queued and b.kind is :queued
+
+  // 1. A message arrives after it is sent.
+  a_sent < a_arrives
+    // 2. A process sends only after everything above the send on its own line.
+    and (if is_sent_earlier { a_sent < b_sent })
+    and (if a.to == b.from and a.arrival_place < b.send_place { a_arrives < b_sent })
+    // 3. A blocked sender sends nothing more until its message has arrived.
+    and (if is_sent_earlier and a.kind is :blocking { a_arrives < b_sent })
+    // 4. A queue keeps its order.
+    and (if is_sent_earlier and shares_a_queue { a_arrives < b_arrives })
+}
+
+// 5. A process takes no message while it is blocked.
+pub spec fn nobody_takes_while_blocked(links: [Link], times: [Int]) -> Bool {
+  times.size == 2 * links.size and every i, a in links {
+    every j, b in links {
+      if a.kind is :blocking and b.to == a.from {
+        not (times[2 * i] < times[2 * j + 1] < times[2 * i + 1])
+      }
+    }
+  }
+}

@@ -1,12 +1,14 @@
 // What's worth pointing out in a chart.
 import ./outline { Link, Outline, arrival_of }
 import ./precedence { Precedence }
+import ./walkthrough { Circle, walk_through }
 
 // Two messages to one process, by their positions. `first` is drawn arriving above `second`.
 pub data Pair { first: Size, second: Size }
 
 pub data Analysis {
   order: Precedence,
+  circles: List<Circle>,
   // The first arrival is drawn jumping the queue, which can't happen.
   overtakes: List<Pair>,
   // The second arrival could come before the first.
@@ -18,7 +20,12 @@ pub fn analyze(outline: Outline) -> Analysis {
   claim result.races == races(result.order)
 
   order = Precedence.of(outline)
-  Analysis { order, overtakes: overtakes(outline.links), races: races(order) }
+  Analysis {
+    order,
+    circles: walk_through(outline).circles,
+    overtakes: overtakes(outline.links),
+    races: races(order),
+  }
 }
 
 fn races(order: Precedence) -> List<Pair> {

@@ -1,4 +1,4 @@
-import ./chart { Chart }
+import ./chart { Chart, Message }
 import ./model
 import ./sketches { Stroke, scribble, sketch }
 
@@ -6,7 +6,10 @@ import ./sketches { Stroke, scribble, sketch }
 fn found_in(drawn: Chart) -> List<Text> {
   labels = drawn.messages.map(message => message.label)
   analysis = analyze(Outline.of(drawn))
-  analysis.overtakes.map(pair => "overtake {labels[pair.first]} {labels[pair.second]}")
+  analysis.circles.map(circle => {
+    "circle {circle.stuck_at.map(event => labels[event / 2]).sorted().join(" ")}"
+  })
+    + analysis.overtakes.map(pair => "overtake {labels[pair.first]} {labels[pair.second]}")
     + analysis.races.map(pair => "race {labels[pair.first]} {labels[pair.second]}")
 }
 
@@ -60,4 +63,43 @@ test "space and the order of the columns change nothing" (strokes: List<Stroke>,
     drawn.move_column(row % 4, row / 4 % 4)
     expect found_in(drawn) == before
   }
+}
+
+test "sliding an event past those of other processes changes nothing" (
+  strokes: List<Stroke>,
+  rows: List<u8>,
+) {
+  var drawn = scribble(strokes, 12)
+  before = found_in(drawn).sorted()
+  for choice in rows.first_items(30) {
+    swap_rows_if_unrelated(edit drawn, choice % 20)
+    expect found_in(drawn).sorted() == before
+  }
+}
+
+// Swaps this row with the next, unless both have an event of the same process or message.
+fn swap_rows_if_unrelated(edit drawn: Chart, row: Size) {
+  if drawn.message_on(row) == drawn.message_on(row + 1) { return }
+  for process in drawn.processes {
+    ends = drawn.messages.count(message => {
+      (message.from == process.id and row <= message.send_row <= row + 1)
+        or (message.to == process.id and row <= message.arrival_row <= row + 1)
+    })
+
+    if ends > 1 { return }
+  }
+
+  var moved = List<Message>()
+  while not drawn.messages.is_empty() { moved.push(drawn.remove_message(0)) }
+  for message in moved {
+    drawn.add_message(Message {
+      ..message,
+      send_row: swapped(message.send_row, row),
+      arrival_row: swapped(message.arrival_row, row),
+    })
+  }
+}
+
+fn swapped(at: Size, row: Size) -> Size {
+  if at == row { row + 1 } else if at == row + 1 { row } else { at }
 }

@@ -77,3 +77,51 @@ pub fn states_of(messages: [Message]) -> List<State> {
 pub fn can_come_first(states: [State], event: Int, other: Int) -> Bool {
   states.any(state => has_happened(state, event) and not has_happened(state, other))
 }
+
+// Returns the state in which nothing more can happen, if every process keeps to its own line.
+pub fn end_as_drawn(messages: [Message]) -> State {
+  var state: State = 0
+  for _ in 0..2 * messages.size {
+    for at, message in messages {
+      if can_happen(messages, state, 2 * at) { state |= 1 << (2 * at) }
+      if is_sent(state, at)
+          and not is_blocked(messages, state, message.to)
+          and has_reached(messages, state, message.to, message.arrival_row) {
+        state |= 1 << (2 * at + 1)
+      }
+    }
+  }
+
+  state
+}
+
+// Returns the event at which a process has stopped, and the process that it's waiting for.
+fn wait_of(messages: [Message], state: State, process: Int) -> (Int, Int)? {
+  for at, message in messages {
+    if has_arrived(state, at) { continue }
+    if message.from == process and message.kind is :blocking and is_sent(state, at) {
+      return (2 * at, message.to)
+    }
+
+    if message.to == process
+        and not is_blocked(messages, state, process)
+        and has_reached(messages, state, process, message.arrival_row) {
+      return (2 * at + 1, message.from)
+    }
+  }
+
+  none
+}
+
+// Returns the waits that lead from this process back to itself, or none if they don't.
+pub fn circle_from(messages: [Message], state: State, start: Int) -> List<Int>? {
+  var events = List<Int>(), process = start
+  for _ in 0..2 * messages.size {
+    (event, awaited) = try wait_of(messages, state, process)
+    events.push(event)
+    if awaited == start { return events }
+    process = awaited
+  }
+
+  none
+}

@@ -85,6 +85,23 @@ pub fn Chart.height(self) -> Int {
   @messages.map(message => message.arrival_row + 1).max() else 0
 }
 
+// Returns each message's label, with a number after it if several messages have that label.
+pub fn Chart.captions(self) -> List<Name> {
+  var totals = Map<Text, Int>(), so_far = Map<Text, Int>(), captions = List<Name>()
+  for message in @messages { totals.increment(message.label) }
+  for message in @messages {
+    so_far.increment(message.label)
+    is_repeated = totals[message.label] > 1
+    captions.push(
+      if is_repeated { "{message.label}#{so_far[message.label]}" } else { message.label }
+    )
+  }
+
+  captions
+}
+
+pub fn Chart.without_messages(self) -> Chart { Chart { processes: @processes } }
+
 pub fn Chart.add_process(edit self, column: Size, take name: Name) {
   require column <= @processes.size
 

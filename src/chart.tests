@@ -58,3 +58,7 @@ test "messages stay in order, and never share a row" (strokes: List<Stroke>) {
     expect messages.count(other => other.uses_row(message.arrival_row)) == 1
   }
 }
+
+test "messages with the same label are told apart" {
+  expect sketch("ok A -> B; go B -> A; ok A -> B").captions() == ["ok#1", "go", "ok#2"]
+}

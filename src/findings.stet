@@ -46,7 +46,7 @@ fn races(order: Precedence) -> List<Pair> {
 }
 
 // Whether two messages go to the same process, and neither is forced to arrive first.
-pub spec fn races_with(order: Precedence, a: Size, b: Size) -> Bool {
+spec fn races_with(order: Precedence, a: Size, b: Size) -> Bool {
   a != b
     and a < order.links.size
     and b < order.links.size

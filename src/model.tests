@@ -125,3 +125,14 @@ pub fn circle_from(messages: [Message], state: State, start: Int) -> List<Int>? 
 
   none
 }
+
+// Whether these events, in this order, are a whole run.
+pub fn is_run(messages: [Message], events: [Int]) -> Bool {
+  var state: State = 0
+  for event in events {
+    if not can_happen(messages, state, event) { return false }
+    state |= 1 << event
+  }
+
+  events.size == 2 * messages.size
+}

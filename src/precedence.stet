@@ -21,7 +21,10 @@ pub fn leads_to(links: [Link], earlier: Event, later: Event) -> Bool {
 // only lead to higher numbers, so each event's list stops short of the event itself.
 pub type Precedence { pub readonly links: List<Link>, causes: List<List<Bool>> }
   claim @causes.size == 2 * @links.size
-  claim every event, row in @causes { row.size == event }
+  claim is_triangle(@causes)
+  // No rule is missed, and nor is a chain of them.
+  claim has_every_rule(@links, @causes) and is_transitive(@causes)
+  claim rules_lead_forward(@links)
 
 pub fn Precedence.must_precede(self, earlier: Event, later: Event) -> Bool {
   earlier < later and @causes[later][earlier]
@@ -32,11 +35,14 @@ pub fn Precedence.of(outline: Outline) -> Precedence {
 
   // No run that keeps the rules goes against an order that's reported.
   claim every times: List<Int> {
-    if keeps_order(outline.links, times) { is_true_of(result.causes, times) }
+    every earlier in 0..times.size {
+      every later in 0..times.size {
+        if keeps_order(outline.links, times) and result.must_precede(earlier, later) {
+          times[earlier] < times[later]
+        }
+      }
+    }
   }
-
-  // No rule is missed, and nor is a chain of them.
-  claim has_every_rule(outline.links, result.causes) and is_transitive(result.causes)
 
   var causes = List<List<Bool>>()
   for event in 0..outline.event_count() {
@@ -102,6 +108,22 @@ fn merge(edit causes: List<Bool>, more: [Bool]) {
   claim every at, was in old causes { causes[at] == (was or (at < more.size and more[at])) }
 
   for at, is_cause in more { causes[at] = causes[at] or is_cause }
+}
+
+pub proof fn Precedence.extends_chains(self, first: Event, middle: Event, last: Event) {
+  require first < 2 * @links.size, middle < 2 * @links.size, last < 2 * @links.size
+  claim if leads_to(@links, first, middle) { @must_precede(first, middle) }
+  claim if @must_precede(first, middle) and @must_precede(middle, last) {
+    @must_precede(first, last)
+  }
+}
+
+spec fn rules_lead_forward(links: [Link]) -> Bool {
+  every earlier in 0..2 * links.size {
+    every later in 0..2 * links.size {
+      if leads_to(links, earlier, later) { earlier < later }
+    }
+  }
 }
 
 spec fn is_triangle(causes: [List<Bool>]) -> Bool {

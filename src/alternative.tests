@@ -1,0 +1,63 @@
+import ./findings { analyze }
+import ./model
+import ./sketches { Stroke, scribble, sketch, written }
+
+fn first_alternative(rows: Str) -> Text {
+  drawn = sketch(rows)
+  analysis = analyze(Outline.of(drawn))
+  written(Alternative.of(drawn, analysis.order, analysis.races[0]).chart)
+}
+
+test "a queued message is sent as before, and is held up on its way" {
+  expect first_alternative("x A -> S; go A -> B; y B -> S") == "x A -> S; go A -> B; y B -> S; x"
+}
+
+test "a blocking message is sent later, and its reply waits for it" {
+  expect first_alternative("x A => S; ok S => A; y B => S; ok S => B")
+    == "y B => S; x A => S; ok#1 S => A; ok#2 S => B"
+}
+
+test "another race keeps the order that's drawn" {
+  expect first_alternative("x A -> S; y B -> S; p C -> T; q D -> T; p")
+    == "x A -> S; y B -> S; x; p C -> T; q D -> T; p"
+}
+
+test "a chart that's stuck as drawn still has an alternative that runs" {
+  expect first_alternative("p A => B; q B => A; p; x A -> S; y B -> S")
+    == "p A => B; q B => A; x A -> S; y B -> S; x"
+}
+
+test "every alternative is a run of the same messages, with the race swapped" (
+  strokes: List<Stroke>,
+) {
+  drawn = scribble(strokes, 9)
+  analysis = analyze(Outline.of(drawn))
+  for race in analysis.races {
+    other = Alternative.of(drawn, analysis.order, race)
+    (winner, loser) =
+      (other.chart.messages[other.swapped.first], other.chart.messages[other.swapped.second])
+    expect winner.label == drawn.messages[race.second].label
+    expect loser.label == drawn.messages[race.first].label
+    expect winner.arrival_row < loser.arrival_row
+    expect model.is_run(drawn.messages, events_down_the_page(drawn, other.chart))
+
+    redone = analyze(Outline.of(other.chart))
+    expect redone.circles.is_empty() and redone.overtakes.is_empty()
+  }
+}
+
+// Lists the new chart's events from the top, by their numbers in the original.
+fn events_down_the_page(original: Chart, redrawn: Chart) -> List<Int> {
+  var events = List<(Int, Int)>()
+  for message in redrawn.messages {
+    at = original.messages.find_where(was => {
+      (was.label, was.kind, was.from, was.to)
+        == (message.label, message.kind, message.from, message.to)
+    }) else panic("{message.label} has changed")
+
+    events.push((message.send_row, 2 * at))
+    events.push((message.arrival_row, 2 * at + 1))
+  }
+
+  events.sorted().map(((_, event)) => event)
+}

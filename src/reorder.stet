@@ -1,0 +1,137 @@
+// Finds a run in which a race goes the other way.
+import ./outline { Event, Link, arrival_of, message_of, send_of }
+import ./precedence { Precedence, leads_to }
+import ./rules { is_possible }
+
+// Returns a time for each event, such that message `winner` arrives before `loser`. It keeps to the
+// order of `preferred` as far as it can, if that's a possible run.
+pub fn reorder(order: Precedence, preferred: [Int], winner: Size, loser: Size) -> List<Int> {
+  require order.links[winner].to == order.links[loser].to and winner != loser
+  require not order.must_precede(arrival_of(loser), arrival_of(winner))
+
+  claim is_possible(order.links, result)
+  claim result[arrival_of(winner)] < result[arrival_of(loser)]
+
+  // The other choice delivers each message as soon as it's sent, which always works.
+  start = if is_tidy_run(order.links, preferred) {
+    copy preferred
+  } else {
+    prove every a in 0..2 * order.links.size {
+      every b in 0..2 * order.links.size {
+        if leads_to(order.links, a, b) { a < b }
+      }
+    } by {
+      order.extends_chains(a, b, b)
+    }
+
+    List.filled_by(2 * order.links.size, event => Int(event))
+  }
+
+  times = List.filled_by(start.size, event => {
+    if is_put_off(order, start, winner, loser, event) {
+      start[event] + start.size
+    } else {
+      start[event]
+    }
+  })
+
+  prove is_tidy(order.links, start)
+  prove every a in 0..start.size {
+    every b in 0..start.size {
+      if leads_to(order.links, a, b) { times[a] < times[b] }
+    }
+  } by {
+    effects_are_put_off_too(order, start, winner, loser, a, b)
+  }
+
+  proof tidy_is_possible(order.links, times)
+
+  times
+}
+
+// The loser's arrival is put off, with everything after it that the winner can do without. A
+// blocking send goes with its arrival, so that its sender is free to take messages until then.
+fn is_put_off(order: Precedence, start: [Int], winner: Size, loser: Size, event: Event) -> Bool {
+  leader = leader_of(order.links, event)
+  start[leader] >= start[arrival_of(loser)]
+    and leader != arrival_of(winner)
+    and not order.must_precede(leader, arrival_of(winner))
+}
+
+fn leader_of(links: [Link], event: Event) -> Event {
+  if links[message_of(event)].kind is :blocking { arrival_of(message_of(event)) } else { event }
+}
+
+// A tidy run keeps every rule, and takes each blocking message the moment that it's sent.
+spec fn is_tidy(links: [Link], times: [Int]) -> Bool {
+  times.size == 2 * links.size
+    and (every a, s in times {
+      every b, t in times {
+        (a == b or s != t) and (if leads_to(links, a, b) { s < t })
+      }
+    })
+    and every message, link in links {
+      if link.kind is :blocking { times[2 * message + 1] == times[2 * message] + 1 }
+    }
+}
+
+fn is_tidy_run(links: [Link], times: [Int]) -> Bool {
+  claim if result {
+    is_tidy(links, times) and every time in times { 0 <= time < times.size }
+  }
+
+  if times.size != 2 * links.size or times.any(time => not 0 <= time < times.size) { return false }
+  for a, s in times {
+    for b, t in times {
+      if a != b and s == t or leads_to(links, a, b) and s >= t { return false }
+    }
+  }
+
+  for message, link in links {
+    if link.kind is :blocking and times[arrival_of(message)] != times[send_of(message)] + 1 {
+      return false
+    }
+  }
+
+  true
+}
+
+proof fn effects_are_put_off_too(
+  order: Precedence,
+  start: [Int],
+  winner: Size,
+  loser: Size,
+  cause: Event,
+  effect: Event,
+) {
+  require is_tidy(order.links, start), start.size <= 1 << 48
+  require winner < order.links.size,
+    loser < order.links.size,
+    cause < start.size,
+    effect < start.size
+  claim if leads_to(order.links, cause, effect) and is_put_off(order, start, winner, loser, cause) {
+    is_put_off(order, start, winner, loser, effect)
+  }
+
+  (from, to) = (leader_of(order.links, cause), leader_of(order.links, effect))
+  prove if leads_to(order.links, cause, effect) {
+    from == to or leads_to(order.links, from, effect)
+  }
+
+  order.extends_chains(from, effect, arrival_of(winner))
+  order.extends_chains(effect, to, arrival_of(winner))
+}
+
+proof fn tidy_is_possible(links: [Link], times: [Int]) {
+  require links.size <= 1 << 48, is_tidy(links, times)
+  claim is_possible(links, times)
+
+  prove every i in 0..links.size {
+    every j in 0..links.size {
+      (if leads_to(links, 2 * i, 2 * j) { times[2 * i] < times[2 * j] })
+        and (if leads_to(links, 2 * i, 2 * j + 1) { times[2 * i] < times[2 * j + 1] })
+        and (if leads_to(links, 2 * i + 1, 2 * j) { times[2 * i + 1] < times[2 * j] })
+        and (if leads_to(links, 2 * i + 1, 2 * j + 1) { times[2 * i + 1] < times[2 * j + 1] })
+    }
+  }
+}

@@ -17,6 +17,7 @@ pub fn Alternative.of(drawn: Chart, order: Precedence, race: Pair) -> Alternativ
 
   // Captions are numbered down the page, so they're fixed before the messages move.
   for at, label in drawn.captions() {
+    // allow(slow-guard): it only looks through the processes.
     redrawn.add_message(Message {
       ..drawn.messages[at],
       label,

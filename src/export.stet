@@ -1,0 +1,19 @@
+// A chart as a page of text, to paste into a message or a document.
+import ./drawing { legend }
+import ./sheet { Finding, Sheet }
+
+// If the selected finding is a race, the page ends with its other ordering.
+pub fn page(sheet: Sheet, selected: Finding?) -> Text {
+  var text = "{sheet.picture.text()}\n\n{legend}\n\nFindings: {sheet.summary()}\n"
+  for at in 0..sheet.finding_count() {
+    finding = sheet.finding(at) else panic("it's below the count")
+    text.add("{finding.mark().glyph} {sheet.describe(finding)}\n")
+  }
+
+  if selected is some(:race(number, pair)) {
+    swap = sheet.swap(pair)
+    text.add("\nRace {number}, the other way: {swap.title}\n\n{swap.picture.text()}\n")
+  }
+
+  text
+}

@@ -1,13 +1,168 @@
-// The state of the editor, and what the user can do to it.
-import ./chart { Chart }
+// The state of the editor, and what the user can do to it. This module knows nothing about keys.
+import ./chart { Chart, Name, Refusal }
+import ./sheet { Sheet }
+import ./spot { Spot, header_row }
 
-pub type App { pub readonly chart: Chart }
+// What a name that's being typed is for.
+pub type Subject = new_process | process | message(Size)
 
-pub fn App.new(take chart: Chart) -> App { App { chart } }
+pub type Mode = browsing | naming(Subject)
 
-// Adds a process on the right, named by the first number that's free.
-pub fn App.add_process(edit self) {
-  @chart.add_process(@chart.processes.size, "P{@chart.processes.size + 1}") catch _ {
-    panic("the names are numbered in order")
+type Version { chart: Frozen<Chart>, cursor: Spot }
+
+// The whole state is copied at every key, so its large parts are frozen.
+pub type App {
+  pub readonly sheet: Frozen<Sheet>,
+  pub readonly cursor: Spot = Spot {},
+  pub readonly mode: Mode = :browsing,
+  // The name that's being typed.
+  pub draft: Text = "",
+  // What to tell the user, until the next key.
+  pub notice: Text = "",
+  past: List<Version> = [],
+  undone: List<Version> = [],
+}
+
+pub fn App.new(take drawn: Chart) -> App { App { sheet: Frozen.of(Sheet.of(drawn)) } }
+
+pub fn App.chart(self) -> read Chart { @sheet.picture.chart }
+
+pub fn App.move_to(edit self, column: Int, row: Int) {
+  @cursor = Spot.nearest(@chart(), column, row)
+}
+
+pub fn App.move_by(edit self, columns: Int, rows: Int) {
+  @move_to(@cursor.column + columns, @cursor.row + rows)
+}
+
+fn App.version(self) -> Version { Version { chart: Frozen.of(@chart()), cursor: @cursor } }
+
+fn App.show(edit self, take drawn: Chart) {
+  if drawn != @chart() { @sheet = Frozen.of(Sheet.of(drawn)) }
+  @cursor = Spot.nearest(@chart(), @cursor.column, @cursor.row)
+}
+
+fn App.remember(edit self, take before: Version) {
+  if before.chart.value == @chart() { return }
+  @past.push(before)
+  @undone.clear()
+}
+
+// Makes one change that can be undone.
+fn App.change<E>(edit self, make: fn(edit Chart) fails E) {
+  before = @version()
+  var drawn = copy @chart()
+  make(edit drawn)
+  @show(drawn)
+  @remember(before)
+}
+
+pub fn App.undo(edit self) {
+  version = @past.pop() else return @tell("There's nothing to undo.")
+  @undone.push(@version())
+  @restore(version)
+}
+
+pub fn App.redo(edit self) {
+  version = @undone.pop() else return @tell("There's nothing to redo.")
+  @past.push(@version())
+  @restore(version)
+}
+
+fn App.restore(edit self, version: Version) {
+  @cursor = version.cursor
+  @show(version.chart.value)
+}
+
+pub fn App.tell(edit self, notice: Str) { @notice = notice }
+
+pub fn App.start_new_process(edit self) { @ask_for(:new_process) }
+
+// Renames the process if the cursor is on its name, and otherwise the message on the cursor's row.
+pub fn App.start_renaming(edit self) {
+  if @is_on_name() { return @ask_for(:process) }
+  message =
+    @chart().message_on(@cursor.row) else return @tell("There's nothing on this row to rename.")
+  @ask_for(:message(message))
+}
+
+fn App.ask_for(edit self, subject: Subject) { (@mode, @draft) = (:naming(subject), "") }
+
+pub fn App.is_on_name(self) -> Bool {
+  @cursor.row == header_row and not @chart().processes.is_empty()
+}
+
+// Returns the name that's used if the user doesn't type one.
+pub fn App.default_name(self, subject: Subject) -> Name {
+  match subject {
+    :new_process => unused_name("P", @chart().processes.map(process => process.name))
+    :process => @chart().processes[@cursor.column].name
+    :message(at) => @chart().messages[at].label
   }
+}
+
+fn unused_name(prefix: Str, taken: [Name]) -> Name {
+  var number = taken.size + 1
+  while taken.any(name => name == "{prefix}{number}") { number += 1 }
+  "{prefix}{number}"
+}
+
+// A name that's refused stays in the prompt, to be corrected.
+pub fn App.finish_naming(edit self) {
+  :naming(subject) = @mode else return
+  typed = if @draft.is_blank() { @default_name(subject) } else { Name.of(@draft.trim()) }
+  name = typed else return @tell("A name can't have control characters.")
+  column = if subject is :new_process {
+    min(@cursor.column + 1, @chart().processes.size)
+  } else {
+    @cursor.column
+  }
+
+  @change((edit drawn) => match subject {
+    :new_process => drawn.add_process(column, name)
+    :process => drawn.rename_process(column, name)
+    :message(at) => drawn.relabel(at, name)
+  }) catch Refusal(refusal) {
+    return @tell(refusal.message)
+  }
+
+  @mode = :browsing
+  @move_to(column, @cursor.row)
+}
+
+pub fn App.cancel(edit self) { @mode = :browsing }
+
+// Removes the process, the message or the blank row that the cursor is on.
+pub fn App.remove(edit self) {
+  spot = @cursor
+  if @is_on_name() {
+    return @change((edit drawn) => drawn.remove_process(spot.column))
+  }
+
+  if spot.row == header_row { return }
+  @change((edit drawn) => {
+    if drawn.message_on(spot.row) is some(at) {
+      _ = drawn.remove_message(at)
+    } else {
+      drawn.remove_space(spot.row)
+    }
+  })
+}
+
+pub fn App.add_space(edit self) {
+  row = max(@cursor.row, 0)
+  @change((edit drawn) => drawn.add_space(row))
+}
+
+pub fn App.shift_column(edit self, by: Int) {
+  from = @cursor.column
+  to = Spot.nearest(@chart(), from + by, @cursor.row).column
+  if to == from { return }
+  @change((edit drawn) => drawn.move_column(from, to))
+  @move_to(to, @cursor.row)
+}
+
+pub fn App.toggle_kind(edit self) {
+  at = @chart().message_on(@cursor.row) else return @tell("There's no message on this row.")
+  @change((edit drawn) => drawn.set_kind(at, drawn.messages[at].kind.other()))
 }

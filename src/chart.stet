@@ -19,6 +19,10 @@ pub data Process { id: ProcessId, name: Name }
 
 pub type Kind = queued | blocking
 
+pub fn Kind.other(self) -> Kind {
+  if self is :queued { :blocking } else { :queued }
+}
+
 pub data Message {
   label: Name,
   kind: Kind,

@@ -2,7 +2,7 @@
 import extra/tui { Color, Frame, Style, display_width }
 import ./chart { Chart, Kind, Message }
 import ./layout { Layout, Route }
-import ./outline { arrival_of, send_of }
+import ./outline { arrival_of, is_send, send_of }
 
 // The rows that the processes' names take, above the chart's first row.
 pub const header_height = 2
@@ -25,7 +25,7 @@ pub data Picture { chart: Chart, layout: Layout, marks: List<Mark> }
 pub data Highlight { messages: List<Size> = [], color: Color = :usual }
 
 pub fn Picture.of(take drawn: Chart) -> Picture {
-  marks = List.filled_by(2 * drawn.messages.size, event => if event % 2 == 0 {
+  marks = List.filled_by(2 * drawn.messages.size, event => if is_send(event) {
     Mark.sent
   } else {
     Mark.arrived

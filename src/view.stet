@@ -1,14 +1,52 @@
-// What the screen shows, and what each key does.
+// What the screen shows.
 import extra/term_ui as ui
-import ./app { App }
+import extra/tui { Style }
+import ./app { App, Subject }
+import ./drawing { Corner }
+import ./keys
+import ./page
 
-// This runs again after every key, so it changes the state only inside a handler.
-pub fn show(edit app: App) {
-  ui.row(height: :fill, gap: 4, () => {
-    for process in app.chart.processes { ui.label(process.name) }
+// `corner` is how far the page is scrolled.
+pub data Screen { app: App, corner: Corner = Corner {} }
+
+// This runs several times for each key, so it changes the app only inside a handler.
+pub fn show(edit screen: Screen) {
+  ui.intercept_keys(event => {
+    :key(key, :plain) = event else return false
+    screen.app.notice.clear()
+    keys.press(edit screen.app, key)
   })
 
-  if ui.is_pressed(:char('p'), help: "process") { app.add_process() }
-  if ui.is_pressed(:char('q'), help: "quit") { ui.quit() }
-  ui.key_help()
+  chart_page(edit screen)
+  status_line(screen.app)
+  if screen.app.mode is :naming(subject) { name_prompt(edit screen.app, subject) } else { hints() }
+  if ui.is_pressed(:char('q')) { ui.quit() }
+}
+
+fn chart_page(edit screen: Screen) {
+  ui.with_size((columns, rows) => {
+    screen.corner =
+      page.scrolled_to(screen.app.sheet.picture, screen.corner, screen.app.cursor, (columns, rows))
+    ui.canvas((edit frame) => page.paint(edit frame, screen.app, screen.corner))
+  })
+}
+
+fn status_line(app: App) {
+  ui.label(app.notice, style: Style { color: :yellow, bold: true })
+}
+
+fn name_prompt(edit app: App, subject: Subject) {
+  ui.row(() => {
+    ui.label(if subject is :message(_) { "Label: " } else { "Process name: " }, style: Style {
+      bold: true,
+    })
+
+    if ui.text_input("name", edit app.draft, placeholder: app.default_name(subject)) {
+      app.finish_naming()
+    }
+  })
+}
+
+fn hints() {
+  ui.label("p process  b kind  r rename  x remove  u undo  q quit", style: Style { dim: true })
 }

@@ -1,12 +1,73 @@
 // A Session runs the view with no terminal.
-import ./chart { Chart }
+import extra/tui { Frame }
+import ./sketches { sketch, written }
 
-// Returns the text on the screen after these keys are typed.
-fn screen_after(keys: Str) -> Text {
-  var app = App.new(Chart.new()), session = ui.Session.new((40, 10))
-  session.send_keys(keys)
-  frame = session.render((edit provider) => with ui.View = edit provider { show(edit app) })
-  frame.text()
+const escape = "\x1b"
+
+type Desk { screen: Screen, session: ui.Session, frame: Frame }
+
+fn Desk.new(rows: Str, size: (Int, Int) = (80, 24)) -> Desk {
+  var desk = Desk {
+    screen: Screen { app: App.new(sketch(rows)) },
+    session: ui.Session.new(size),
+    frame: Frame.new(size),
+  }
+
+  desk.type("")
+  desk
 }
 
-test "p adds a process" { expect screen_after("pp").starts_with("P1    P2") }
+fn Desk.type(edit self, typed: Str) {
+  @session.send_keys(typed, uses_alt: false)
+  @frame = @session.render((edit provider) => with ui.View = edit provider { show(edit @screen) })
+}
+
+fn Desk.shows(self, text: Str) -> Bool { @frame.text().contains(text) }
+
+fn after(rows: Str, typed: Str) -> Desk {
+  var desk = Desk.new(rows)
+  desk.type(typed)
+  desk
+}
+
+fn chart_after(rows: Str, typed: Str) -> Text { written(after(rows, typed).screen.app.chart()) }
+
+fn names_after(rows: Str, typed: Str) -> Text {
+  after(rows, typed).screen.app.chart().processes.map(process => "{process.name}").join(", ")
+}
+
+test "an empty chart says how to begin, and keys do no harm there" {
+  expect after("", "jlxorb<>uU").shows("Press p to add a process.")
+}
+
+test "a process goes to the right of the cursor" {
+  expect names_after("", "pclient\rp\rhpq server \r") == "client, q server, P2"
+  expect names_after("", "pclient{escape}") == ""
+}
+
+test "a name that's taken stays in the prompt" {
+  desk = after("x A -> B", "pB\r")
+  expect desk.shows("Another process has that name.") and desk.shows("Process name: B")
+}
+
+test "keys act on the name, the message or the space under the cursor" {
+  expect chart_after("x A -> B", "rdisk\rjrread\rb") == "read disk => B"
+  expect chart_after("x A -> B; y B -> C", "jx") == "; y B -> C"
+  expect chart_after("x A -> B; y B -> C", "jxx") == "y B -> C"
+  expect chart_after("x A -> B; y B -> C", "llx") == "x A -> B"
+  expect chart_after("x A -> B; y B -> C", "jjo") == "x A -> B; ; y B -> C"
+  expect names_after("x A -> B; y B -> C", ">>>") == "B, C, A"
+}
+
+test "changes can be undone and redone" {
+  expect chart_after("x A -> B", "jbkxuu") == "x A -> B"
+  expect chart_after("x A -> B", "jbxuuU") == "x A => B"
+  expect after("x A -> B", "jbuoU").shows("There's nothing to redo.")
+}
+
+test "the page scrolls to keep the cursor in view" {
+  var desk = Desk.new("x A -> B; y C -> D{";".repeat(40)} z E -> F", (40, 16))
+  expect desk.shows(" x ") and not desk.shows("F ")
+  desk.type("lllll{"j".repeat(42)}")
+  expect desk.shows(" z ") and ui.highlighted_text(desk.frame).contains("○")
+}

@@ -1,0 +1,72 @@
+// The part of the screen that shows the chart, with the cursor on it.
+import extra/tui { Frame, Style, display_width }
+import ./app { App }
+import ./drawing { Corner, Highlight, Picture, header_height }
+import ./spot { Spot, header_row }
+
+// The cells to keep in view on each side of the cursor's line, for its name and its arrows.
+const side_margin = 10
+
+// Scrolls as little as it takes to bring the spot into a window of this size.
+pub fn scrolled_to(picture: Picture, corner: Corner, spot: Spot, size: (Size, Size)) -> Corner {
+  x = picture.layout.line_xs.get(spot.column) else return Corner {}
+  (columns, rows) = (size.0, max(size.1 - header_height, 1))
+  margin = min(side_margin, max(columns - 1, 0) / 2)
+  left = min(max(corner.x, x + margin + 1 - columns), x - margin)
+  top = min(max(corner.row, spot.row + 1 - rows), spot.row)
+  Corner { x: left.clamp(0, max(picture.layout.width - columns, 0)), row: max(top, 0) }
+}
+
+pub fn paint_picture(edit frame: Frame, picture: Picture, corner: Corner, highlight: Highlight) {
+  var body = Frame.new((frame.columns, frame.rows - header_height))
+  picture.paint_rows(edit body, corner, highlight)
+  frame.put_frame(0, header_height, body)
+  picture.paint_header(edit frame, corner.x)
+}
+
+pub fn paint(edit frame: Frame, app: App, corner: Corner) {
+  if app.chart().processes.is_empty() { return paint_welcome(edit frame) }
+  paint_picture(edit frame, app.sheet.picture, corner, Highlight {})
+  paint_cursor(edit frame, app, corner)
+}
+
+fn paint_welcome(edit frame: Frame) {
+  lines = ["Message Race Sketchbook", "", "Press p to add a process."]
+  for at, line in lines {
+    x = (frame.columns - display_width(line)) / 2
+    frame.put(x, (frame.rows - lines.size) / 2 + at, line, Style { bold: at == 0 })
+  }
+}
+
+fn paint_cursor(edit frame: Frame, app: App, corner: Corner) {
+  picture = app.sheet.picture
+  style = Style { reverse: true, bold: true }
+  if app.cursor.row == header_row {
+    name = picture.chart.processes[app.cursor.column].name
+    x = picture.layout.line_xs[app.cursor.column] - corner.x - display_width(name) / 2
+    return frame.put(x - 1, 0, " {name} ", style)
+  }
+
+  glyph = if app.cursor.event(picture.chart) is some(event) {
+    picture.marks[event].glyph
+  } else {
+    "+"
+  }
+
+  put_at(edit frame, picture, corner, app.cursor, 0, glyph, style)
+}
+
+// Writes on a process's line, or `offset` cells to the right of it.
+fn put_at(
+  edit frame: Frame,
+  picture: Picture,
+  corner: Corner,
+  spot: Spot,
+  offset: Int,
+  text: Str,
+  style: Style,
+) {
+  if spot.row < corner.row { return }
+  x = picture.layout.line_xs[spot.column] + offset - corner.x
+  frame.put(x, header_height + spot.row - corner.row, text, style)
+}

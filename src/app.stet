@@ -1,14 +1,16 @@
 // The state of the editor, and what the user can do to it. This module knows nothing about keys.
-import ./chart { Chart, Name, Refusal }
+import ./chart { Chart, Kind, Name, Refusal }
+import ./drag { Drag, Grip }
+import ./outline { message_of }
 import ./sheet { Sheet }
 import ./spot { Spot, header_row }
 
 // What a name that's being typed is for.
 pub type Subject = new_process | process | message(Size)
 
-pub type Mode = browsing | naming(Subject)
+pub type Mode = browsing | naming(Subject) | dragging(Drag, before: Version)
 
-type Version { chart: Frozen<Chart>, cursor: Spot }
+pub type Version { chart: Frozen<Chart>, cursor: Spot }
 
 // The whole state is copied at every key, so its large parts are frozen.
 pub type App {
@@ -19,6 +21,8 @@ pub type App {
   pub draft: Text = "",
   // What to tell the user, until the next key.
   pub notice: Text = "",
+  // New arrows are of the kind that was last chosen.
+  next_kind: Kind = :queued,
   past: List<Version> = [],
   undone: List<Version> = [],
 }
@@ -28,7 +32,11 @@ pub fn App.new(take drawn: Chart) -> App { App { sheet: Frozen.of(Sheet.of(drawn
 pub fn App.chart(self) -> read Chart { @sheet.picture.chart }
 
 pub fn App.move_to(edit self, column: Int, row: Int) {
-  @cursor = Spot.nearest(@chart(), column, row)
+  allowed_row = if @mode is :dragging(drag, _) { drag.allowed_row(row) } else { row }
+  spot = Spot.nearest(@chart(), column, allowed_row)
+  if spot == @cursor { return }
+  @cursor = spot
+  @show_drag()
 }
 
 pub fn App.move_by(edit self, columns: Int, rows: Int) {
@@ -130,7 +138,48 @@ pub fn App.finish_naming(edit self) {
   @move_to(column, @cursor.row)
 }
 
-pub fn App.cancel(edit self) { @mode = :browsing }
+pub fn App.cancel(edit self) {
+  if replace(edit @mode, :browsing) is :dragging(_, before) { @restore(before) }
+}
+
+// Picks up the name or the end under the cursor, or else starts an arrow there.
+pub fn App.grab(edit self) {
+  if @is_on_name() { return @start_drag(:column(@cursor.column), @next_kind) }
+  if @cursor.event(@chart()) is some(event) {
+    return @start_drag(:end(event), @chart().messages[message_of(event)].kind)
+  }
+
+  if @chart().processes.size < 2 {
+    return @tell("A message needs two processes. Press p to add one.")
+  }
+
+  label = unused_name("m", @chart().messages.map(message => message.label))
+  @start_drag(:new_arrow(@cursor, label), @next_kind)
+}
+
+fn App.start_drag(edit self, take grip: Grip, kind: Kind) {
+  @mode = :dragging(Drag { grip, kind }, @version())
+}
+
+// Shows the chart as it would be after a drop, or as it was if a drop would be refused.
+fn App.show_drag(edit self) {
+  :dragging(drag, before) = @mode else return
+  @show(dropped(drag, before, @cursor) catch Refusal(_) { before.chart.value })
+}
+
+fn dropped(drag: Drag, before: Version, at: Spot) -> Chart {
+  var drawn = copy before.chart.value
+  drag.apply(edit drawn, at)
+  drawn
+}
+
+// A drag goes on after a drop that's refused.
+pub fn App.drop(edit self) {
+  :dragging(drag, before) = copy @mode else return
+  @show(dropped(drag, before, @cursor) catch Refusal(refusal) { return @tell(refusal.message) })
+  @remember(before)
+  @mode = :browsing
+}
 
 // Removes the process, the message or the blank row that the cursor is on.
 pub fn App.remove(edit self) {
@@ -163,6 +212,14 @@ pub fn App.shift_column(edit self, by: Int) {
 }
 
 pub fn App.toggle_kind(edit self) {
+  if edit @mode is :dragging(drag, _) {
+    drag.kind = drag.kind.other()
+    @next_kind = drag.kind
+    return @show_drag()
+  }
+
   at = @chart().message_on(@cursor.row) else return @tell("There's no message on this row.")
-  @change((edit drawn) => drawn.set_kind(at, drawn.messages[at].kind.other()))
+  kind = @chart().messages[at].kind.other()
+  @change((edit drawn) => drawn.set_kind(at, kind))
+  @next_kind = kind
 }

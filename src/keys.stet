@@ -8,6 +8,7 @@ const page_rows = 10
 pub fn press(edit app: App, key: Key) -> Bool {
   match app.mode {
     :browsing => move_cursor(edit app, key) or browse(edit app, key)
+    :dragging(_, _) => move_cursor(edit app, key) or drag(edit app, key)
     :naming(_) => {
       if key is :escape { app.cancel() }
       key is :escape
@@ -33,6 +34,7 @@ fn move_cursor(edit app: App, key: Key) -> Bool {
 
 fn browse(edit app: App, key: Key) -> Bool {
   match key {
+    :char(' ') | :enter => app.grab()
     :char('p') => app.start_new_process()
     :char('r') => app.start_renaming()
     :char('b') => app.toggle_kind()
@@ -42,6 +44,17 @@ fn browse(edit app: App, key: Key) -> Bool {
     :char('>') => app.shift_column(1)
     :char('u') => app.undo()
     :char('U') => app.redo()
+    else => return false
+  }
+
+  true
+}
+
+fn drag(edit app: App, key: Key) -> Bool {
+  match key {
+    :char(' ') | :enter => app.drop()
+    :char('b') => app.toggle_kind()
+    :escape => app.cancel()
     else => return false
   }
 

@@ -1,11 +1,15 @@
 // The part of the screen that shows the chart, with the cursor on it.
-import extra/tui { Frame, Style, display_width }
+import extra/tui { Color, Frame, Style, display_width }
 import ./app { App }
-import ./drawing { Corner, Highlight, Picture, header_height }
+import ./drag { Drag }
+import ./drawing { Corner, Highlight, Mark, Picture, header_height }
+import ./outline { message_of }
 import ./spot { Spot, header_row }
 
 // The cells to keep in view on each side of the cursor's line, for its name and its arrows.
 const side_margin = 10
+
+const held_color = Color.cyan
 
 // Scrolls as little as it takes to bring the spot into a window of this size.
 pub fn scrolled_to(picture: Picture, corner: Corner, spot: Spot, size: (Size, Size)) -> Corner {
@@ -26,8 +30,22 @@ pub fn paint_picture(edit frame: Frame, picture: Picture, corner: Corner, highli
 
 pub fn paint(edit frame: Frame, app: App, corner: Corner) {
   if app.chart().processes.is_empty() { return paint_welcome(edit frame) }
-  paint_picture(edit frame, app.sheet.picture, corner, Highlight {})
+  picture = app.sheet.picture
+  paint_picture(edit frame, picture, corner, highlight(app))
+  if app.mode is :dragging(Drag { grip: :new_arrow(start, _), .. }, _)
+      and start.column == app.cursor.column {
+    put_at(edit frame, picture, corner, start, 0, Mark.sent.glyph, Style { color: held_color })
+  }
+
   paint_cursor(edit frame, app, corner)
+}
+
+fn highlight(app: App) -> Highlight {
+  if app.mode is :dragging(_, _) and app.cursor.event(app.chart()) is some(event) {
+    return Highlight { messages: [message_of(event)], color: held_color }
+  }
+
+  Highlight {}
 }
 
 fn paint_welcome(edit frame: Frame) {

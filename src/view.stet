@@ -19,8 +19,14 @@ pub fn show(edit screen: Screen) {
 
   chart_page(edit screen)
   status_line(screen.app)
-  if screen.app.mode is :naming(subject) { name_prompt(edit screen.app, subject) } else { hints() }
-  if ui.is_pressed(:char('q')) { ui.quit() }
+  match screen.app.mode {
+    :browsing => {
+      hints("space drag  p process  b kind  r rename  x remove  u undo  q quit")
+      if ui.is_pressed(:char('q')) { ui.quit() }
+    }
+    :dragging(_, _) => hints("arrows move  space drop  b blocking or queued  esc cancel")
+    :naming(subject) => name_prompt(edit screen.app, subject)
+  }
 }
 
 fn chart_page(edit screen: Screen) {
@@ -47,6 +53,4 @@ fn name_prompt(edit app: App, subject: Subject) {
   })
 }
 
-fn hints() {
-  ui.label("p process  b kind  r rename  x remove  u undo  q quit", style: Style { dim: true })
-}
+fn hints(text: Str) { ui.label(text, style: Style { dim: true }) }

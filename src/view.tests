@@ -71,3 +71,26 @@ test "the page scrolls to keep the cursor in view" {
   desk.type("lllll{"j".repeat(42)}")
   expect desk.shows(" z ") and ui.highlighted_text(desk.frame).contains("○")
 }
+
+test "an arrow is dragged from one line to another" {
+  expect chart_after("", "pA\rpB\rj h ") == "m1 B -> A"
+  expect chart_after("x A -> B", "jj ljb\r") == "x A -> B; m2 A => B; m2"
+}
+
+test "a new arrow is of the kind that was last chosen" {
+  expect chart_after("x A -> B", "jbj l ") == "x A => B; m2 A => B"
+}
+
+test "a drag shows its result at once, and Escape or one undo takes it all back" {
+  expect after("x A -> B; y C -> B", "jl jj").shows("╰─►")
+  expect chart_after("x A -> B; y C -> B", "jl jjb{each(escape, " u")}") == "x A -> B; y C -> B"
+}
+
+test "an arrow can't be dropped on its own process, but can pass over it" {
+  expect after("x A -> B", "jl h ").shows("A message has to go to another process.")
+  expect chart_after("x A -> B; y C -> B", "j l l ") == "x C -> B; y C -> B"
+}
+
+test "a column is dragged by its name" {
+  expect names_after("x A -> B; y B -> C", " ljl ") == "B, C, A"
+}

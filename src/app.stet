@@ -2,7 +2,7 @@
 import ./chart { Chart, Kind, Name, Refusal }
 import ./drag { Drag, Grip }
 import ./outline { message_of }
-import ./sheet { Sheet }
+import ./sheet { Finding, Sheet }
 import ./spot { Spot, header_row }
 
 // What a name that's being typed is for.
@@ -17,6 +17,8 @@ pub type App {
   pub readonly sheet: Frozen<Sheet>,
   pub readonly cursor: Spot = Spot {},
   pub readonly mode: Mode = :browsing,
+  // The position of the selected finding, or 0 if there are none.
+  pub readonly selected: Size = 0,
   // The name that's being typed.
   pub draft: Text = "",
   // What to tell the user, until the next key.
@@ -43,10 +45,21 @@ pub fn App.move_by(edit self, columns: Int, rows: Int) {
   @move_to(@cursor.column + columns, @cursor.row + rows)
 }
 
+pub fn App.finding(self) -> Finding? { @sheet.finding(@selected) }
+
+// Selects a finding, going around at the ends of the list, and puts the cursor on it.
+pub fn App.select(edit self, position: Int) {
+  if @sheet.finding_count() == 0 { return @tell("There are no races or circles.") }
+  @selected = position.floor_mod(@sheet.finding_count())
+  finding = @finding() else panic("it's below the count")
+  @cursor = Spot.of_event(@chart(), finding.events()[0])
+}
+
 fn App.version(self) -> Version { Version { chart: Frozen.of(@chart()), cursor: @cursor } }
 
 fn App.show(edit self, take drawn: Chart) {
   if drawn != @chart() { @sheet = Frozen.of(Sheet.of(drawn)) }
+  if @selected >= @sheet.finding_count() { @selected = 0 }
   @cursor = Spot.nearest(@chart(), @cursor.column, @cursor.row)
 }
 

@@ -1,8 +1,17 @@
 // What each key does.
-import extra/tui { Key }
+import extra/tui { Event, Key }
 import ./app { App }
 
 const page_rows = 10
+
+// Shift-Tab stands for N, and any other key that's held with a modifier is left alone.
+pub fn key_of(event: Event) -> Key? {
+  match event {
+    :key(key, :plain) => key
+    :key(:tab, :shift) => Key.char('N')
+    else => none
+  }
+}
 
 // Returns false for a key that does nothing in this mode.
 pub fn press(edit app: App, key: Key) -> Bool {
@@ -35,6 +44,8 @@ fn move_cursor(edit app: App, key: Key) -> Bool {
 fn browse(edit app: App, key: Key) -> Bool {
   match key {
     :char(' ') | :enter => app.grab()
+    :tab | :char('n') => app.select(app.selected + 1)
+    :char('N') => app.select(app.selected - 1)
     :char('p') => app.start_new_process()
     :char('r') => app.start_renaming()
     :char('b') => app.toggle_kind()

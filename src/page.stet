@@ -3,7 +3,7 @@ import extra/tui { Color, Frame, Style, display_width }
 import ./app { App }
 import ./drag { Drag }
 import ./drawing { Corner, Highlight, Mark, Picture, header_height }
-import ./outline { message_of }
+import ./outline { Event, arrival_of, message_of, send_of }
 import ./spot { Spot, header_row }
 
 // The cells to keep in view on each side of the cursor's line, for its name and its arrows.
@@ -11,8 +11,37 @@ const side_margin = 10
 
 const held_color = Color.cyan
 
+// Brings the cursor into view. If it's on the selected finding, the rest of that comes too if it
+// fits.
+pub fn follow_cursor(app: App, corner: Corner, size: (Size, Size)) -> Corner {
+  events: List<Event> = app.finding()?.events() else []
+  is_on_finding =
+    app.mode is :browsing and app.cursor.event(app.chart()) is some(event) and events.has(event)
+  start = if is_on_finding {
+    scrolled_over(app.sheet.picture, corner, events, size)
+  } else {
+    corner
+  }
+
+  scrolled_to(app.sheet.picture, start, app.cursor, size)
+}
+
+pub fn scrolled_over(
+  picture: Picture,
+  start: Corner,
+  events: [Event],
+  size: (Size, Size),
+) -> Corner {
+  var corner = start
+  for event in events {
+    corner = scrolled_to(picture, corner, Spot.of_event(picture.chart, event), size)
+  }
+
+  corner
+}
+
 // Scrolls as little as it takes to bring the spot into a window of this size.
-pub fn scrolled_to(picture: Picture, corner: Corner, spot: Spot, size: (Size, Size)) -> Corner {
+fn scrolled_to(picture: Picture, corner: Corner, spot: Spot, size: (Size, Size)) -> Corner {
   x = picture.layout.line_xs.get(spot.column) else return Corner {}
   (columns, rows) = (size.0, max(size.1 - header_height, 1))
   margin = min(side_margin, max(columns - 1, 0) / 2)
@@ -37,6 +66,7 @@ pub fn paint(edit frame: Frame, app: App, corner: Corner) {
     put_at(edit frame, picture, corner, start, 0, Mark.sent.glyph, Style { color: held_color })
   }
 
+  paint_precedence(edit frame, app, corner)
   paint_cursor(edit frame, app, corner)
 }
 
@@ -45,7 +75,36 @@ fn highlight(app: App) -> Highlight {
     return Highlight { messages: [message_of(event)], color: held_color }
   }
 
-  Highlight {}
+  finding = app.finding() else return Highlight {}
+  Highlight {
+    messages: finding.events().map(event => message_of(event)),
+    color: finding.mark().color,
+  }
+}
+
+// Marks the events that must come before or after the one under the cursor.
+fn paint_precedence(edit frame: Frame, app: App, corner: Corner) {
+  picture = app.sheet.picture
+  event = app.cursor.event(picture.chart) else return
+  order = app.sheet.analysis.order
+  for at, route in picture.layout.routes {
+    // Each mark goes on the side of the line that the arrow leaves free.
+    forward = (route.to_x - route.from_x).sign()
+    for (other, offset) in [(send_of(at), -forward), (arrival_of(at), forward)] {
+      is_before = order.must_precede(other, event)
+      if not is_before and not order.must_precede(event, other) { continue }
+      style = Style { color: if is_before { :cyan } else { :green }, bold: true }
+      put_at(
+        edit frame,
+        picture,
+        corner,
+        Spot.of_event(picture.chart, other),
+        offset,
+        if is_before { "↑" } else { "↓" },
+        style,
+      )
+    }
+  }
 }
 
 fn paint_welcome(edit frame: Frame) {

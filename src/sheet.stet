@@ -79,6 +79,19 @@ pub fn Sheet.describe(self, finding: Finding) -> Text {
   }
 }
 
+pub fn Sheet.describe_event(self, event: Event) -> Text {
+  var before = 0, after = 0
+  order = @analysis.order
+  for other in 0..2 * order.links.size {
+    if order.must_precede(other, event) { before += 1 }
+    if order.must_precede(event, other) { after += 1 }
+  }
+
+  free = 2 * order.links.size - 1 - before - after
+  name = "{if is_send(event) { "Send" } else { "Arrival" }} of {@caption(message_of(event))}"
+  "{name}: ↑ {before} must come before, ↓ {after} must come after, {free} either way"
+}
+
 fn Sheet.describe_wait(self, event: Event) -> Text {
   message = message_of(event)
   if is_send(event) {

@@ -94,3 +94,25 @@ test "an arrow can't be dropped on its own process, but can pass over it" {
 test "a column is dragged by its name" {
   expect names_after("x A -> B; y B -> C", " ljl ") == "B, C, A"
 }
+
+test "the findings follow a drag as it happens" {
+  var desk = Desk.new("x A => B; y B => A")
+  expect desk.shows("0 races, 0 circles")
+  desk.type("jl jj")
+  expect desk.shows("0 races, 1 circle") and desk.shows("× Circle of blocked senders: A is blocked")
+}
+
+test "Tab goes around the findings, and takes the cursor along" {
+  rows = "x A -> S; y B -> S; z C -> S"
+  expect after(rows, "\t\t").shows("Arrival of y")
+  expect ui.highlighted_text(after(rows, "\x1b[Z").frame).contains("Race 3 at S: z from C")
+  expect after(rows, "\t\t\t").screen.app.selected == 0
+  expect after(rows, "\t\tx").screen.app.selected == 0
+}
+
+test "the events that must come before and after the cursor's are marked" {
+  desk = after("x A -> B; y B -> C; z C -> D", "jjl")
+  expect desk.shows("Send of y: ↑ 2 must come before, ↓ 3 must come after, 0 either way")
+  expect desk.shows("↑●────── x ─────►○↑") and desk.shows("↓●────── z ─────►○↓")
+  expect after("x A -> B; y C -> D", "j").shows("↓ 1 must come after, 2 either way")
+}

@@ -1,51 +1,81 @@
 // What each key does.
 import extra/tui { Event, Key }
 import ./app { App }
+import ./screen { Screen }
 
 const page_rows = 10
 
-// Shift-Tab stands for N, and any other key that's held with a modifier is left alone.
-pub fn key_of(event: Event) -> Key? {
-  match event {
-    :key(key, :plain) => key
+pub const help = [
+  ("arrows, hjkl", "move the cursor, as do Page Up, Page Down, Home and End"),
+  ("p", "add a process to the right of the cursor"),
+  ("space, enter", "start an arrow, or pick up an end or a name; again to drop"),
+  ("b", "switch a message between queued and blocking"),
+  ("r", "rename the process or the message"),
+  ("x", "remove the process, the message or the blank row"),
+  ("o", "add a blank row"),
+  ("<  >", "move the column"),
+  ("u  U", "undo, redo"),
+  ("tab, n  N", "select the next finding, or the previous one"),
+  ("v", "view the selected race the other way"),
+  ("q", "quit"),
+]
+
+// Returns false if the event isn't a key that does something just now.
+pub fn handle(edit screen: Screen, event: Event) -> Bool {
+  key = match event {
+    :key(plain, :plain) => plain
     :key(:tab, :shift) => Key.char('N')
-    else => none
-  }
-}
-
-// Returns false for a key that does nothing in this mode.
-pub fn press(edit app: App, key: Key) -> Bool {
-  match app.mode {
-    :browsing => move_cursor(edit app, key) or browse(edit app, key)
-    :dragging(_, _) => move_cursor(edit app, key) or drag(edit app, key)
-    :naming(_) => {
-      if key is :escape { app.cancel() }
-      key is :escape
-    }
-  }
-}
-
-fn move_cursor(edit app: App, key: Key) -> Bool {
-  match key {
-    :left | :char('h') => app.move_by(-1, 0)
-    :right | :char('l') => app.move_by(1, 0)
-    :up | :char('k') => app.move_by(0, -1)
-    :down | :char('j') => app.move_by(0, 1)
-    :page_up => app.move_by(0, -page_rows)
-    :page_down => app.move_by(0, page_rows)
-    :home => app.move_to(app.cursor.column, 0)
-    :end => app.move_to(app.cursor.column, app.chart().height())
     else => return false
+  }
+
+  screen.app.notice.clear()
+  match screen.cover {
+    :help => screen.cover = :nothing
+    :comparison(_) => return compare(edit screen, key)
+    :nothing => match screen.app.mode {
+      :browsing => return move_cursor(edit screen.app, key) or browse(edit screen, key)
+      :dragging(_, _) => return move_cursor(edit screen.app, key) or drag(edit screen.app, key)
+      :naming(_) => if key is :escape { screen.app.cancel() } else { return false }
+    }
   }
 
   true
 }
 
-fn browse(edit app: App, key: Key) -> Bool {
+// The columns and rows that a key moves by.
+table step_for(key: Key) -> (Int, Int)? {
+  :left or :char('h')  => (-1, 0)
+  :right or :char('l') => (1, 0)
+  :up or :char('k')    => (0, -1)
+  :down or :char('j')  => (0, 1)
+  :page_up             => (0, -page_rows)
+  :page_down           => (0, page_rows)
+  else                 => none
+}
+
+table finding_step_for(key: Key) -> Int? {
+  :tab or :char('n') => 1
+  :char('N')         => -1
+  else               => none
+}
+
+fn move_cursor(edit app: App, key: Key) -> Bool {
+  match key {
+    :home => app.move_to(app.cursor.column, 0)
+    :end => app.move_to(app.cursor.column, app.chart().height())
+    else => {
+      (columns, rows) = step_for(key) else return false
+      app.move_by(columns, rows)
+    }
+  }
+
+  true
+}
+
+fn browse(edit screen: Screen, key: Key) -> Bool {
+  edit app = screen.app
   match key {
     :char(' ') | :enter => app.grab()
-    :tab | :char('n') => app.select(app.selected + 1)
-    :char('N') => app.select(app.selected - 1)
     :char('p') => app.start_new_process()
     :char('r') => app.start_renaming()
     :char('b') => app.toggle_kind()
@@ -55,7 +85,9 @@ fn browse(edit app: App, key: Key) -> Bool {
     :char('>') => app.shift_column(1)
     :char('u') => app.undo()
     :char('U') => app.redo()
-    else => return false
+    :char('v') => screen.compare()
+    :char('?') => screen.cover = :help
+    else => app.select(app.selected + (finding_step_for(key) else return false))
   }
 
   true
@@ -67,6 +99,20 @@ fn drag(edit app: App, key: Key) -> Bool {
     :char('b') => app.toggle_kind()
     :escape => app.cancel()
     else => return false
+  }
+
+  true
+}
+
+fn compare(edit screen: Screen, key: Key) -> Bool {
+  if key is :escape | :char('v') {
+    screen.cover = :nothing
+  } else if finding_step_for(key) is some(step) {
+    screen.app.select(screen.app.selected + step)
+    screen.compare()
+  } else {
+    (columns, rows) = step_for(key) else return false
+    if edit screen.cover is :comparison(comparison) { comparison.scroll(columns, rows) }
   }
 
   true

@@ -8,7 +8,8 @@ import terminal
 import extra/term_ui as ui
 import ./app { App }
 import ./chart { Chart }
-import ./view { Screen }
+import ./screen { Screen }
+import ./view
 
 // Draws a sequence chart, and finds the arrivals that could swap.
 data Options is cli.Cli {}

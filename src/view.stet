@@ -2,31 +2,34 @@
 import extra/term_ui as ui
 import extra/tui { Style }
 import ./app { App, Subject }
-import ./drawing { Corner, legend }
+import ./drawing { legend }
 import ./keys
 import ./page
+import ./screen { Screen }
 
 const findings_height = 6
 
-// `corner` is how far the page is scrolled.
-pub data Screen { app: App, corner: Corner = Corner {} }
-
 // This runs several times for each key, so it changes the app only inside a handler.
 pub fn show(edit screen: Screen) {
-  ui.intercept_keys(event => {
-    key = keys.key_of(event) else return false
-    screen.app.notice.clear()
-    keys.press(edit screen.app, key)
-  })
+  ui.intercept_keys(event => keys.handle(edit screen, event))
+  if edit screen.cover is :comparison(comparison) {
+    comparison.show()
+    status_line(screen.app, "Other arrivals keep their order where they can.")
+    hints("arrows scroll  tab next finding  v back  q quit")
+  } else {
+    editor(edit screen)
+  }
 
+  if screen.cover is :help { help_dialog() }
+  if screen.app.mode is :browsing and ui.is_pressed(:char('q')) { ui.quit() }
+}
+
+fn editor(edit screen: Screen) {
   chart_page(edit screen)
   findings_panel(edit screen.app)
-  status_line(screen.app)
+  status_line(screen.app, about_cursor(screen.app))
   match screen.app.mode {
-    :browsing => {
-      hints("space drag  p process  b kind  r rename  x remove  tab finding  u undo  q quit")
-      if ui.is_pressed(:char('q')) { ui.quit() }
-    }
+    :browsing => hints("space drag  p process  b kind  tab finding  v swap  ? help  q quit")
     :dragging(_, _) => hints("arrows move  space drop  b blocking or queued  esc cancel")
     :naming(subject) => name_prompt(edit screen.app, subject)
   }
@@ -59,43 +62,36 @@ fn findings_panel(edit app: App) {
   })
 }
 
-fn status_line(app: App) {
-  if not app.notice.is_empty() {
-    return ui.label(app.notice, style: Style { color: :yellow, bold: true })
-  }
-
-  ui.label(
-    if app.cursor.event(app.chart()) is some(event) {
-      app.sheet.describe_event(event)
-    } else {
-      advice(app)
-    }
-  )
+fn status_line(app: App, usual: Str) {
+  if app.notice.is_empty() { return ui.label(usual) }
+  ui.label(app.notice, style: Style { color: :yellow, bold: true })
 }
 
-fn advice(app: App) -> Str {
-  if app.chart().processes.is_empty() or app.mode is :naming(_) { return "" }
-  if app.mode is :dragging(_, _) {
-    return if app.is_on_name() {
-      "Move the column left or right."
-    } else {
-      "Move this end to another process's line."
-    }
+fn about_cursor(app: App) -> Text {
+  if app.chart().processes.is_empty() { return "" }
+  if app.cursor.event(app.chart()) is some(event) { return app.sheet.describe_event(event) }
+  match app.mode {
+    :browsing if app.is_on_name() => "Move down a line to draw a message from it."
+    :browsing => "Press space to start a message here."
+    :dragging(_, _) if app.is_on_name() => "Move the column left or right."
+    :dragging(_, _) => "Move this end to another process's line."
+    :naming(_) => "Enter keeps the name, and Esc cancels."
   }
+}
 
-  if app.is_on_name() {
-    "Move down a line to draw a message from it."
-  } else {
-    "Press space to start a message here."
-  }
+fn help_dialog() {
+  ui.dialog("help", "Keys", width: :fixed(78), () => {
+    for (names, meaning) in keys.help { ui.label("{names.pad_end(14)}{meaning}") }
+    ui.separator()
+    ui.label(legend)
+    ui.label("↑ must come before the event under the cursor   ↓ must come after it")
+  })
 }
 
 fn name_prompt(edit app: App, subject: Subject) {
   ui.row(() => {
-    ui.label(if subject is :message(_) { "Label: " } else { "Process name: " }, style: Style {
-      bold: true,
-    })
-
+    title = if subject is :message(_) { "Label: " } else { "Process name: " }
+    ui.label(title, style: Style { bold: true })
     if ui.text_input("name", edit app.draft, placeholder: app.default_name(subject)) {
       app.finish_naming()
     }

@@ -116,3 +116,31 @@ test "the events that must come before and after the cursor's are marked" {
   expect desk.shows("↑●────── x ─────►○↑") and desk.shows("↓●────── z ─────►○↓")
   expect after("x A -> B; y C -> D", "j").shows("↓ 1 must come after, 2 either way")
 }
+
+test "v shows the other ordering, beside the drawn one if there's room" {
+  var desk = after("x A -> S; y B -> S", "v")
+  expect desk.shows("As drawn") and desk.shows("y reaches S before x") and desk.shows("╰─►◆")
+  desk.session.resize((60, 24))
+  desk.type("")
+  expect not desk.shows("As drawn") and desk.shows("╰─►◆")
+  desk.type("xv")
+  expect written(desk.screen.app.chart()) == "x A -> S; y B -> S" and desk.shows("1 race")
+}
+
+test "the other ordering opens at its race, and scrolls" {
+  var desk = after("first A -> B; {"p A -> B; ".repeat(40)} x A -> S; y B -> S", "v")
+  expect desk.shows("╰─►◆") and not desk.shows("first")
+  desk.type("k".repeat(99))
+  expect desk.shows("first")
+  desk.type("j")
+  expect not desk.shows("first")
+}
+
+test "v needs a race" {
+  expect after("x A => B; y B => A; x", "v").shows("Only a race has")
+}
+
+test "? lists the keys, and any key closes that" {
+  expect after("x A -> B", "?").shows("undo, redo")
+  expect chart_after("x A -> B", "?xjb") == "x A => B"
+}

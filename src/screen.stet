@@ -1,0 +1,18 @@
+// The editor, with what only matters to the screen: how far it's scrolled, and what covers it.
+import ./app { App }
+import ./comparison { Comparison }
+import ./drawing { Corner }
+
+pub type Cover = nothing | help | comparison(Comparison)
+
+pub data Screen { app: App, corner: Corner = Corner {}, cover: Cover = :nothing }
+
+// Covers the editor with the selected race's other ordering.
+pub fn Screen.compare(edit self) {
+  if @app.finding() is some(:race(_, pair)) {
+    @cover = :comparison(Comparison.of(@app.sheet, pair))
+  } else {
+    @cover = :nothing
+    @app.tell("Only a race has another ordering. Select one with Tab.")
+  }
+}

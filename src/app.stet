@@ -194,6 +194,14 @@ pub fn App.drop(edit self) {
   @mode = :browsing
 }
 
+// Ends a drag one way or the other. A mere click has nothing to be told about.
+pub fn App.let_go(edit self) {
+  :dragging(_, before) = @mode else return
+  if @cursor == before.cursor { return @cancel() }
+  @drop()
+  @cancel()
+}
+
 // Removes the process, the message or the blank row that the cursor is on.
 pub fn App.remove(edit self) {
   spot = @cursor

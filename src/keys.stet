@@ -9,6 +9,7 @@ pub const help = [
   ("arrows, hjkl", "move the cursor, as do Page Up, Page Down, Home and End"),
   ("p", "add a process to the right of the cursor"),
   ("space, enter", "start an arrow, or pick up an end or a name; again to drop"),
+  ("mouse", "drag from line to line, or drag an end or a name"),
   ("b", "switch a message between queued and blocking"),
   ("r", "rename the process or the message"),
   ("x", "remove the process, the message or the blank row"),

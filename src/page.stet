@@ -46,8 +46,15 @@ fn scrolled_to(picture: Picture, corner: Corner, spot: Spot, size: (Size, Size))
   (columns, rows) = (size.0, max(size.1 - header_height, 1))
   margin = min(side_margin, max(columns - 1, 0) / 2)
   left = min(max(corner.x, x + margin + 1 - columns), x - margin)
-  top = min(max(corner.row, spot.row + 1 - rows), spot.row)
-  Corner { x: left.clamp(0, max(picture.layout.width - columns, 0)), row: max(top, 0) }
+
+  // The names are always in view.
+  top = if spot.row == header_row {
+    corner.row
+  } else {
+    corner.row.clamp(spot.row + 1 - rows, spot.row)
+  }
+
+  Corner { x: left.clamp(0, max(picture.layout.width - columns, 0)), row: top }
 }
 
 pub fn paint_picture(edit frame: Frame, picture: Picture, corner: Corner, highlight: Highlight) {

@@ -4,6 +4,7 @@ import extra/tui { Style }
 import ./app { App, Subject }
 import ./drawing { legend }
 import ./keys
+import ./mouse
 import ./page
 import ./screen { Screen }
 
@@ -37,6 +38,7 @@ fn editor(edit screen: Screen) {
 
 fn chart_page(edit screen: Screen) {
   ui.with_size((columns, rows) => {
+    ui.on_event(event => event is :mouse(action) and mouse.handle(edit screen, action))
     screen.corner = page.follow_cursor(screen.app, screen.corner, (columns, rows))
     ui.canvas((edit frame) => page.paint(edit frame, screen.app, screen.corner))
   })

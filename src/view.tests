@@ -144,3 +144,62 @@ test "? lists the keys, and any key closes that" {
   expect after("x A -> B", "?").shows("undo, redo")
   expect chart_after("x A -> B", "?xjb") == "x A => B"
 }
+
+// Returns what a terminal sends for a drag through these cells, or for a click on one.
+fn mouse_path(cells: [(Int, Int)]) -> Text {
+  var sent = ""
+  for at, (x, y) in cells {
+    sent.add("\x1b[<{if at == 0 { 0 } else { 32 }};{x + 1};{y + 1}M")
+  }
+
+  (last_x, last_y) = cells[cells.size - 1]
+  sent + "\x1b[<0;{last_x + 1};{last_y + 1}m"
+}
+
+test "the mouse draws an arrow, and drags an end or a column" {
+  expect chart_after("x A -> B", mouse_path([(18, 3), (9, 4), (3, 5)]))
+    == "x A -> B; m2 B -> A; ; m2"
+  expect chart_after("x A -> B; y C -> B", mouse_path([(18, 2), (18, 4)]))
+    == "x A -> B; y C -> B; x"
+  expect names_after("x A -> B", mouse_path([(2, 0), (200, 9)])) == "B, A"
+}
+
+test "a click only moves the cursor, and so does a drag that reaches no other line" {
+  desk = after("x A -> B", mouse_path([(17, 6)]))
+  expect (desk.screen.app.cursor.column, desk.screen.app.cursor.row) == (1, 4)
+  expect desk.screen.app.mode is :browsing and desk.screen.app.notice.is_empty()
+  expect chart_after("x A -> B", mouse_path([(17, 6), (17, 9)]) + "u") == "x A -> B"
+}
+
+test "the wheel scrolls the page, and a click selects a finding" {
+  expect after("x A -> B", "\x1b[<65;5;5M").screen.corner.row == 3
+  expect after("x A -> B", "\x1b[<65;5;5M\x1b[<64;5;5M").screen.corner.row == 0
+  expect after("x A -> S; y B -> S; z C -> S", mouse_path([(9, 18)])).screen.app.selected == 1
+}
+
+type Gesture = keys(u8) | mouse(List<(u8, u8)>) | resize(u8, u8)
+
+const vocabulary = [
+  "h", "j", "j", "k", "l", " ", " ", "b", "x", "o", "<", ">", "u", "U", "p\r", "r", "\t", "v", "?",
+  "\x1b", "\x1b[F", " lj ",
+]
+
+test "nothing that a user does breaks the editor, and all of it can be undone" (
+  gestures: List<Gesture>,
+) {
+  rows = "x A => B; y B => A; x; z C -> A"
+  var desk = Desk.new(rows)
+  for gesture in gestures.first_items(40) {
+    match gesture {
+      :keys(choice) => desk.type(vocabulary[choice % vocabulary.size])
+      :mouse(cells) => if not cells.is_empty() {
+        desk.type(mouse_path(cells.first_items(4).map(((x, y)) => (Int(x % 90), Int(y % 26)))))
+      }
+      :resize(columns, height) => desk.session.resize((columns % 100, height % 30))
+    }
+  }
+
+  desk.type(escape)
+  desk.type("u".repeat(80))
+  expect desk.screen.app.chart() == sketch(rows)
+}

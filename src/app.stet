@@ -33,6 +33,11 @@ pub fn App.new(take drawn: Chart) -> App { App { sheet: Frozen.of(Sheet.of(drawn
 
 pub fn App.chart(self) -> read Chart { @sheet.picture.chart }
 
+// The chart without any drag that's still under way.
+pub fn App.settled_chart(self) -> read Chart {
+  if @mode is :dragging(_, before) { before.chart.value } else { @chart() }
+}
+
 pub fn App.move_to(edit self, column: Int, row: Int) {
   allowed_row = if @mode is :dragging(drag, _) { drag.allowed_row(row) } else { row }
   spot = Spot.nearest(@chart(), column, allowed_row)

@@ -1,5 +1,6 @@
 // A sequence chart as it's drawn: a column for each process, and an arrow for each message. This
 // module knows nothing about the screen, or about what the drawing means.
+import json { Json }
 
 // A process keeps its id when it's renamed or its column moves.
 pub type ProcessId = Size
@@ -51,6 +52,7 @@ pub type Chart {
   pub readonly messages: List<Message> = [],
 }
   // No two processes have the same id or name.
+  // allow(slow-guard): the analysis compares every pair of messages anyway.
   claim every i, a in @processes {
     every j, b in @processes { i == j or (a.id != b.id and a.name != b.name) }
   }
@@ -58,18 +60,23 @@ pub type Chart {
   claim every message in @messages {
     message.from != message.to and message.send_row <= message.arrival_row
   }
+  // allow(slow-guard): the analysis compares every pair of messages anyway.
   claim every message in @messages {
     any process in @processes { process.id == message.from }
   }
+  // allow(slow-guard): the analysis compares every pair of messages anyway.
   claim every message in @messages {
     any process in @processes { process.id == message.to }
   }
   // The messages are in the order of their sends, and no two have an end on the same row.
+  // allow(slow-guard): the analysis compares every pair of messages anyway.
   claim every i, a in @messages {
     every j, b in @messages {
       if i < j { a.send_row < b.send_row and not b.uses_row(a.arrival_row) }
     }
   }
+
+pub Chart is Json { is_saved = true }
 
 pub fn Chart.new() -> Chart { Chart {} }
 

@@ -1,44 +1,86 @@
-// sketchbook
+// sketchbook [FILE]
 //
-// Edits a sequence chart on the terminal, and finds the messages that race.
+// Edits a sequence chart on the terminal, and saves it in FILE as it changes.
 import cli
 import io
 import screen_io { ScreenIo }
 import terminal
 import extra/term_ui as ui
 import ./app { App }
-import ./chart { Chart }
 import ./screen { Screen }
+import ./storage { Storage }
 import ./view
 
 // Draws a sequence chart, and finds the arrivals that could swap.
-data Options is cli.Cli {}
+data Options {
+  file: cli.File?,  // where the chart is kept, by default chart.json
+}
+
+Options is cli.Cli { file as "FILE" }
 
 // How long the program has to finish after a signal such as SIGTERM.
 const time_to_stop = 5s
 
-// Takes over the terminal, runs the view until it ends, and then puts the terminal back.
-fn run_on_screen(edit state: Screen) -> ui.Ending {
-  (ending, received) = terminal.full_screen(time_to_stop, screen => with ScreenIo = screen.io() {
-    ui.run(edit state, (edit draft, edit provider) => with ui.View = edit provider {
-      view.show(edit draft)
-    })
-  })
+const save_delay = 250ms
+
+type Failure { message: LogLine }
+type State { screen: Screen, storage: Storage }
+
+// Drawing goes on after a failure, and the save is tried again.
+fn autosave(path: Path, edit state: State) {
+  drawn = state.screen.app.settled_chart()
+  if not state.storage.holds(drawn) and ui.every("save", save_delay) {
+    state.screen.warning = {
+      state.storage.save(path, drawn)
+      Text()
+    } catch e {
+      "Not saved: {e}"
+    }
+  }
+}
+
+fn edit_chart(path: Path, take storage: Storage) -> ui.Ending {
+  var state = State { screen: Screen { app: App.new(storage.chart()) }, storage }
+  outcome = terminal.full_screen(time_to_stop, display => with ScreenIo = display.io() {
+    ui.run(
+      edit state,
+      ui.Options { uses_alt: false },
+      (edit draft, edit provider) => with ui.View = edit provider {
+        view.show(edit draft.screen)
+        autosave(path, edit draft)
+      },
+    )
+  }) catch e {
+    save_at_end(path, edit state)
+    fail Failure { message: "can't use the terminal: {e}" }
+  }
 
   // If a signal stopped the program, it exits by that signal once main has returned.
+  (ending, received) = outcome
   if received is some(signal) { Signals.exit_with_signal(signal) }
+  save_at_end(path, edit state)
   ending
 }
 
-fn main() -> u8 {
-  _ = cli.read<Options>("sketchbook") catch e { return cli.report(e) }
-  var state = Screen { app: App.new(Chart.new()) }
-  ending = run_on_screen(edit state) catch e {
-    return io.report(1, "sketchbook: can't use the terminal: {e}")
+fn save_at_end(path: Path, edit state: State) {
+  drawn = state.screen.app.settled_chart()
+  if state.storage.holds(drawn) { return }
+  state.storage.save(path, drawn) catch e {
+    Console.print(storage.encode(drawn))
+    fail Failure { message: "can't save the chart, so it's printed above: {e}" }
   }
+}
 
-  match ending {
+fn run(options: Options) -> u8 {
+  path: Path = if options.file is some(file) { file.path() } else { "chart.json" }
+  opened = Storage.open(path) catch e { fail Failure { message: "can't open the chart: {e}" } }
+  match edit_chart(path, opened else Storage.new()) {
     :quit => 0
     :interrupted => 130  // as a shell reports Ctrl-C
   }
+}
+
+fn main() -> u8 {
+  options = cli.read<Options>("sketchbook") catch e { return cli.report(e) }
+  run(options) catch failure { io.report(1, "sketchbook: {failure.message}") }
 }

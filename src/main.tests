@@ -1,35 +1,80 @@
 // These tests run the real main on a fake terminal. Time is simulated, so waiting takes no time.
 import sockets { FakeSignals }
-import system { FakeEnv, FakeLog, FakeStdin, FakeStdout }
+import system { FakeDisk, FakeEnv, FakeLog, FakeStdin, FakeStdout }
+import tasks
 import unix { FakeTerminal }
+import ./sketches { sketch, written }
 
 with Env = FakeEnv.new(),
+  Fs, Disk, FileInfo, FileControl = FakeDisk.new(),
   Log = FakeLog.new(),
   Signals = FakeSignals.new(),
   Stdin = FakeStdin { input: [], stays_open: true },
   Stdout, Console = FakeStdout.new(),
   Terminal = FakeTerminal.new()
 
-test "q quits, and the terminal is put back" {
-  // If the q were lost, the program would rightly keep running.
-  run_as_written()
-  Stdin.after(1s, "p\r")
-  Stdin.after(2s, "q")
+fn put_chart(rows: Str) {
+  Fs.files["chart.json"] = storage.encode(sketch(rows)).into_bytes()
+}
+
+fn saved_chart() -> Text {
+  written((Storage.open("chart.json") else panic("it wasn't saved")).chart())
+}
+
+test "a chart is saved, and the next run carries on with it" {
+  run_as_written()  // If the q were lost, the program would rightly keep running.
+  Stdin.after(1s, "pA\rpB\rj h q")
   expect main() == 0 and Terminal.mode is :normal
-  expect Stdout.out.contains("P1")
+  expect saved_chart() == "m1 B -> A"
+
+  Stdin.after(1s, "jbq")
+  expect main() == 0 and saved_chart() == "m1 B => A"
 }
 
-test "Ctrl-C isn't a success" {
+test "a change is saved without waiting for the end" {
   run_as_written()
-  Stdin.after(1s, "\x03")
-  expect main() == 130
+  put_chart("x A -> B")
+  Stdin.after(1s, "jb")
+  Stdin.after(3s, "q")
+  (code, meanwhile) = tasks.all(
+    () => main(),
+    () => {
+      _ = tasks.sleep(2s)
+      saved_chart()
+    },
+  )
+  expect code == 0 and meanwhile == "x A => B"
 }
 
-test "the terminal is put back after SIGTERM" {
+test "Ctrl-C isn't a success, and saves all but an unfinished drag" {
+  run_as_written()
+  put_chart("x A -> B")
+  Stdin.after(1s, "jbj l\x03")
+  expect main() == 130 and saved_chart() == "x A => B"
+}
+
+test "after SIGTERM, the chart is saved and the terminal is put back" {
   run_as_written()  // If the signal were lost, the program would rightly keep running.
+  put_chart("x A -> B")
+  Stdin.after(990ms, "jb")
   Signals.after(1s, :term)
   _ = main()
-  expect Terminal.mode is :normal and Signals.exit_signal == :term
+  expect Terminal.mode is :normal and Signals.exit_signal == :term and saved_chart() == "x A => B"
+}
+
+test "a chart that can't be saved is printed at the end" {
+  run_as_written()
+  Fs.free_bytes = 0
+  Stdin.after(1s, "pA\r")
+  Stdin.after(2s, "q")
+  expect main() == 1
+  expect Stdout.out.contains("Not saved") and Stdout.out.contains(`"name": "A"`)
+}
+
+test "a file that isn't a chart is left alone" {
+  run_as_written()
+  Fs.files["chart.json"] = copy "shopping list".bytes
+  expect main() == 1 and Fs.files["chart.json"] == "shopping list"
 }
 
 test "it says so if there's no terminal" {

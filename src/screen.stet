@@ -5,7 +5,13 @@ import ./drawing { Corner }
 
 pub type Cover = nothing | help | comparison(Comparison)
 
-pub data Screen { app: App, corner: Corner = Corner {}, cover: Cover = :nothing }
+pub data Screen {
+  app: App,
+  corner: Corner = Corner {},
+  cover: Cover = :nothing,
+  // This stays on the screen for as long as the chart can't be saved.
+  warning: Text = "",
+}
 
 // Covers the editor with the selected race's other ordering.
 pub fn Screen.compare(edit self) {

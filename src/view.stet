@@ -13,6 +13,10 @@ const findings_height = 6
 // This runs several times for each key, so it changes the app only inside a handler.
 pub fn show(edit screen: Screen) {
   ui.intercept_keys(event => keys.handle(edit screen, event))
+  if not screen.warning.is_empty() {
+    ui.label(screen.warning, style: Style { color: :red, bold: true })
+  }
+
   if edit screen.cover is :comparison(comparison) {
     comparison.show()
     status_line(screen.app, "Other arrivals keep their order where they can.")

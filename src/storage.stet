@@ -1,0 +1,59 @@
+// Keeps a chart in its file.
+import io
+import json
+import ./chart { Chart }
+
+// `ours` has all that the file may hold if nobody else has written it. There can be several, since
+// a save that fails may still have replaced the file.
+pub type Storage { saved: Frozen<Chart>, ours: List<List<u8>>, has_failed: Bool = false }
+
+pub type Problem = number_too_large | changed_elsewhere
+
+pub Problem is Shown {
+  fn text(self) -> LogLine {
+    match self {
+      :number_too_large => "a row or an id is over {largest_number}"
+      :changed_elsewhere => "another program has changed the file"
+    }
+  }
+}
+
+// Nobody draws this far. It leaves room for rows and ids to go on growing without overflow.
+const largest_number = 1_000_000_000
+
+// Returns none if there's no such file.
+pub fn Storage.open(path: Path) -> Storage? {
+  contents = io.read(path) catch io.Error { reason: :missing, .. } { return none }
+  drawn = json.decode_saved<Chart>(contents)
+  if drawn.messages.any(message => message.arrival_row > largest_number)
+      or drawn.processes.any(process => process.id > largest_number) {
+    fail Problem.number_too_large
+  }
+
+  Storage { saved: Frozen.of(drawn), ours: [contents] }
+}
+
+// For a file that isn't there yet. It's made once there's something to save.
+pub fn Storage.new() -> Storage { Storage { saved: Frozen.of(Chart.new()), ours: [] } }
+
+pub fn Storage.chart(self) -> read Chart { @saved.value }
+
+pub fn encode(drawn: Chart) -> Text { "{json.pretty(json.encode(drawn))}\n" }
+
+// After a save has failed, it isn't known what the file holds.
+pub fn Storage.holds(self, drawn: Chart) -> Bool { not @has_failed and drawn == @chart() }
+
+pub fn Storage.save(edit self, path: Path, drawn: Chart) {
+  contents = encode(drawn).into_bytes()
+  @ours.push_unique(contents)
+  @has_failed = true
+  io.update(path, found => {
+    if found is some(bytes) and not @ours.any(known => known == bytes) {
+      fail Problem.changed_elsewhere
+    }
+
+    contents
+  })
+
+  self = Storage { saved: Frozen.of(drawn), ours: [contents] }
+}

@@ -1,0 +1,58 @@
+import sim
+import system { FakeDisk }
+import tasks
+import ./sketches { Stroke, scribble, sketch }
+
+with Fs, Disk, FileInfo, FileControl = FakeDisk.new()
+
+fn reopened() -> Storage { Storage.open("chart.json") else panic("it's missing") }
+
+fn start_with(rows: Str) -> Storage {
+  var storage = Storage.new()
+  storage.save("chart.json", sketch(rows))
+  storage
+}
+
+test "a chart reads back as it was saved" (strokes: List<Stroke>) {
+  drawn = scribble(strokes, 10)
+  expect json.decode_saved<Chart>(encode(drawn)) == drawn
+}
+
+test "a file that breaks a chart's rules is refused" {
+  (from, to) = each(
+    (`"to": 1`, `"to": 0`),
+    (`"to": 1`, `"to": 7`),
+    (`"send_row": 0`, `"send_row": 5`),
+    (`"arrival_row": 0`, `"arrival_row": 1`),
+    (`"arrival_row": 1`, `"arrival_row": 72057594037927936`),
+    (`"name": "B"`, `"name": "A"`),
+    (`"name": "B"`, `"name": "\u001b[2J"`),
+    (`"messages"`, `"groceries"`),
+  )
+  Fs.files["chart.json"] = encode(sketch("x A -> B; y B -> A")).replace(from, to).into_bytes()
+  expect Storage.open("chart.json") fails _
+}
+
+test "of two editors that save at once, one is told, and the other's chart is kept" {
+  run_as_written()
+  shared_start = start_with("x A -> B")
+  charts = [sketch("y A -> B"), sketch("z A -> B")]
+  saved = tasks.map(charts, drawn => {
+    var storage = copy shared_start
+    storage.save("chart.json", drawn) catch Problem(_) { return false }
+    true
+  })
+
+  expect saved.count(is_saved => is_saved) == 1
+  expect reopened().chart() == charts[Int(saved[1])]
+}
+
+test "a failing disk leaves a whole chart, and doesn't stop a later save" {
+  var storage = start_with("x A -> B")
+  simulate(() => storage.save("chart.json", sketch("y A -> B")) catch _ {})
+  expect [sketch("x A -> B"), sketch("y A -> B")].has(reopened().chart())
+  expect not storage.holds(sketch("x A -> B")) or reopened().chart() == sketch("x A -> B")
+
+  storage.save("chart.json", sketch("z A -> B"))
+  expect reopened().chart() == sketch("z A -> B")
+}

@@ -1,4 +1,5 @@
 // A chart as a page of text, to paste into a message or a document.
+import io
 import ./drawing { legend }
 import ./sheet { Finding, Sheet }
 
@@ -16,4 +17,14 @@ pub fn page(sheet: Sheet, selected: Finding?) -> Text {
   }
 
   text
+}
+
+// Saves the page in the working folder, under the first name that's free, and returns that name.
+pub fn save(text: Str) -> Text {
+  var number = 0
+  loop {
+    number += 1
+    io.save_new("sketch-{number}.txt", text) catch io.Error { reason: :exists, .. } { continue }
+    return "sketch-{number}.txt"
+  }
 }

@@ -18,6 +18,7 @@ pub const help = [
   ("u  U", "undo, redo"),
   ("tab, n  N", "select the next finding, or the previous one"),
   ("v", "view the selected race the other way"),
+  ("e", "export as text, with the selected race the other way"),
   ("q", "quit"),
 ]
 

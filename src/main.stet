@@ -1,4 +1,4 @@
-// sketchbook [FILE]
+// sketchbook [FILE] [--print [--race N]]
 //
 // Edits a sequence chart on the terminal, and saves it in FILE as it changes.
 import cli
@@ -7,16 +7,20 @@ import screen_io { ScreenIo }
 import terminal
 import extra/term_ui as ui
 import ./app { App }
+import ./export
 import ./screen { Screen }
+import ./sheet { Finding, Sheet }
 import ./storage { Storage }
 import ./view
 
 // Draws a sequence chart, and finds the arrivals that could swap.
 data Options {
   file: cli.File?,  // where the chart is kept, by default chart.json
-}
+  print: Bool,      // print the chart and its findings, and don't edit it
+  race: Int?,       // also print this race the other way
+} where print or race is none, "--race needs --print"
 
-Options is cli.Cli { file as "FILE" }
+Options is cli.Cli { file as "FILE", race as "--race N" }
 
 // How long the program has to finish after a signal such as SIGTERM.
 const time_to_stop = 5s
@@ -39,6 +43,16 @@ fn autosave(path: Path, edit state: State) {
   }
 }
 
+fn export_on_request(edit app: App) {
+  if app.mode is :browsing and ui.is_pressed(:char('e')) {
+    name = export.save(export.page(app.sheet, app.finding())) catch e {
+      return app.tell("Not exported: {e}")
+    }
+
+    app.tell("Exported to {name}")
+  }
+}
+
 fn edit_chart(path: Path, take storage: Storage) -> ui.Ending {
   var state = State { screen: Screen { app: App.new(storage.chart()) }, storage }
   outcome = terminal.full_screen(time_to_stop, display => with ScreenIo = display.io() {
@@ -48,6 +62,7 @@ fn edit_chart(path: Path, take storage: Storage) -> ui.Ending {
       (edit draft, edit provider) => with ui.View = edit provider {
         view.show(edit draft.screen)
         autosave(path, edit draft)
+        export_on_request(edit draft.screen.app)
       },
     )
   }) catch e {
@@ -71,9 +86,27 @@ fn save_at_end(path: Path, edit state: State) {
   }
 }
 
+fn print_chart(sheet: Sheet, race_number: Int?) {
+  var selected: Finding? = none
+  if race_number is some(number) {
+    selected = sheet.race(number) else fail Failure { message: "there's no race {number}" }
+  }
+
+  io.write_stdout(export.page(sheet, selected)) catch e {
+    fail Failure { message: "output was lost: {e}" }
+  }
+}
+
 fn run(options: Options) -> u8 {
   path: Path = if options.file is some(file) { file.path() } else { "chart.json" }
   opened = Storage.open(path) catch e { fail Failure { message: "can't open the chart: {e}" } }
+  if options.print {
+    storage = opened
+      else fail Failure { message: "can't open the chart: {io.error(path, :missing)}" }
+    print_chart(Sheet.of(storage.chart()), options.race)
+    return 0
+  }
+
   match edit_chart(path, opened else Storage.new()) {
     :quit => 0
     :interrupted => 130  // as a shell reports Ctrl-C

@@ -81,3 +81,38 @@ test "it says so if there's no terminal" {
   Terminal.attached = false
   expect main() == 1 and Log.lines.any(line => line.contains("can't use the terminal"))
 }
+
+test "e exports the selected race, and never overwrites an earlier export" {
+  run_as_written()
+  put_chart("x A -> S; y B -> S; z C -> S")
+  Stdin.after(1s, "e\tve")
+  Stdin.after(2s, "q")
+  expect main() == 0 and Stdout.out.contains("Exported to sketch-2.txt")
+  expect io.read_text("sketch-1.txt").contains("Race 1, the other way: y reaches S before x")
+  expect io.read_text("sketch-2.txt").contains("Race 2, the other way: z reaches S before x")
+}
+
+test "an export that fails says so" {
+  run_as_written()
+  put_chart("x A -> S")
+  Fs.free_bytes = 0
+  Stdin.after(1s, "e")
+  Stdin.after(2s, "q")
+  expect main() == 0 and Stdout.out.contains("Not exported")
+}
+
+test "--print needs no terminal" {
+  run_as_written()
+  put_chart("x A -> S; y B -> S")
+  Terminal.attached = false
+  Env.arguments = ["--print", "--race", "1"]
+  expect main() == 0 and Stdout.out.contains("Race 1, the other way: y reaches S before x")
+}
+
+test "--print refuses a missing chart or race" {
+  run_as_written()
+  put_chart("x A -> S; y B -> S")
+  Env.arguments =
+    each(["--print", "--race", "2"], ["--print", "--race", "0"], ["--print", "other.json"])
+  expect main() == 1 and Stdout.out.is_empty()
+}

@@ -54,8 +54,15 @@ pub fn Sheet.finding(self, at: Size) -> Finding? {
   if @analysis.circles.get(at) is some(circle) { return :circle(circle) }
   past_circles = at - @analysis.circles.size
   if @analysis.overtakes.get(past_circles) is some(pair) { return :overtake(pair) }
-  race = past_circles - @analysis.overtakes.size
-  :race(race + 1, try @analysis.races.get(race))
+  @race(past_circles - @analysis.overtakes.size + 1)
+}
+
+pub fn Sheet.race(self, number: Int) -> Finding? {
+  if 1 <= number <= @analysis.races.size {
+    :race(number, @analysis.races[number - 1])
+  } else {
+    none
+  }
 }
 
 pub fn Sheet.summary(self) -> Text {

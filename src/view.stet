@@ -20,7 +20,7 @@ pub fn show(edit screen: Screen) {
   if edit screen.cover is :comparison(comparison) {
     comparison.show()
     status_line(screen.app, "Other arrivals keep their order where they can.")
-    hints("arrows scroll  tab next finding  v back  q quit")
+    hints("arrows scroll  tab next finding  e export  v back  q quit")
   } else {
     editor(edit screen)
   }
@@ -34,7 +34,8 @@ fn editor(edit screen: Screen) {
   findings_panel(edit screen.app)
   status_line(screen.app, about_cursor(screen.app))
   match screen.app.mode {
-    :browsing => hints("space drag  p process  b kind  tab finding  v swap  ? help  q quit")
+    :browsing =>
+      hints("space drag  p process  b kind  tab finding  v swap  e export  ? help  q quit")
     :dragging(_, _) => hints("arrows move  space drop  b blocking or queued  esc cancel")
     :naming(subject) => name_prompt(edit screen.app, subject)
   }

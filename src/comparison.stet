@@ -30,12 +30,29 @@ fn Pane.scroll(edit self, cells: Int, rows: Int) {
   @corner = @corner.map(corner => Corner { x: corner.x + cells, row: corner.row + rows })
 }
 
+// The panes go side by side if they're narrow enough, or else one above the other if they're short
+// enough. Otherwise only the other ordering is shown.
 pub fn Comparison.show(edit self) {
-  ui.with_size((columns, _) => ui.row(height: :fill, () => {
-    pane_width = max(@drawn.picture.layout.width, @swapped.picture.layout.width) + 2
-    if 2 * pane_width <= columns { @drawn.show() }
-    @swapped.show()
-  }))
+  ui.with_size((columns, rows) => {
+    (drawn, swapped) = (@drawn.size(), @swapped.size())
+    if 2 * max(drawn.0, swapped.0) <= columns {
+      ui.row(height: :fill, () => @show_both())
+    } else if 2 * max(drawn.1, swapped.1) <= rows {
+      @show_both()
+    } else {
+      @swapped.show()
+    }
+  })
+}
+
+fn Comparison.show_both(edit self) {
+  @drawn.show()
+  @swapped.show()
+}
+
+// The columns and rows that the pane needs, with its border.
+fn Pane.size(self) -> (Int, Int) {
+  (@picture.layout.width + 2, header_height + @picture.chart.height() + 2)
 }
 
 fn Pane.show(edit self) {

@@ -55,6 +55,8 @@ fn move_end(edit drawn: Chart, event: Event, kind: Kind, to: Spot) {
   }
 
   if takes_other { other = to.row }
+
+  // allow(slow-guard): it only looks through the processes.
   drawn.add_message(
     if is_send(event) {
       Message { ..message, kind, from: process, send_row: to.row, arrival_row: other }

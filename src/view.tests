@@ -122,6 +122,9 @@ test "v shows the other ordering, beside the drawn one if there's room" {
   expect desk.shows("As drawn") and desk.shows("y reaches S before x") and desk.shows("╰─►◆")
   desk.session.resize((60, 24))
   desk.type("")
+  expect desk.shows("As drawn") and desk.shows("╰─►◆")
+  desk.session.resize((60, 12))
+  desk.type("")
   expect not desk.shows("As drawn") and desk.shows("╰─►◆")
   desk.type("xv")
   expect written(desk.screen.app.chart()) == "x A -> S; y B -> S" and desk.shows("1 race")

@@ -1,7 +1,6 @@
 // Types into the built program, PROGRAM, on a terminal of its own, and checks what it draws.
-//
-// Keep this to starting, a key or two and quitting. Test whole screens with a ui.Session.
 import exec
+import io
 import net
 import settings
 import tasks
@@ -25,16 +24,24 @@ fn main() {
     input_permit: exec.any_input(),
   }
 
-  // To pass arguments, write "{program} ARG" in place of `program`.
   :started(child) = exec.start(program, options) else panic("it didn't start")
   terminal = Exec.stream(child, :input) else panic("it has no terminal")
   var screen = tui.Pane.new(80, 24, 0)
   wait_for(terminal, edit screen, "quit")
-  terminal.add("pclient\r".bytes)
-  wait_for(terminal, edit screen, "─┬─")
+  terminal.add("pA\rpS\rpB\rj h jh l ".bytes)
+  wait_for(terminal, edit screen, "Race 1 at S: m2 from A could arrive before m1 from B")
+  terminal.add("v".bytes)
+  wait_for(terminal, edit screen, "m2 reaches S before m1")
+  terminal.add("e".bytes)
+  wait_for(terminal, edit screen, "Exported to sketch-1.txt")
   terminal.add("q".bytes)
 
   // Read to the end, since it can't end while the terminal's buffer is full.
   while tasks.limit_waits(10s, () => terminal.next()) is not none {}
   if not exec.wait_for_end(child) is :exited(0) { panic("it didn't end cleanly") }
+  if not io.read_text("sketch-1.txt").contains("the other way") {
+    panic("the export is incomplete")
+  }
+
+  if not io.read_text("chart.json").contains("m2") { panic("the chart wasn't saved") }
 }

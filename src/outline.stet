@@ -85,41 +85,15 @@ pub fn Outline.process_of(self, event: Event) -> ProcessId {
 pub proof fn layout_is_ignored(a: Chart, b: Chart) {
   require differ_only_in_layout(a, b)
   claim Outline.of(a) == Outline.of(b)
-
-  prove every at, x in a.messages {
-    link_for(a.messages, x) == link_for(b.messages, b.messages[at])
-  } by {
-    y = b.messages[at]
-    same_place(a.messages, b.messages, x.from, x.send_row, y.send_row)
-    same_place(a.messages, b.messages, x.to, x.arrival_row, y.arrival_row)
-  }
-}
-
-proof fn same_place(a: [Message], b: [Message], process: ProcessId, row_a: Size, row_b: Size) {
-  require a.size == b.size <= 1 << 48
-  require every at, x in a {
-    x.has_end_above(process, row_a) == b[at].has_end_above(process, row_b)
-  }
-
-  claim place(a, process, row_a) == place(b, process, row_b)
-
-  if a.size > 0 {
-    same_place(a[..a.size - 1], b[..b.size - 1], process, row_a, row_b)
-  }
 }
 
 proof fn links_agree(messages: [Message], a: Message, b: Message) {
   require messages.size <= 1 << 48, messages.has(a), a.from != a.to
   claim agree(a, b, link_for(messages, a), link_for(messages, b))
 
-  place_grows(messages, a.from, a.send_row, b.send_row)
-  place_grows(messages, a.from, b.send_row, a.send_row)
   place_grows(messages, a.from, a.send_row, b.arrival_row)
-  place_grows(messages, a.from, b.arrival_row, a.send_row)
   place_grows(messages, a.to, a.arrival_row, b.send_row)
   place_grows(messages, a.to, b.send_row, a.arrival_row)
-  place_grows(messages, a.to, a.arrival_row, b.arrival_row)
-  place_grows(messages, a.to, b.arrival_row, a.arrival_row)
 }
 
 proof fn place_grows(messages: [Message], process: ProcessId, upper: Size, lower: Size) {

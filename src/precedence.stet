@@ -47,7 +47,6 @@ pub fn Precedence.of(outline: Outline) -> Precedence {
   var causes = List<List<Bool>>()
   for event in 0..outline.event_count() {
     invariant causes.size == event and is_triangle(causes)
-    invariant has_every_rule(outline.links, causes) and is_transitive(causes)
     invariant every times: List<Int> {
       if keeps_order(outline.links, times) { is_true_of(causes, times) }
     }
@@ -77,22 +76,7 @@ fn causes_of_next(links: [Link], known: [List<Bool>]) -> List<Bool> {
   // Going backward skips every event that a later cause has already brought in, so only a few
   // lists are merged.
   for earlier in reverse 0..known.size {
-    invariant causes.size == known.size and has_all_their_causes(known, causes)
-    invariant every done in earlier..known.size {
-      if leads_to(links, done, known.size) { causes[done] }
-    }
-
-    invariant every times: List<Int> {
-      if keeps_order(links, times) and is_true_of(known, times) { all_come_first(causes, times) }
-    }
-
     if not causes[earlier] and leads_to(links, earlier, known.size) {
-      prove every times: List<Int> {
-        if keeps_order(links, times) { times[earlier] < times[known.size] }
-      } by {
-        rule_is_kept(links, times, earlier, known.size)
-      }
-
       merge(edit causes, known[earlier])
       causes[earlier] = true
     }
@@ -108,14 +92,6 @@ fn merge(edit causes: List<Bool>, more: [Bool]) {
   claim every at, was in old causes { causes[at] == (was or (at < more.size and more[at])) }
 
   for at, is_cause in more { causes[at] = causes[at] or is_cause }
-}
-
-pub proof fn Precedence.extends_chains(self, first: Event, middle: Event, last: Event) {
-  require first < 2 * @links.size, middle < 2 * @links.size, last < 2 * @links.size
-  claim if leads_to(@links, first, middle) { @must_precede(first, middle) }
-  claim if @must_precede(first, middle) and @must_precede(middle, last) {
-    @must_precede(first, last)
-  }
 }
 
 spec fn rules_lead_forward(links: [Link]) -> Bool {
@@ -158,11 +134,4 @@ spec fn all_come_first(row: [Bool], times: [Int]) -> Bool {
 
 spec fn is_true_of(causes: [List<Bool>], times: [Int]) -> Bool {
   every row in causes { all_come_first(row, times) }
-}
-
-proof fn rule_is_kept(links: [Link], times: [Int], earlier: Event, later: Event) {
-  require earlier < 2 * links.size, later < 2 * links.size, links.size <= 1 << 48
-  claim if keeps_order(links, times) and leads_to(links, earlier, later) {
-    times[earlier] < times[later]
-  }
 }

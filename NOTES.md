@@ -22,3 +22,19 @@
 4. The alternative for a race has the same messages, swaps the two arrivals, and could really happen.
 5. A circle is reported exactly when the processes get stuck by following their lines as drawn.
 6. My chart isn't lost: what I drew is there when I come back, and a file that isn't mine is left alone.
+
+## Other rules
+- A message goes to another process, and arrives on its own row or a lower one. A row has the ends of
+  at most one message, so an arrow that's dropped on a used row makes room for itself.
+- An end that's dragged past the other end takes it along.
+- Only arrivals at the same process are called a race. Races are listed even if the chart has a circle.
+- Only circles that the processes get to are reported. One that's behind another shows up once the
+  first is mended. A process that's only waiting behind a circle isn't listed as part of it.
+- An alternative keeps each process's sends in their drawn order, and drops the blank rows. If the
+  chart can't run as drawn, it starts from a run in which every message arrives at once.
+- Process names are unique. Labels needn't be, and repeated ones are shown as ok#1, ok#2 and so on.
+- A new arrow is of the kind that was last chosen with `b`, and queued at first.
+- An export cuts a run of blank rows to three.
+- A file that isn't a valid chart, or has a row or an id over a billion, is refused and left alone.
+- If another program changes the file, it isn't overwritten. A chart that can't be saved gets a warning
+  on the screen, and is printed when the program ends.

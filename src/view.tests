@@ -206,3 +206,17 @@ test "nothing that a user does breaks the editor, and all of it can be undone" (
   desk.type("u".repeat(80))
   expect desk.screen.app.chart() == sketch(rows)
 }
+
+test "a key that can't act says why" {
+  expect after("x A -> B", "\t").shows("There are no races or circles.")
+  expect after("", "p\rj ").shows("A message needs two processes.")
+}
+
+test "a default label isn't one that's in use" {
+  expect chart_after("m2 A -> B", "jj l ") == "m2 A -> B; m3 A -> B"
+}
+
+test "a jumped queue is counted and marked" {
+  desk = after("x A -> B; y A -> B; x", "")
+  expect desk.shows("0 races, 0 circles, 1 jumped queue") and desk.shows("! Jumped queue at B")
+}

@@ -1,6 +1,7 @@
 // What's worth pointing out in a chart.
 import ./outline { Link, Outline, arrival_of }
 import ./precedence { Precedence }
+import ./rules { keeps_order }
 import ./walkthrough { Circle, walk_through }
 
 // Two messages to one process, by their positions. `first` is drawn arriving above `second`.
@@ -18,6 +19,7 @@ pub data Analysis {
 pub fn analyze(outline: Outline) -> Analysis {
   claim result.order == Precedence.of(outline)
   claim result.races == races(result.order)
+  claim result.overtakes == overtakes(outline.links)
 
   order = Precedence.of(outline)
   Analysis {
@@ -39,6 +41,10 @@ fn races(order: Precedence) -> List<Pair> {
     }
   }
 
+  // Each is listed once, with its arrivals in the order that's drawn.
+  claim is_in_order(result)
+  claim every pair in result { arrives_above(order.links, pair.first, pair.second) }
+
   pairs_where(order.links, (first, second) => {
     not order.must_precede(arrival_of(first), arrival_of(second))
       and not order.must_precede(arrival_of(second), arrival_of(first))
@@ -56,10 +62,53 @@ spec fn races_with(order: Precedence, a: Size, b: Size) -> Bool {
 }
 
 fn overtakes(links: [Link]) -> List<Pair> {
+  // Every jumped queue is listed once, and nothing else is.
+  claim is_in_order(result)
+  claim every pair in result { jumps_queue(links, pair.first, pair.second) }
+  claim every first in 0..links.size {
+    every second in 0..links.size {
+      if jumps_queue(links, first, second) { result.has(Pair { first, second }) }
+    }
+  }
+
+  // What's said to be impossible is: no run has those two arrivals as they're drawn.
+  claim every times: List<Int> {
+    every pair in result {
+      if keeps_order(links, times) { times[2 * pair.second + 1] < times[2 * pair.first + 1] }
+    }
+  }
+
   pairs_where(links, (first, second) => {
     (a, b) = (links[first], links[second])
     a.from == b.from and a.kind is :queued and b.kind is :queued and b.send_place < a.send_place
   })
+}
+
+// Whether message a is drawn arriving above b, though b went into the same queue first.
+spec fn jumps_queue(links: [Link], a: Size, b: Size) -> Bool {
+  arrives_above(links, a, b)
+    and links[a].kind is :queued
+    and links[b].kind is :queued
+    and links[a].from == links[b].from
+    and links[b].send_place < links[a].send_place
+}
+
+spec fn arrives_above(links: [Link], a: Size, b: Size) -> Bool {
+  a < links.size
+    and b < links.size
+    and links[a].to == links[b].to
+    and links[a].arrival_place < links[b].arrival_place
+}
+
+// The order is strict, so no pair is there twice.
+spec fn is_in_order(pairs: [Pair]) -> Bool {
+  every i, a in pairs {
+    every j, b in pairs {
+      if i < j {
+        a.first < b.first or (a.first == b.first and a.second < b.second)
+      }
+    }
+  }
 }
 
 fn pairs_where(links: [Link], is_wanted: fn(Size, Size) -> Bool) -> List<Pair> {

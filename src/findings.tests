@@ -55,6 +55,31 @@ test "two arrivals are flagged exactly if there's a run each way" (strokes: List
   }
 }
 
+test "a queue is jumped exactly where no run has two arrivals as they're drawn" (
+  strokes: List<Stroke>,
+) {
+  drawn = scribble(strokes, 7)
+  flagged = analyze(Outline.of(drawn)).overtakes
+  states = model.states_of(drawn.messages)
+  for first, a in drawn.messages {
+    for second, b in drawn.messages {
+      is_impossible = a.to == b.to
+        and a.arrival_row < b.arrival_row
+        and not model.can_come_first(states, 2 * first + 1, 2 * second + 1)
+      share_a_queue = a.from == b.from and a.kind is :queued and b.kind is :queued
+      expect flagged.count(pair => pair == Pair { first, second })
+        == Int(is_impossible and share_a_queue)
+    }
+  }
+}
+
+test "only messages in the same queue can jump it" {
+  expect found("x A -> S; y A -> T; x") == ""
+  expect found("x A -> S; y B -> S; x") == "race y x"
+  expect found("x A -> S; y A => S; x") == "race y x"
+  expect found("x A -> S; y A -> S; z A -> S; y; x") == "overtake y x, overtake z x, overtake z y"
+}
+
 test "space and the order of the columns change nothing" (strokes: List<Stroke>, rows: List<u8>) {
   var drawn = scribble(strokes, 12)
   before = found_in(drawn)

@@ -1,7 +1,7 @@
 // What's worth pointing out in a chart.
 import ./outline { Link, Outline, arrival_of }
-import ./precedence { Precedence }
-import ./rules { keeps_order }
+import ./precedence { Precedence, order_is_exact }
+import ./rules { is_forced, keeps_order }
 import ./walkthrough { Circle, walk_through }
 
 // Two messages to one process, by their positions. `first` is drawn arriving above `second`.
@@ -41,9 +41,20 @@ fn races(order: Precedence) -> List<Pair> {
     }
   }
 
-  // Each is listed once, with its arrivals in the order that's drawn.
+  // Each is listed once, in the order that's drawn, and there really is a run each way.
   claim is_in_order(result)
-  claim every pair in result { arrives_above(order.links, pair.first, pair.second) }
+  claim every pair in result { is_race(order.links, pair.first, pair.second) }
+  claim every first in 0..order.links.size {
+    every second in 0..order.links.size {
+      if is_race(order.links, first, second) { result.has(Pair { first, second }) }
+    }
+  }
+
+  prove every a in 0..2 * order.links.size {
+    every b in 0..2 * order.links.size { order.must_precede(a, b) == is_forced(order.links, a, b) }
+  } by {
+    order_is_exact(order, a, b)
+  }
 
   pairs_where(order.links, (first, second) => {
     not order.must_precede(arrival_of(first), arrival_of(second))
@@ -59,6 +70,13 @@ spec fn races_with(order: Precedence, a: Size, b: Size) -> Bool {
     and order.links[a].to == order.links[b].to
     and not order.must_precede(arrival_of(a), arrival_of(b))
     and not order.must_precede(arrival_of(b), arrival_of(a))
+}
+
+// Whether message a is drawn arriving above b, and each of them arrives first in some run.
+pub spec fn is_race(links: [Link], a: Size, b: Size) -> Bool {
+  arrives_above(links, a, b)
+    and not is_forced(links, 2 * a + 1, 2 * b + 1)
+    and not is_forced(links, 2 * b + 1, 2 * a + 1)
 }
 
 fn overtakes(links: [Link]) -> List<Pair> {

@@ -1,6 +1,6 @@
 // Which events must precede which.
 import ./outline { Event, Link, Outline, is_send, message_of }
-import ./rules { keeps_order }
+import ./rules { is_forced, is_possible, keeps_order }
 
 // Whether one rule by itself puts `earlier` before `later`. An arrival doesn't wait for what's
 // above it on its line, since the receiver doesn't choose when a message comes.
@@ -25,6 +25,10 @@ pub type Precedence { pub readonly links: List<Link>, causes: List<List<Bool>> }
   // No rule is missed, and nor is a chain of them.
   claim has_every_rule(@links, @causes) and is_transitive(@causes)
   claim rules_lead_forward(@links)
+  // Every cause comes first in every run.
+  claim every times: List<Int> {
+    if keeps_order(@links, times) { is_true_of(@causes, times) }
+  }
 
 pub fn Precedence.must_precede(self, earlier: Event, later: Event) -> Bool {
   earlier < later and @causes[later][earlier]
@@ -55,6 +59,52 @@ pub fn Precedence.of(outline: Outline) -> Precedence {
   }
 
   Precedence { links: outline.links, causes }
+}
+
+// One event is said to have to precede another exactly when it does in every run.
+pub proof fn order_is_exact(order: Precedence, a: Event, b: Event) {
+  require a < 2 * order.links.size, b < 2 * order.links.size
+  claim order.must_precede(a, b) == is_forced(order.links, a, b)
+
+  if not order.must_precede(a, b) {
+    times = hurried(order, b)
+    hurried_is_possible(order, b, times)
+    prove is_possible(order.links, times) and times[b] <= times[a]
+  }
+}
+
+// A run in which this event comes as early as it can.
+spec fn hurried(order: Precedence, event: Event) -> [Int] {
+  count = 2 * order.links.size
+  range_list(0, count)
+    .map(other => if is_needed(order, event, other) { other } else { other + count })
+}
+
+// A blocking send stays with its arrival, so that its sender is free to take other messages.
+spec fn is_needed(order: Precedence, event: Event, other: Int) -> Bool {
+  if not 0 <= other < 2 * order.links.size { return false }
+  if order.links[other / 2].kind is :blocking {
+    other / 2 == event / 2 or order.must_precede(2 * (other / 2) + 1, event)
+  } else {
+    other == event or order.must_precede(other, event)
+  }
+}
+
+proof fn hurried_is_possible(order: Precedence, event: Event, times: [Int]) {
+  require event < 2 * order.links.size, times == hurried(order, event)
+  claim is_possible(order.links, times)
+
+  prove every a in 0..times.size {
+    every b in 0..times.size {
+      if leads_to(order.links, a, b) and is_needed(order, event, b) { is_needed(order, event, a) }
+    }
+  }
+
+  prove every a in 0..times.size {
+    every b in 0..times.size {
+      if leads_to(order.links, a, b) { times[a] < times[b] }
+    }
+  }
 }
 
 // Returns the causes of the first event that `known` doesn't cover.

@@ -13,6 +13,13 @@ pub spec fn is_possible(links: [Link], times: [Int]) -> Bool {
     and nobody_takes_while_blocked(links, times)
 }
 
+// Whether event a comes before event b in every run.
+pub spec fn is_forced(links: [Link], a: Int, b: Int) -> Bool {
+  0 <= a < 2 * links.size and 0 <= b < 2 * links.size and every times: List<Int> {
+    if is_possible(links, times) { times[a] < times[b] }
+  }
+}
+
 pub spec fn keeps_order(links: [Link], times: [Int]) -> Bool {
   times.size == 2 * links.size and every i, a in links {
     every j, b in links {

@@ -11,7 +11,7 @@ pub data Alternative { chart: Chart, swapped: Pair }
 
 // `order` has to be this chart's.
 pub fn Alternative.of(drawn: Chart, order: Precedence, race: Pair) -> Alternative {
-  times = reorder(order, times_as_drawn(Outline.of(drawn)), race.second, race.first)
+  times = reorder(order, walk_through(Outline.of(drawn)).times, race.second, race.first)
   rows = rows_for(times)
   var redrawn = drawn.without_messages()
 
@@ -34,15 +34,6 @@ pub fn Alternative.of(drawn: Chart, order: Precedence, race: Pair) -> Alternativ
   }
 
   Alternative { chart: redrawn, swapped }
-}
-
-// This is empty if the chart gets stuck.
-fn times_as_drawn(outline: Outline) -> List<Int> {
-  happened = walk_through(outline).happened
-  if happened.size < outline.event_count() { return [] }
-  var times = List.filled(happened.size, 0)
-  for time, event in happened { times[event] = time }
-  times
 }
 
 // Each event gets the next row, except that an arrival straight after its send shares a row with

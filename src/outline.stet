@@ -25,6 +25,13 @@ pub type Outline { pub readonly links: List<Link> }
       }
     }
   }
+  // No two ends on one line have the same place.
+  claim every i, a in @links {
+    every j, b in @links {
+      (a.from != b.to or a.send_place != b.arrival_place)
+        and (i == j or a.to != b.to or a.arrival_place != b.arrival_place)
+    }
+  }
 
 fn place(messages: [Message], process: ProcessId, row: Int) -> Size {
   messages.count(message => message.has_end_above(process, row))
@@ -79,6 +86,11 @@ pub fn Outline.event_count(self) -> Size { 2 * @links.size }
 pub fn Outline.process_of(self, event: Event) -> ProcessId {
   link = @links[message_of(event)]
   if is_send(event) { link.from } else { link.to }
+}
+
+pub fn Outline.place_of(self, event: Event) -> Size {
+  link = @links[message_of(event)]
+  if is_send(event) { link.send_place } else { link.arrival_place }
 }
 
 // Since the findings come from the outline alone, layout can't change them.

@@ -49,3 +49,12 @@ test "the circles are those in which the model gets stuck" (strokes: List<Stroke
     expect expected.has(circle.stuck_at.map(event => Int(event)))
   }
 }
+
+test "the walk delivers the same messages as the model" (strokes: List<Stroke>) {
+  drawn = scribble(strokes, 12)
+  times = walk_through(Outline.of(drawn)).times
+  end = model.end_as_drawn(drawn.messages)
+  for at in 0..drawn.messages.size {
+    expect (times[2 * at + 1] != unreached) == model.has_happened(end, 2 * at + 1)
+  }
+}

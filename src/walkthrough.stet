@@ -1,6 +1,9 @@
 // Runs a chart as it's drawn, with each process following its own line from the top, and finds the
 // circles in which it gets stuck.
-import ./as_drawn { follows_lines, goes_furthest, release_of, unreached }
+import ./as_drawn {
+  circle_never_moves, follows_lines, goes_furthest, is_chain, is_circle, is_stuck_in, line_of,
+  never_arrives, release_of, unreached, waits_for,
+}
 import ./lines { Lines, is_next }
 import ./outline { Event, Link, Outline, is_send, message_of, send_of }
 
@@ -18,6 +21,17 @@ pub data Walkthrough { times: List<Int>, circles: List<Circle> }
 pub fn walk_through(outline: Outline) -> Walkthrough {
   // It's a real run, and no other order of the processes' steps would get any further.
   claim follows_lines(outline.links, result.times) and goes_furthest(outline.links, result.times)
+
+  // Each circle is one that this run ends in, and no run gets out of it.
+  claim every circle in result.circles { is_stuck_in(outline.links, result.times, circle.stuck_at) }
+  claim every circle in result.circles {
+    every event in circle.stuck_at { never_arrives(outline.links, event / 2) }
+  } by {
+    circle_never_moves(outline.links, circle.stuck_at)
+  }
+
+  // A chart with no circle runs to its end, and one with a circle doesn't.
+  claim result.circles.is_empty() == every time in result.times { time != unreached }
 
   lines = walk(outline)
   proof rest_is_furthest(outline.links, lines.times)
@@ -85,21 +99,100 @@ spec fn is_at_rest(links: [Link], times: [Int]) -> Bool {
 // Every stuck process waits for exactly one other, which is stuck too. So following the waits
 // always ends in a circle, though the process that it started from may only be waiting behind it.
 fn circles(lines: Lines) -> List<Circle> {
-  var found = List<Circle>(), seen = Set<Event>()
-  for start in lines.next_events() {
-    var path = List<Event>(), event = start
-    while not seen.has(event) {
-      seen.add(event)
-      path.push(event)
-      link = lines.outline.links[message_of(event)]
-      event = lines.next_of(if is_send(event) { link.to } else { link.from })
-        else panic("a process that's waited for has the other end of that message ahead of it")
-    }
+  proved require is_walk(lines.outline.links, lines.times)
+  proved require is_at_rest(lines.outline.links, lines.times)
 
-    if path.find(event) is some(at) { found.push(Circle { stuck_at: path[at..] }) }
+  claim terminates
+  claim every circle in result { is_loop(lines.outline.links, lines.times, circle.stuck_at) }
+  claim result.is_empty() == every time in lines.times { time != unreached }
+
+  var found = List<Circle>(), is_seen = List.filled(lines.times.size, false)
+  starts = lines.next_events()
+  prove every event, time in lines.times {
+    if time == unreached {
+      lines.next_of(line_of(lines.outline.links, event)) is some(next) and starts.has(next)
+    }
+  }
+
+  for done, start in starts {
+    invariant is_seen.size == lines.times.size
+    invariant every circle in found { is_loop(lines.outline.links, lines.times, circle.stuck_at) }
+    invariant found.is_empty() == (done == 0)
+    invariant done > 0 or every seen in is_seen { not seen }
+
+    (path, end) = follow_waits(lines, start, edit is_seen)
+    if path.find(end) is some(at) { found.push(Circle { stuck_at: path[at..] }) }
   }
 
   found
+}
+
+// Follows the waits until they come to an event that has been seen. Returns the events on the way,
+// and that one.
+fn follow_waits(lines: Lines, start: Event, edit is_seen: List<Bool>) -> (List<Event>, Event) {
+  proved require is_walk(lines.outline.links, lines.times)
+  proved require is_at_rest(lines.outline.links, lines.times)
+  proved require is_next(lines.outline.links, lines.times, start)
+    and is_seen.size == lines.times.size
+
+  claim terminates
+  claim is_path(lines.outline.links, lines.times, start, result.0, result.1)
+  claim marks_path(old is_seen, is_seen, result.0) and is_seen[result.1]
+
+  var path = List<Event>(), event = start
+  while not is_seen[event] {
+    invariant is_path(lines.outline.links, lines.times, start, path, event)
+    invariant marks_path(old is_seen, is_seen, path)
+    decreases is_seen.count(seen => not seen)
+
+    is_seen[event] = true
+    path.push(event)
+    event = awaited(lines, event)
+  }
+
+  (path, event)
+}
+
+// Returns where the process is stuck that has the other end of this event's message.
+fn awaited(lines: Lines, event: Event) -> Event {
+  proved require is_walk(lines.outline.links, lines.times)
+  proved require is_at_rest(lines.outline.links, lines.times)
+  proved require is_next(lines.outline.links, lines.times, event)
+
+  claim never panics
+  claim is_next(lines.outline.links, lines.times, result)
+  claim waits_for(lines.outline.links, event, result)
+
+  link = lines.outline.links[message_of(event)]
+  lines.next_of(if is_send(event) { link.to } else { link.from })
+    else panic("a process that's waited for has the other end of that message ahead of it")
+}
+
+// Whether these are the events at which some processes stand, and they form a circle.
+spec fn is_loop(links: [Link], times: [Int], events: [Event]) -> Bool {
+  is_circle(links, events) and every event in events { is_next(links, times, event) }
+}
+
+spec fn is_path(links: [Link], times: [Int], start: Event, path: [Event], end: Event) -> Bool {
+  is_next(links, times, end)
+    and (every event in path { is_next(links, times, event) })
+    and is_chain(links, path)
+    and if path.size == 0 {
+      end == start
+    } else {
+      path[0] == start and waits_for(links, path[path.size - 1], end)
+    }
+}
+
+spec fn marks_path(was_seen: [Bool], is_seen: [Bool], path: [Event]) -> Bool {
+  is_seen.size == was_seen.size
+    and (every event in path { event < was_seen.size and not was_seen[event] })
+    and (every event, seen in is_seen {
+      seen == (was_seen[event] or any step in path { step == event })
+    })
+    and every i, a in path {
+      every j, b in path { i == j or a != b }
+    }
 }
 
 proof fn rest_is_furthest(links: [Link], times: [Int]) {

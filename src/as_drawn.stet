@@ -115,7 +115,7 @@ pub proof fn circle_never_moves(links: [Link], events: [Event]) {
 }
 
 // Each of the circle's arrivals would have to come after the next one.
-proof fn none_is_first(links: [Link], events: [Event], times: [Int], until: Int) {
+pub proof fn none_is_first(links: [Link], events: [Event], times: [Int], until: Int) {
   require is_circle(links, events), follows_lines(links, times), 0 <= until <= unreached
   decreases until
   claim every event in events { event < times.size and times[2 * (event / 2) + 1] >= until }

@@ -2,7 +2,7 @@
 // circles in which it gets stuck.
 import ./as_drawn {
   circle_never_moves, follows_lines, goes_furthest, is_chain, is_circle, is_stuck_in, line_of,
-  never_arrives, release_of, unreached, waits_for,
+  never_arrives, none_is_first, place_of, release_of, unreached, waits_for,
 }
 import ./lines { Lines, is_next }
 import ./outline { Event, Link, Outline, is_send, message_of, send_of }
@@ -30,12 +30,50 @@ pub fn walk_through(outline: Outline) -> Walkthrough {
     circle_never_moves(outline.links, circle.stuck_at)
   }
 
+  // Every circle that any run gets stuck in is reported, and only once.
+  claim has_every_circle(outline.links, result.circles) and has_no_repeats(result.circles)
+
   // A chart with no circle runs to its end, and one with a circle doesn't.
   claim result.circles.is_empty() == every time in result.times { time != unreached }
 
   lines = walk(outline)
   proof rest_is_furthest(outline.links, lines.times)
-  Walkthrough { times: lines.times, circles: circles(lines) }
+  found = circles(lines)
+  prove every times: List<Int> {
+    every events: List<Event> {
+      if is_stuck_in(outline.links, times, events) { is_loop(outline.links, lines.times, events) }
+    }
+  } by {
+    stuck_at_rest(outline.links, lines.times, times, events)
+  }
+
+  Walkthrough { times: lines.times, circles: found }
+}
+
+pub spec fn has_every_circle(links: [Link], circles: [Circle]) -> Bool {
+  every times: List<Int> {
+    every events: List<Event> {
+      if is_stuck_in(links, times, events) { is_reported(circles, events) }
+    }
+  }
+}
+
+pub spec fn is_reported(circles: [Circle], events: [Event]) -> Bool {
+  any circle in circles { includes(circle.stuck_at, events) }
+}
+
+spec fn includes(all: [Event], part: [Event]) -> Bool {
+  every event in part { all.has(event) }
+}
+
+pub spec fn has_no_repeats(circles: [Circle]) -> Bool {
+  every i, a in circles {
+    every j, b in circles {
+      every k, x in a.stuck_at {
+        every l, y in b.stuck_at { x != y or (i == j and k == l) }
+      }
+    }
+  }
 }
 
 fn walk(outline: Outline) -> Lines {
@@ -105,6 +143,10 @@ fn circles(lines: Lines) -> List<Circle> {
   claim terminates
   claim every circle in result { is_loop(lines.outline.links, lines.times, circle.stuck_at) }
   claim result.is_empty() == every time in lines.times { time != unreached }
+  claim has_no_repeats(result)
+  claim every events: List<Event> {
+    if is_loop(lines.outline.links, lines.times, events) { is_reported(result, events) }
+  }
 
   var found = List<Circle>(), is_seen = List.filled(lines.times.size, false)
   starts = lines.next_events()
@@ -120,8 +162,45 @@ fn circles(lines: Lines) -> List<Circle> {
     invariant found.is_empty() == (done == 0)
     invariant done > 0 or every seen in is_seen { not seen }
 
+    invariant every at in 0..done { is_seen[starts[at]] }
+    invariant has_no_repeats(found)
+    invariant every circle in found {
+      every event in circle.stuck_at { is_seen[event] }
+    }
+
+    invariant every events: List<Event> {
+      every event in events {
+        if is_loop(lines.outline.links, lines.times, events) and is_seen[event] {
+          is_reported(found, events)
+        }
+      }
+    }
+
+    spec was_seen = is_seen
     (path, end) = follow_waits(lines, start, edit is_seen)
-    if path.find(end) is some(at) { found.push(Circle { stuck_at: path[at..] }) }
+    prove every events: List<Event> {
+      every at, event in path {
+        if is_loop(lines.outline.links, lines.times, events) and events.has(event) {
+          events.has(end)
+        }
+      }
+    } by {
+      stays_in_loop(lines.outline.links, lines.times, path + [end], at, events)
+    }
+
+    if path.find(end) is some(at) {
+      prove is_loop(lines.outline.links, lines.times, path[at..])
+      prove every events: List<Event> {
+        if is_loop(lines.outline.links, lines.times, events) and events.has(end) {
+          includes(path[at..], events)
+        }
+      } by {
+        loops_that_meet(lines.outline.links, lines.times, path[at..], events, end)
+      }
+
+      found.push(Circle { stuck_at: path[at..] })
+      prove found[found.size - 1].stuck_at == path[at..]
+    }
   }
 
   found
@@ -232,6 +311,56 @@ proof fn keeps_up(links: [Link], times: [Int], other: [Int], until: Int) {
         is_next(links, times, release_of(links, event))
           and is_ready(links, times, release_of(links, event))
       }
+    }
+  }
+}
+
+// A circle that some run is stuck in is where its processes come to rest.
+proof fn stuck_at_rest(links: [Link], rest: [Int], times: [Int], events: [Event]) {
+  require is_walk(links, rest), goes_furthest(links, rest), is_stuck_in(links, times, events)
+  require rest.size <= 1 << 48
+  claim is_loop(links, rest, events)
+
+  none_is_first(links, events, rest, unreached)
+  prove every at, event in events {
+    waits_for(links, event, events[if at + 1 < events.size { at + 1 } else { 0 }])
+  }
+}
+
+// A process waits for only one other, so waits that have entered a circle never leave it.
+proof fn stays_in_loop(links: [Link], times: [Int], chain: [Event], from: Int, events: [Event]) {
+  require has_distinct_places(links), is_loop(links, times, events)
+  require is_chain(links, chain), every event in chain { is_next(links, times, event) }
+  require 0 <= from < chain.size, events.has(chain[from])
+  decreases chain.size - from
+  claim every at in from..chain.size { events.has(chain[at]) }
+
+  if from + 1 < chain.size {
+    prove every at, event in events {
+      waits_for(links, event, events[if at + 1 < events.size { at + 1 } else { 0 }])
+    }
+
+    prove waits_for(links, chain[from], chain[from + 1])
+    stays_in_loop(links, times, chain, from + 1, events)
+  }
+}
+
+proof fn loops_that_meet(links: [Link], times: [Int], a: [Event], b: [Event], shared: Event) {
+  require has_distinct_places(links), is_loop(links, times, a), is_loop(links, times, b)
+  require a.has(shared), b.has(shared)
+  claim includes(a, b)
+
+  if b.find(shared) is some(at) {
+    stays_in_loop(links, times, b, at, a)
+    stays_in_loop(links, times, [b[b.size - 1], b[0]], 0, a)
+    stays_in_loop(links, times, b, 0, a)
+  }
+}
+
+spec fn has_distinct_places(links: [Link]) -> Bool {
+  every a in 0..2 * links.size {
+    every b in 0..2 * links.size {
+      a == b or line_of(links, a) != line_of(links, b) or place_of(links, a) != place_of(links, b)
     }
   }
 }

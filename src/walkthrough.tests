@@ -32,6 +32,11 @@ test "separate circles are all found" {
   expect circles_in("x A => B; y B => A; x; p C => D; q D => C; p") == "x! y!, p! q!"
 }
 
+test "a circle that's behind another shows once the first is mended" {
+  expect circles_in("x A => B; y B => A; x; p A => C; q C => A; p") == "x! y!"
+  expect circles_in("x A -> B; y B => A; x; p A => C; q C => A; p") == "p! q!"
+}
+
 test "a circle can pass through a process that's waiting for a message" {
   expect circles_in("x A => B; y A -> B; x") == "x! y?"
 }

@@ -1,8 +1,9 @@
 // What's worth pointing out in a chart.
+import ./as_drawn { follows_lines, is_above, is_stuck_in, release_of, unreached }
 import ./outline { Link, Outline, arrival_of }
-import ./precedence { Precedence, order_is_exact }
-import ./rules { is_forced, keeps_order }
-import ./walkthrough { Circle, walk_through }
+import ./precedence { Precedence, is_exact, order_is_exact }
+import ./rules { is_forced, is_possible, keeps_order }
+import ./walkthrough { Circle, has_every_circle, has_no_repeats, is_one_at_a_time, walk_through }
 
 // Two messages to one process, by their positions. `first` is drawn arriving above `second`.
 pub data Pair { first: Size, second: Size }
@@ -20,13 +21,61 @@ pub fn analyze(outline: Outline) -> Analysis {
   claim result.order == Precedence.of(outline)
   claim result.races == races(result.order)
   claim result.overtakes == overtakes(outline.links)
+  claim result.circles == walk_through(outline).circles
+  claim is_analysis_of(outline.links, result)
+
+  // If no mistake is reported, the chart can really happen with every line as it's drawn.
+  claim if result.circles.is_empty() and result.overtakes.is_empty() {
+    any times: List<Int> {
+      follows_lines(outline.links, times) and is_possible(outline.links, times)
+    }
+  }
 
   order = Precedence.of(outline)
-  Analysis {
-    order,
-    circles: walk_through(outline).circles,
-    overtakes: overtakes(outline.links),
-    races: races(order),
+  walk = walk_through(outline)
+  jumped = overtakes(outline.links)
+  proof order_is_exact(order)
+  prove if walk.circles.is_empty() and jumped.is_empty() {
+    is_possible(outline.links, walk.times)
+  } by {
+    whole_walk_is_possible(outline, walk.times)
+  }
+
+  Analysis { order, circles: walk.circles, overtakes: jumped, races: races(order) }
+}
+
+// What the findings have to be, in terms of the runs that the rules allow.
+pub spec fn is_analysis_of(links: [Link], analysis: Analysis) -> Bool {
+  analysis.order.links == links
+    and is_exact(analysis.order)
+    and are_the_races(links, analysis.races)
+    and are_the_overtakes(links, analysis.overtakes)
+    and are_the_circles(links, analysis.circles)
+}
+
+pub spec fn are_the_races(links: [Link], pairs: [Pair]) -> Bool {
+  is_in_order(pairs)
+    and (every pair in pairs { is_race(links, pair.first, pair.second) })
+    and every first in 0..links.size {
+      every second in 0..links.size {
+        if is_race(links, first, second) { pairs.has(Pair { first, second }) }
+      }
+    }
+}
+
+pub spec fn are_the_overtakes(links: [Link], pairs: [Pair]) -> Bool {
+  is_in_order(pairs)
+    and (every pair in pairs { jumps_queue(links, pair.first, pair.second) })
+    and every first in 0..links.size {
+      every second in 0..links.size {
+        if jumps_queue(links, first, second) { pairs.has(Pair { first, second }) }
+      }
+    }
+}
+
+pub spec fn are_the_circles(links: [Link], circles: [Circle]) -> Bool {
+  has_every_circle(links, circles) and has_no_repeats(circles) and every circle in circles {
+    any times: List<Int> { is_stuck_in(links, times, circle.stuck_at) }
   }
 }
 
@@ -42,20 +91,9 @@ fn races(order: Precedence) -> List<Pair> {
   }
 
   // Each is listed once, in the order that's drawn, and there really is a run each way.
-  claim is_in_order(result)
-  claim every pair in result { is_race(order.links, pair.first, pair.second) }
-  claim every first in 0..order.links.size {
-    every second in 0..order.links.size {
-      if is_race(order.links, first, second) { result.has(Pair { first, second }) }
-    }
-  }
+  claim are_the_races(order.links, result)
 
-  prove every a in 0..2 * order.links.size {
-    every b in 0..2 * order.links.size { order.must_precede(a, b) == is_forced(order.links, a, b) }
-  } by {
-    order_is_exact(order, a, b)
-  }
-
+  proof order_is_exact(order)
   pairs_where(order.links, (first, second) => {
     not order.must_precede(arrival_of(first), arrival_of(second))
       and not order.must_precede(arrival_of(second), arrival_of(first))
@@ -81,13 +119,7 @@ pub spec fn is_race(links: [Link], a: Size, b: Size) -> Bool {
 
 fn overtakes(links: [Link]) -> List<Pair> {
   // Every jumped queue is listed once, and nothing else is.
-  claim is_in_order(result)
-  claim every pair in result { jumps_queue(links, pair.first, pair.second) }
-  claim every first in 0..links.size {
-    every second in 0..links.size {
-      if jumps_queue(links, first, second) { result.has(Pair { first, second }) }
-    }
-  }
+  claim are_the_overtakes(links, result)
 
   // What's said to be impossible is: no run has those two arrivals as they're drawn.
   claim every times: List<Int> {
@@ -103,7 +135,7 @@ fn overtakes(links: [Link]) -> List<Pair> {
 }
 
 // Whether message a is drawn arriving above b, though b went into the same queue first.
-spec fn jumps_queue(links: [Link], a: Size, b: Size) -> Bool {
+pub spec fn jumps_queue(links: [Link], a: Size, b: Size) -> Bool {
   arrives_above(links, a, b)
     and links[a].kind is :queued
     and links[b].kind is :queued
@@ -130,6 +162,19 @@ spec fn is_in_order(pairs: [Pair]) -> Bool {
 }
 
 fn pairs_where(links: [Link], is_wanted: fn(Size, Size) -> Bool) -> List<Pair> {
+  claim is_in_order(result)
+  claim every pair in result {
+    arrives_above(links, pair.first, pair.second) and is_wanted(pair.first, pair.second)
+  }
+
+  claim every first in 0..links.size {
+    every second in 0..links.size {
+      if arrives_above(links, first, second) and is_wanted(first, second) {
+        result.has(Pair { first, second })
+      }
+    }
+  }
+
   var pairs = List<Pair>()
   for first, a in links {
     for second, b in links {
@@ -140,4 +185,24 @@ fn pairs_where(links: [Link], is_wanted: fn(Size, Size) -> Bool) -> List<Pair> {
   }
 
   pairs
+}
+
+proof fn whole_walk_is_possible(outline: Outline, times: [Int]) {
+  require follows_lines(outline.links, times), are_the_overtakes(outline.links, [])
+  require every time in times { time != unreached }
+  require is_one_at_a_time(times)
+  claim is_possible(outline.links, times)
+
+  spec links = outline.links
+  prove every i in 0..links.size {
+    every j in 0..links.size {
+      not jumps_queue(links, j, i)
+        and (if is_above(links, 2 * i, 2 * j) { times[release_of(links, 2 * i)] < times[2 * j] })
+        and (if is_above(links, 2 * i + 1, 2 * j) { times[2 * i + 1] < times[2 * j] })
+        and (if is_above(links, 2 * i, 2 * j + 1) {
+          times[release_of(links, 2 * i)] < times[2 * j + 1]
+        })
+        and (if is_above(links, 2 * i + 1, 2 * j + 1) { times[2 * i + 1] < times[2 * j + 1] })
+    }
+  }
 }

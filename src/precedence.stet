@@ -62,7 +62,23 @@ pub fn Precedence.of(outline: Outline) -> Precedence {
 }
 
 // One event is said to have to precede another exactly when it does in every run.
-pub proof fn order_is_exact(order: Precedence, a: Event, b: Event) {
+pub proof fn order_is_exact(order: Precedence) {
+  claim is_exact(order)
+
+  prove every a in 0..2 * order.links.size {
+    every b in 0..2 * order.links.size { order.must_precede(a, b) == is_forced(order.links, a, b) }
+  } by {
+    pair_is_exact(order, a, b)
+  }
+}
+
+pub spec fn is_exact(order: Precedence) -> Bool {
+  every a in 0..2 * order.links.size {
+    every b in 0..2 * order.links.size { order.must_precede(a, b) == is_forced(order.links, a, b) }
+  }
+}
+
+proof fn pair_is_exact(order: Precedence, a: Event, b: Event) {
   require a < 2 * order.links.size, b < 2 * order.links.size
   claim order.must_precede(a, b) == is_forced(order.links, a, b)
 

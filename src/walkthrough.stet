@@ -21,6 +21,7 @@ pub data Walkthrough { times: List<Int>, circles: List<Circle> }
 pub fn walk_through(outline: Outline) -> Walkthrough {
   // It's a real run, and no other order of the processes' steps would get any further.
   claim follows_lines(outline.links, result.times) and goes_furthest(outline.links, result.times)
+  claim is_one_at_a_time(result.times)
 
   // Each circle is one that this run ends in, and no run gets out of it.
   claim every circle in result.circles { is_stuck_in(outline.links, result.times, circle.stuck_at) }
@@ -117,15 +118,17 @@ spec fn is_ready(links: [Link], times: [Int], event: Int) -> Bool {
 
 // A run as drawn, one event at a time, in which each blocking message is taken as it's sent.
 spec fn is_walk(links: [Link], times: [Int]) -> Bool {
-  follows_lines(links, times)
-    and (every a, s in times {
-      every b, t in times { a == b or s != t or s == unreached }
-    })
-    and every m, link in links {
-      if link.kind is :blocking and times[2 * m] != unreached {
-        times[2 * m + 1] == times[2 * m] + 1 and times[2 * m + 1] != unreached
-      }
+  follows_lines(links, times) and is_one_at_a_time(times) and every m, link in links {
+    if link.kind is :blocking and times[2 * m] != unreached {
+      times[2 * m + 1] == times[2 * m] + 1 and times[2 * m + 1] != unreached
     }
+  }
+}
+
+pub spec fn is_one_at_a_time(times: [Int]) -> Bool {
+  every a, s in times {
+    every b, t in times { a == b or s != t or s == unreached }
+  }
 }
 
 spec fn is_at_rest(links: [Link], times: [Int]) -> Bool {

@@ -12,6 +12,7 @@ pub type Lines {
   remaining: Map<ProcessId, List<Event>>,
 }
   claim @times.size == 2 * @outline.links.size
+  claim @now == @times.count(time => time != unreached)
   claim every time in @times { 0 <= time < @now or time == unreached }
   claim every process, line in @remaining { climbs_line(@outline.links, process, line) }
   claim every _, line in @remaining {

@@ -102,6 +102,13 @@ test "the findings follow a drag as it happens" {
   expect desk.shows("0 races, 1 circle") and desk.shows("× Circle of blocked senders: A is blocked")
 }
 
+test "dragging a send above another process's changes no finding" {
+  desk = after("x A -> S; y B -> T; z C -> S; x; y", "jjll k ")
+  expect written(desk.screen.app.chart()) == "y B -> T; x A -> S; z C -> S; x; y"
+  expect desk.shows("1 race, 0 circles")
+  expect desk.shows("Race 1 at S: x from A could arrive before z from C")
+}
+
 test "Tab goes around the findings, and takes the cursor along" {
   rows = "x A -> S; y B -> S; z C -> S"
   expect after(rows, "\t\t").shows("Arrival of y")

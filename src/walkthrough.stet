@@ -19,6 +19,9 @@ pub fn Circle.is_all_senders(self) -> Bool { @stuck_at.all(event => is_send(even
 pub data Walkthrough { times: List<Int>, circles: List<Circle> }
 
 pub fn walk_through(outline: Outline) -> Walkthrough {
+  claim terminates
+  claim never panics
+
   // It's a real run, and no other order of the processes' steps would get any further.
   claim follows_lines(outline.links, result.times) and goes_furthest(outline.links, result.times)
   claim is_one_at_a_time(result.times)

@@ -1,0 +1,256 @@
+// Only the order down each line matters. Adding space, moving a column, or sliding an event past
+// those of other processes leaves every finding as it was. There's no code here.
+import ./as_drawn {
+  follows_lines, has_got_to, is_above, is_circle, is_stuck_in, release_of, waits_for,
+}
+import ./chart { Chart, Message }
+import ./findings { Analysis, Pair, analyze, are_the_circles, is_analysis_of, is_race, jumps_queue }
+import ./outline { Event, Link, Outline }
+import ./rules { is_forced, is_possible }
+import ./walkthrough { Circle, is_reported }
+
+// A chart lists its messages from the top of the page, so sliding a send can renumber them. Message
+// m of one chart is message `to[m]` of the other, and `back` leads the other way.
+pub data Matching { to: List<Size>, back: List<Size> }
+
+pub proof fn sliding_is_ignored(a: Chart, b: Chart, matching: Matching) {
+  require have_same_lines(a.messages, b.messages, matching)
+  claim if analyze(Outline.of(a)) returns before and analyze(Outline.of(b)) returns after {
+    have_same_findings(before, after, matching)
+  }
+
+  if analyze(Outline.of(a)) returns before and analyze(Outline.of(b)) returns after {
+    prove have_same_shape(before.order.links, after.order.links, matching)
+    findings_follow_shape(before, after, matching)
+  }
+}
+
+// Whether two charts have the same messages, with their ends in the same order down each line.
+pub spec fn have_same_lines(a: [Message], b: [Message], matching: Matching) -> Bool {
+  a.size == b.size and pairs_off(matching, a.size) and every i, p in a {
+    every j, q in a {
+      (x, y) = (b[matching.to[i]], b[matching.to[j]])
+      p.kind == x.kind
+        and p.from == x.from
+        and p.to == x.to
+        and q.has_end_above(p.from, p.send_row) == y.has_end_above(x.from, x.send_row)
+        and q.has_end_above(p.to, p.arrival_row) == y.has_end_above(x.to, x.arrival_row)
+    }
+  }
+}
+
+pub spec fn have_same_findings(a: Analysis, b: Analysis, matching: Matching) -> Bool {
+  count = a.order.links.size
+  count == b.order.links.size
+    and pairs_off(matching, count)
+    and (every x in 0..2 * count {
+      every y in 0..2 * count {
+        a.order.must_precede(x, y)
+          == b.order.must_precede(moved(matching.to, x), moved(matching.to, y))
+      }
+    })
+    and have_same_pairs(a.races, b.races, matching.to)
+    and have_same_pairs(a.overtakes, b.overtakes, matching.to)
+    and keeps_circles(a.circles, b.circles, matching.to)
+    and keeps_circles(b.circles, a.circles, matching.back)
+}
+
+spec fn pairs_off(matching: Matching, count: Int) -> Bool {
+  (to, back) = (matching.to, matching.back)
+  to.size == count and back.size == count and every m in 0..count {
+    to[m] < count and back[m] < count and back[to[m]] == m and to[back[m]] == m
+  }
+}
+
+// The same event's number in the other chart.
+spec fn moved(to: [Size], event: Int) -> Int {
+  if 0 <= event < 2 * to.size { 2 * to[event / 2] + event % 2 } else { event }
+}
+
+spec fn have_same_pairs(a: [Pair], b: [Pair], to: [Size]) -> Bool {
+  every first in 0..to.size {
+    every second in 0..to.size {
+      a.has(Pair { first, second }) == b.has(Pair { first: to[first], second: to[second] })
+    }
+  }
+}
+
+// Whether each circle of `a` lies within one of `b`, though it may be listed from another process.
+spec fn keeps_circles(a: [Circle], b: [Circle], to: [Size]) -> Bool {
+  every circle in a {
+    any other in b {
+      every event in circle.stuck_at {
+        any same in other.stuck_at { same == moved(to, event) }
+      }
+    }
+  }
+}
+
+spec fn have_same_shape(a: [Link], b: [Link], matching: Matching) -> Bool {
+  a.size == b.size and pairs_off(matching, a.size) and every i, p in a {
+    every j, q in a {
+      (x, y) = (b[matching.to[i]], b[matching.to[j]])
+      p.kind == x.kind
+        and p.from == x.from
+        and p.to == x.to
+        and (p.from != q.from or (p.send_place < q.send_place) == (x.send_place < y.send_place))
+        and (p.from != q.to or (p.send_place < q.arrival_place) == (x.send_place < y.arrival_place))
+        and (p.to != q.from or (p.arrival_place < q.send_place) == (x.arrival_place < y.send_place))
+        and (p.to != q.to
+          or (p.arrival_place < q.arrival_place) == (x.arrival_place < y.arrival_place))
+    }
+  }
+}
+
+spec fn reversed(matching: Matching) -> Matching {
+  Matching { to: matching.back, back: matching.to }
+}
+
+// The same run, with its events numbered as in the other chart.
+spec fn renumbered(times: [Int], matching: Matching) -> [Int] {
+  range_list(0, times.size).map(event => times.get(moved(matching.back, event)) else 0)
+}
+
+proof fn findings_follow_shape(a: Analysis, b: Analysis, matching: Matching) {
+  require have_same_shape(a.order.links, b.order.links, matching)
+  require is_analysis_of(a.order.links, a), is_analysis_of(b.order.links, b)
+  claim have_same_findings(a, b, matching)
+
+  spec here = a.order.links
+  spec there = b.order.links
+  shape_goes_both_ways(here, there, matching)
+  forced_carries_back(here, there, matching)
+  forced_carries_back(there, here, reversed(matching))
+  prove every x in 0..2 * here.size {
+    every y in 0..2 * here.size {
+      is_forced(here, x, y) == is_forced(there, moved(matching.to, x), moved(matching.to, y))
+    }
+  }
+
+  prove every i in 0..here.size {
+    every j in 0..here.size {
+      is_race(here, i, j) == is_race(there, matching.to[i], matching.to[j])
+        and jumps_queue(here, i, j) == jumps_queue(there, matching.to[i], matching.to[j])
+    }
+  }
+
+  circles_carry_over(here, there, matching, a.circles, b.circles)
+  circles_carry_over(there, here, reversed(matching), b.circles, a.circles)
+}
+
+proof fn shape_goes_both_ways(a: [Link], b: [Link], matching: Matching) {
+  require have_same_shape(a, b, matching)
+  claim have_same_shape(b, a, reversed(matching))
+}
+
+proof fn forced_carries_back(a: [Link], b: [Link], matching: Matching) {
+  require have_same_shape(a, b, matching)
+  claim every x in 0..2 * a.size {
+    every y in 0..2 * a.size {
+      if is_forced(b, moved(matching.to, x), moved(matching.to, y)) { is_forced(a, x, y) }
+    }
+  }
+
+  prove every times: List<Int> {
+    every x in 0..2 * a.size {
+      every y in 0..2 * a.size {
+        if is_possible(a, times) and is_forced(b, moved(matching.to, x), moved(matching.to, y)) {
+          times[x] < times[y]
+        }
+      }
+    }
+  } by {
+    run_carries_over(a, b, matching, times, renumbered(times, matching))
+  }
+}
+
+proof fn run_carries_over(a: [Link], b: [Link], matching: Matching, times: [Int], new: [Int]) {
+  require have_same_shape(a, b, matching),
+    times.size == 2 * a.size,
+    new == renumbered(times, matching)
+  claim new.size == times.size
+    and every event, time in times { new[moved(matching.to, event)] == time }
+  claim if is_possible(a, times) { is_possible(b, new) }
+  claim if follows_lines(a, times) { follows_lines(b, new) }
+
+  shape_goes_both_ways(a, b, matching)
+  events_match(b, a, reversed(matching))
+  prove every event, time in new { time == times[moved(matching.back, event)] }
+  prove every m, was in matching.back {
+    new[2 * m] == times[2 * was] and new[2 * m + 1] == times[2 * was + 1]
+  }
+}
+
+proof fn events_match(a: [Link], b: [Link], matching: Matching) {
+  require have_same_shape(a, b, matching)
+  claim every x in 0..2 * a.size {
+    y = moved(matching.to, x)
+    0 <= y < 2 * a.size
+      and moved(matching.back, y) == x
+      and release_of(b, y) == moved(matching.to, release_of(a, x))
+  }
+
+  claim every x in 0..2 * a.size {
+    every y in 0..2 * a.size {
+      is_above(a, x, y) == is_above(b, moved(matching.to, x), moved(matching.to, y))
+    }
+  }
+}
+
+proof fn circles_carry_over(
+  a: [Link],
+  b: [Link],
+  matching: Matching,
+  here: [Circle],
+  there: [Circle],
+) {
+  require have_same_shape(a, b, matching), are_the_circles(a, here), are_the_circles(b, there)
+  require a.size <= 1 << 48
+  claim keeps_circles(here, there, matching.to)
+
+  prove every circle in here {
+    every times: List<Int> {
+      if is_stuck_in(a, times, circle.stuck_at) {
+        any other in there {
+          every event in circle.stuck_at {
+            any same in other.stuck_at { same == moved(matching.to, event) }
+          }
+        }
+      }
+    }
+  } by {
+    spec events = circle.stuck_at.map(event => moved(matching.to, event))
+    stuck_carries_over(a, b, matching, times, circle.stuck_at, events)
+    prove is_reported(there, events)
+  }
+}
+
+proof fn stuck_carries_over(
+  a: [Link],
+  b: [Link],
+  matching: Matching,
+  times: [Int],
+  events: [Event],
+  new: [Event],
+) {
+  require have_same_shape(a, b, matching), is_stuck_in(a, times, events)
+  require new.size == events.size,
+    every at, event in events { new[at] == moved(matching.to, event) }
+  claim is_stuck_in(b, renumbered(times, matching), new)
+
+  run_carries_over(a, b, matching, times, renumbered(times, matching))
+  shape_goes_both_ways(a, b, matching)
+  events_match(a, b, matching)
+  events_match(b, a, reversed(matching))
+  prove every x in 0..2 * a.size {
+    every y in 0..2 * a.size {
+      if waits_for(a, x, y) { waits_for(b, moved(matching.to, x), moved(matching.to, y)) }
+    }
+  }
+
+  prove is_circle(b, new)
+  prove every event in events { event < 2 * a.size }
+  prove every event in events {
+    has_got_to(b, renumbered(times, matching), moved(matching.to, event))
+  }
+}

@@ -1,50 +1,188 @@
 // Draws a chart again, with one race going the other way.
-import ./chart { Chart, Message, Row }
+import ./chart { Chart, Message, Name, Row }
 import ./findings { Pair }
-import ./outline { Event, Outline, arrival_of, message_of, send_of }
+import ./outline { Event, Link, Outline, arrival_of, message_of, send_of }
 import ./precedence { Precedence }
 import ./reorder { reorder }
+import ./rules { is_possible }
 import ./walkthrough { walk_through }
 
 // `swapped` has the two messages' positions in the new chart, in the order that they now arrive.
 pub data Alternative { chart: Chart, swapped: Pair }
 
-// `order` has to be this chart's.
 pub fn Alternative.of(drawn: Chart, order: Precedence, race: Pair) -> Alternative {
+  proved require order.links == Outline.of(drawn).links
+
+  claim is_other_way(drawn, drawn.captions(), order.links, race, result)
+
   times = reorder(order, walk_through(Outline.of(drawn)).times, race.second, race.first)
   rows = rows_for(times)
-  var redrawn = drawn.without_messages()
 
   // Captions are numbered down the page, so they're fixed before the messages move.
-  for at, label in drawn.captions() {
+  captions = drawn.captions()
+  moved = List.filled_by(drawn.messages.size, at => Message {
+    ..drawn.messages[at],
+    label: captions[at],
+    send_row: rows[send_of(at)],
+    arrival_row: rows[arrival_of(at)],
+  })
+
+  prove every at, message in moved {
+    message.send_row == rows[2 * at] and message.arrival_row == rows[2 * at + 1]
+  }
+
+  prove every at in 0..moved.size { times[2 * at] < times[2 * at + 1] }
+  prove have_own_rows(moved)
+  proof page_keeps_run(order.links, times, rows, moved)
+
+  redrawn = with_messages(drawn, moved)
+  swapped = Pair {
+    first: redrawn.message_on(moved[race.second].send_row) else panic("it was just drawn"),
+    second: redrawn.message_on(moved[race.first].send_row) else panic("it was just drawn"),
+  }
+
+  prove is_redrawn_as(
+    drawn,
+    captions,
+    order.links,
+    race,
+    Alternative { chart: redrawn, swapped },
+    moved,
+  )
+  Alternative { chart: redrawn, swapped }
+}
+
+// Whether `other` shows the same processes and messages, in an order that could really happen, with
+// the race's second arrival above its first.
+pub spec fn is_other_way(
+  drawn: Chart,
+  captions: [Name],
+  links: [Link],
+  race: Pair,
+  other: Alternative,
+) -> Bool {
+  any moved: List<Message> { is_redrawn_as(drawn, captions, links, race, other, moved) }
+}
+
+// `moved` has the new chart's messages in the old one's order.
+spec fn is_redrawn_as(
+  drawn: Chart,
+  captions: [Name],
+  links: [Link],
+  race: Pair,
+  other: Alternative,
+  moved: [Message],
+) -> Bool {
+  other.chart.processes == drawn.processes
+    and are_the_same(other.chart.messages, moved)
+    and moved.size == drawn.messages.size
+    and moved.size == captions.size
+    and (every at, was in drawn.messages {
+      now = moved[at]
+      now.label == captions[at]
+        and now.kind == was.kind
+        and now.from == was.from
+        and now.to == was.to
+    })
+    and is_possible(links, down_the_page(moved))
+    and moved.get(race.second) is some(winner)
+    and moved.get(race.first) is some(loser)
+    and winner.arrival_row < loser.arrival_row
+    and other.chart.messages.get(other.swapped.first) == winner
+    and other.chart.messages.get(other.swapped.second) == loser
+}
+
+spec fn are_the_same(a: [Message], b: [Message]) -> Bool {
+  a.size == b.size
+    and (every message in a { b.has(message) })
+    and every message in b { a.has(message) }
+}
+
+// The time of each event, if the page is read from the top, and a level arrow from tail to head.
+spec fn down_the_page(messages: [Message]) -> [Int] {
+  range_list(0, 2 * messages.size).map(event => time_on_page(messages, event))
+}
+
+spec fn time_on_page(messages: [Message], event: Int) -> Int {
+  message = messages.get(event / 2) else return 0
+  if event % 2 == 0 { 2 * message.send_row } else { 2 * message.arrival_row + 1 }
+}
+
+// Returns a chart with the same processes, and these messages.
+fn with_messages(drawn: Chart, messages: [Message]) -> Chart {
+  proved require have_own_rows(messages)
+
+  claim result.processes == drawn.processes and are_the_same(result.messages, messages)
+
+  var redrawn = drawn.without_messages()
+  for at, message in messages {
+    invariant redrawn.processes == drawn.processes
+      and are_the_same(redrawn.messages, messages[..at])
+
     // allow(slow-guard): it only looks through the processes.
-    redrawn.add_message(Message {
-      ..drawn.messages[at],
-      label,
-      send_row: rows[send_of(at)],
-      arrival_row: rows[arrival_of(at)],
-    }) catch _ {
-      panic("a chart's messages join different processes")
+    redrawn.add_message(message) catch _ { panic("a chart's messages join different processes") }
+  }
+
+  redrawn
+}
+
+spec fn have_own_rows(messages: [Message]) -> Bool {
+  every i, a in messages {
+    every j, b in messages {
+      i == j or not (a.uses_row(b.send_row) or a.uses_row(b.arrival_row))
     }
   }
-
-  swapped = Pair {
-    first: redrawn.message_on(rows[send_of(race.second)]) else panic("it was just drawn"),
-    second: redrawn.message_on(rows[send_of(race.first)]) else panic("it was just drawn"),
-  }
-
-  Alternative { chart: redrawn, swapped }
 }
 
 // Each event gets the next row, except that an arrival straight after its send shares a row with
 // it.
 fn rows_for(times: [Int]) -> List<Row> {
+  claim keeps_times(times, result)
+
   events = List.filled_by(times.size, event => Event(event)).sorted_by(event => times[event])
   var rows = List.filled(times.size, Row(0)), row: Row = 0
   for at, event in events {
+    invariant rows.size == times.size
+    invariant at == 0 or rows[events[at - 1]] == row
+    invariant every j in 0..at {
+      every i in 0..j { is_no_lower(rows, events[i], events[j]) }
+    }
+
     if at > 0 and message_of(events[at - 1]) != message_of(event) { row += 1 }
     rows[event] = row
   }
 
   rows
+}
+
+spec fn keeps_times(times: [Int], rows: [Row]) -> Bool {
+  rows.size == times.size and every a, s in times {
+    every b, t in times {
+      if s < t { is_no_lower(rows, a, b) }
+    }
+  }
+}
+
+// Whether event a is above b, or is level with it and part of the same message.
+spec fn is_no_lower(rows: [Row], a: Int, b: Int) -> Bool {
+  0 <= a < rows.size
+    and 0 <= b < rows.size
+    and (rows[a] < rows[b] or (rows[a] == rows[b] and a / 2 == b / 2))
+}
+
+proof fn page_keeps_run(links: [Link], times: [Int], rows: [Row], moved: [Message]) {
+  require is_possible(links, times), keeps_times(times, rows), moved.size == links.size
+  require every at, message in moved {
+    message.send_row == rows[2 * at] and message.arrival_row == rows[2 * at + 1]
+  }
+
+  claim is_possible(links, down_the_page(moved))
+
+  spec page = down_the_page(moved)
+  prove every at in 0..links.size { times[2 * at] < times[2 * at + 1] }
+  prove page.size == times.size
+    and every event, time in page { time == 2 * rows[event] + event % 2 }
+  prove every a, s in times {
+    every b, t in times { (s < t) == (page[a] < page[b]) }
+  }
 }

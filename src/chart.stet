@@ -98,6 +98,8 @@ pub fn Chart.height(self) -> Int {
 
 // Returns each message's label, with a number after it if several messages have that label.
 pub fn Chart.captions(self) -> List<Name> {
+  claim result.size == @messages.size
+
   var totals = Map<Text, Int>(), so_far = Map<Text, Int>(), captions = List<Name>()
   for message in @messages { totals.increment(message.label) }
   for message in @messages {
@@ -188,6 +190,21 @@ pub fn Chart.add_message(edit self, take message: Message) {
   require message.send_row <= message.arrival_row
   require @processes.any(process => process.id == message.from)
   require @processes.any(process => process.id == message.to)
+
+  claim fails == (message.from == message.to)
+  claim @processes == old @processes
+
+  claim if succeeds {
+    @messages.size == (old @messages).size + 1 and @messages.has(message)
+  }
+
+  // If its rows are free, nothing else moves.
+  claim if every other in old @messages {
+    not other.uses_row(message.send_row) and not other.uses_row(message.arrival_row)
+  } {
+    every other in old @messages { @messages.has(other) }
+      and every kept in @messages { kept == message or (old @messages).has(kept) }
+  }
 
   if message.from == message.to { fail Refusal.same_process }
   if @message_on(message.send_row) is not none { @add_space(message.send_row) }

@@ -1,8 +1,8 @@
 // A chart together with its findings, marked on the drawing and put into words.
-import ./alternative { Alternative }
+import ./alternative { Alternative, is_other_way }
 import ./chart { Chart }
 import ./drawing { Mark, Picture }
-import ./findings { Analysis, Pair, analyze }
+import ./findings { Analysis, Pair, analyze, is_analysis_of }
 import ./outline { Event, Outline, arrival_of, is_send, message_of }
 import ./walkthrough { Circle }
 
@@ -25,6 +25,8 @@ pub fn Finding.events(self) -> List<Event> {
 }
 
 pub type Sheet { pub readonly picture: Picture, pub readonly analysis: Analysis }
+  // The analysis is of this very chart.
+  claim is_analysis_of(Outline.of(@picture.chart).links, @analysis)
 
 pub fn Sheet.of(take drawn: Chart) -> Sheet {
   analysis = analyze(Outline.of(drawn))
@@ -124,6 +126,15 @@ fn Sheet.with_sender(self, message: Size) -> Text { "{@caption(message)} from {@
 pub data Swap { title: Text, picture: Picture, pair: Pair }
 
 pub fn Sheet.swap(self, race: Pair) -> Swap {
+  // What's shown and exported is this chart, in an order that could happen, with the race swapped.
+  claim is_other_way(
+    @picture.chart,
+    @picture.chart.captions(),
+    Outline.of(@picture.chart).links,
+    race,
+    Alternative { chart: result.picture.chart, swapped: result.pair },
+  )
+
   other = Alternative.of(@picture.chart, @analysis.order, race)
   var picture = Picture.of(other.chart)
   mark_arrivals(edit picture, other.swapped)

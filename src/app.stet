@@ -63,6 +63,9 @@ pub fn App.select(edit self, position: Int) {
 fn App.version(self) -> Version { Version { chart: Frozen.of(@chart()), cursor: @cursor } }
 
 fn App.show(edit self, take drawn: Chart) {
+  // Keeping the old sheet to save time never leaves a stale one.
+  claim @chart() == drawn
+
   if drawn != @chart() { @sheet = Frozen.of(Sheet.of(drawn)) }
   if @selected >= @sheet.finding_count() { @selected = 0 }
   @cursor = Spot.nearest(@chart(), @cursor.column, @cursor.row)

@@ -25,6 +25,11 @@ pub data Picture { chart: Chart, layout: Layout, marks: List<Mark> }
 pub data Highlight { messages: List<Size> = [], color: Color = :usual }
 
 pub fn Picture.of(take drawn: Chart) -> Picture {
+  claim result.chart == drawn and result.marks.size == 2 * drawn.messages.size
+  claim every event, mark in result.marks {
+    mark == if event % 2 == 0 { :sent } else { :arrived }
+  }
+
   marks = List.filled_by(2 * drawn.messages.size, event => if is_send(event) {
     Mark.sent
   } else {

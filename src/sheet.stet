@@ -27,32 +27,112 @@ pub fn Finding.events(self) -> List<Event> {
 pub type Sheet { pub readonly picture: Picture, pub readonly analysis: Analysis }
   // The analysis is of this very chart.
   claim is_analysis_of(Outline.of(@picture.chart).links, @analysis)
+  // Each event is marked with the most serious finding that it's in, and with no other.
+  claim @picture.marks.size == 2 * @picture.chart.messages.size
+  claim every event, mark in @picture.marks { mark == mark_for(@analysis, event) }
 
 pub fn Sheet.of(take drawn: Chart) -> Sheet {
+  claim result.picture.chart == drawn
+
   analysis = analyze(Outline.of(drawn))
   var picture = Picture.of(drawn)
 
   // An event has room for one mark, so the more serious ones go on last.
-  for pair in analysis.races { mark_arrivals(edit picture, pair) }
-  for pair in analysis.overtakes { picture.marks[arrival_of(pair.first)] = :overtaking }
-  for circle in analysis.circles {
-    for event in circle.stuck_at { picture.marks[event] = :stuck }
-  }
-
+  mark_races(edit picture.marks, analysis.races)
+  mark_overtakes(edit picture.marks, analysis.overtakes)
+  mark_circles(edit picture.marks, analysis.circles)
   Sheet { picture, analysis }
 }
 
-fn mark_arrivals(edit picture: Picture, race: Pair) {
-  picture.marks[arrival_of(race.first)] = :racing
-  picture.marks[arrival_of(race.second)] = :racing
+spec fn mark_for(analysis: Analysis, event: Int) -> Mark {
+  if is_stuck(analysis.circles, event) { return :stuck }
+  if is_overtaking(analysis.overtakes, event) { return :overtaking }
+  race_mark_for(analysis.races, event)
+}
+
+spec fn race_mark_for(races: [Pair], event: Int) -> Mark {
+  if is_racing(races, event) { :racing } else if event % 2 == 0 { :sent } else { :arrived }
+}
+
+spec fn is_racing(races: [Pair], event: Int) -> Bool {
+  any race in races { event == 2 * race.first + 1 or event == 2 * race.second + 1 }
+}
+
+spec fn is_overtaking(overtakes: [Pair], event: Int) -> Bool {
+  any pair in overtakes { event == 2 * pair.first + 1 }
+}
+
+spec fn is_stuck(circles: [Circle], event: Int) -> Bool {
+  any circle in circles {
+    any stuck in circle.stuck_at { stuck == event }
+  }
+}
+
+fn mark_races(edit marks: [Mark], races: [Pair]) {
+  claim every event, was in old marks {
+    marks[event] == if is_racing(races, event) { :racing } else { was }
+  }
+
+  for done, race in races {
+    invariant every event, was in old marks {
+      marks[event] == if is_racing(races[..done], event) { :racing } else { was }
+    }
+
+    marks[arrival_of(race.first)] = :racing
+    marks[arrival_of(race.second)] = :racing
+  }
+}
+
+fn mark_overtakes(edit marks: [Mark], overtakes: [Pair]) {
+  claim every event, was in old marks {
+    marks[event] == if is_overtaking(overtakes, event) { :overtaking } else { was }
+  }
+
+  for pair in overtakes { marks[arrival_of(pair.first)] = :overtaking }
+}
+
+fn mark_circles(edit marks: [Mark], circles: [Circle]) {
+  claim every event, was in old marks {
+    marks[event] == if is_stuck(circles, event) { :stuck } else { was }
+  }
+
+  for done, circle in circles {
+    invariant every event, was in old marks {
+      marks[event] == if is_stuck(circles[..done], event) { :stuck } else { was }
+    }
+
+    for at, stuck in circle.stuck_at {
+      invariant every event, was in old marks {
+        is_marked = is_stuck(circles[..done], event)
+          or any i in 0..at { circle.stuck_at[i] == event }
+        marks[event] == if is_marked { :stuck } else { was }
+      }
+
+      marks[stuck] = :stuck
+    }
+  }
 }
 
 pub fn Sheet.finding_count(self) -> Size {
+  // The count is where the list ends.
+  claim every at: Size { (@finding(at) is not none) == (at < result) }
+
   @analysis.circles.size + @analysis.overtakes.size + @analysis.races.size
 }
 
 // The circles come first, then the jumped queues, and then the races.
 pub fn Sheet.finding(self, at: Size) -> Finding? {
+  // Every finding of the analysis has one position, and nothing else has any.
+  spec overtakes_from = @analysis.circles.size
+  spec races_from = overtakes_from + @analysis.overtakes.size
+  claim match result {
+    some(:circle(circle)) => @analysis.circles.get(at) == circle
+    some(:overtake(pair)) => @analysis.overtakes.get(at - overtakes_from) == pair
+    some(:race(number, pair)) =>
+      number == at - races_from + 1 and @analysis.races.get(number - 1) == pair
+    none => at >= races_from + @analysis.races.size
+  }
+
   if @analysis.circles.get(at) is some(circle) { return :circle(circle) }
   past_circles = at - @analysis.circles.size
   if @analysis.overtakes.get(past_circles) is some(pair) { return :overtake(pair) }
@@ -60,6 +140,12 @@ pub fn Sheet.finding(self, at: Size) -> Finding? {
 }
 
 pub fn Sheet.race(self, number: Int) -> Finding? {
+  claim if @analysis.races.get(number - 1) is some(pair) {
+    result == Finding.race(number, pair)
+  } else {
+    result is none
+  }
+
   if 1 <= number <= @analysis.races.size {
     :race(number, @analysis.races[number - 1])
   } else {
@@ -135,9 +221,12 @@ pub fn Sheet.swap(self, race: Pair) -> Swap {
     Alternative { chart: result.picture.chart, swapped: result.pair },
   )
 
+  claim result.picture.marks.size == 2 * result.picture.chart.messages.size
+  claim every event, mark in result.picture.marks { mark == race_mark_for([result.pair], event) }
+
   other = Alternative.of(@picture.chart, @analysis.order, race)
   var picture = Picture.of(other.chart)
-  mark_arrivals(edit picture, other.swapped)
+  mark_races(edit picture.marks, [other.swapped])
   title = "{@caption(race.second)} reaches {@receiver(race.first)} before {@caption(race.first)}"
   Swap { title, picture, pair: other.swapped }
 }

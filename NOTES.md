@@ -33,6 +33,7 @@
 - An alternative keeps each process's sends in their drawn order, and drops the blank rows. If the
   chart can't run as drawn, it starts from a run in which every message arrives at once.
 - Process names are unique. Labels needn't be, and repeated ones are shown as ok#1, ok#2 and so on.
+  A number is skipped if it would give another message's label.
 - A new arrow is of the kind that was last chosen with `b`, and queued at first.
 - An export cuts a run of blank rows to three.
 - A file that isn't a valid chart, or has a row or an id over a billion, is refused and left alone.

@@ -100,14 +100,19 @@ pub fn Chart.height(self) -> Int {
 pub fn Chart.captions(self) -> List<Name> {
   claim result.size == @messages.size
 
-  var totals = Map<Text, Int>(), so_far = Map<Text, Int>(), captions = List<Name>()
+  var totals = Map<Text, Int>(), numbers = Map<Text, Int>(), captions = List<Name>()
   for message in @messages { totals.increment(message.label) }
   for message in @messages {
-    so_far.increment(message.label)
-    is_repeated = totals[message.label] > 1
-    captions.push(
-      if is_repeated { "{message.label}#{so_far[message.label]}" } else { message.label }
-    )
+    var caption = copy message.label
+    if totals[message.label] > 1 {
+      // The user may have typed a label such as ok#1, which this one mustn't be taken for.
+      while totals.has(caption) {
+        numbers.increment(message.label)
+        caption = "{message.label}#{numbers[message.label]}"
+      }
+    }
+
+    captions.push(caption)
   }
 
   captions

@@ -62,3 +62,13 @@ test "messages stay in order, and never share a row" (strokes: List<Stroke>) {
 test "messages with the same label are told apart" {
   expect sketch("ok A -> B; go B -> A; ok A -> B").captions() == ["ok#1", "go", "ok#2"]
 }
+
+test "a number is skipped if it would give a caption that's another message's label" {
+  expect sketch("ok A -> B; ok A -> B; ok#1 A -> B").captions() == ["ok#2", "ok#3", "ok#1"]
+}
+
+test "no two messages ever have the same caption" {
+  labels = ["a", "a#1", "a#2", "a#1#1"]
+  rows = List.filled_by(5, _ => "{labels[each(0..4)]} A -> B")
+  expect Set.of(sketch(rows.join("; ")).captions()).size == 5
+}

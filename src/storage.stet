@@ -21,15 +21,18 @@ pub Problem is Shown {
 // Nobody draws this far. It leaves room for rows and ids to go on growing without overflow.
 const largest_number = 1_000_000_000
 
-// Returns none if there's no such file.
-pub fn Storage.open(path: Path) -> Storage? {
-  contents = io.read(path) catch io.Error { reason: :missing, .. } { return none }
-  drawn = json.decode_saved<Chart>(contents)
+fn check_numbers(drawn: Chart) {
   if drawn.messages.any(message => message.arrival_row > largest_number)
       or drawn.processes.any(process => process.id > largest_number) {
     fail Problem.number_too_large
   }
+}
 
+// Returns none if there's no such file.
+pub fn Storage.open(path: Path) -> Storage? {
+  contents = io.read(path) catch io.Error { reason: :missing, .. } { return none }
+  drawn = json.decode_saved<Chart>(contents)
+  check_numbers(drawn)
   Storage { saved: Frozen.of(drawn), ours: [contents] }
 }
 
@@ -44,6 +47,10 @@ pub fn encode(drawn: Chart) -> Text { "{json.pretty(json.encode(drawn))}\n" }
 pub fn Storage.holds(self, drawn: Chart) -> Bool { not @has_failed and drawn == @chart() }
 
 pub fn Storage.save(edit self, path: Path, drawn: Chart) {
+  // A chart isn't written if its numbers would stop it from being opened again.
+  claim before io.update { check_numbers(drawn) returned _ }
+
+  check_numbers(drawn)
   contents = encode(drawn).into_bytes()
   @ours.push_unique(contents)
   @has_failed = true

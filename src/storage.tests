@@ -56,3 +56,15 @@ test "a failing disk leaves a whole chart, and doesn't stop a later save" {
   storage.save("chart.json", sketch("z A -> B"))
   expect reopened().chart() == sketch("z A -> B")
 }
+
+test "a chart that couldn't be opened again isn't saved over one that can" {
+  (from, to) = each((`"arrival_row": 0`, `"arrival_row": 1000000000`), (`: 1,`, `: 1000000000,`))
+  Fs.files["chart.json"] = encode(sketch("x A -> B")).replace(from, to).into_bytes()
+  var storage = reopened()
+  before = copy storage.chart()
+  var drawn = copy before
+  drawn.add_space(0)
+  drawn.add_process(0, "C")
+  expect storage.save("chart.json", drawn) fails :number_too_large
+  expect reopened().chart() == before and not storage.holds(drawn)
+}

@@ -21,6 +21,9 @@ pub fn page(sheet: Sheet, selected: Finding?) -> Text {
 
 // Saves the page in the working folder, under the first name that's free, and returns that name.
 pub fn save(text: Str) -> Text {
+  // No file that's already there is replaced.
+  claim never uses files except [io.save_new]
+
   var number = 0
   loop {
     number += 1

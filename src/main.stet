@@ -13,6 +13,9 @@ import ./sheet { Finding, Sheet }
 import ./storage { Storage }
 import ./view
 
+// A file is only ever written by saving the chart, or by exporting it.
+claim never uses files except [files.read, Storage.save, export.save]
+
 // Draws a sequence chart, and finds the arrivals that could swap.
 data Options {
   file: cli.File?,  // where the chart is kept, by default chart.json

@@ -47,6 +47,8 @@ pub fn encode(drawn: Chart) -> Text { "{json.pretty(json.encode(drawn))}\n" }
 pub fn Storage.holds(self, drawn: Chart) -> Bool { not @has_failed and drawn == @chart() }
 
 pub fn Storage.save(edit self, path: Path, drawn: Chart) {
+  claim never uses files except [io.update]
+
   // A chart isn't written if its numbers would stop it from being opened again.
   claim before io.update { check_numbers(drawn) returned _ }
 

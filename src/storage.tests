@@ -68,3 +68,17 @@ test "a chart that couldn't be opened again isn't saved over one that can" {
   expect storage.save("chart.json", drawn) fails :number_too_large
   expect reopened().chart() == before and not storage.holds(drawn)
 }
+
+test "a crash or a power cut leaves a whole chart, and keeps one that was saved" {
+  _ = start_with("x A -> B")
+  was_saved = simulate(() => sim.with_crashes(() => {
+    var storage =
+      (Storage.open("chart.json") catch io.Error(_) { return false }) else panic("it's missing")
+    storage.save("chart.json", sketch("y A -> B")) catch io.Error(_) { return false }
+    true
+  }))
+
+  Disk.restart(Sim.below(9))
+  found = copy reopened().chart()
+  expect found == sketch("y A -> B") or (not was_saved and found == sketch("x A -> B"))
+}

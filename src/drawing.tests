@@ -46,3 +46,25 @@ test "arrows never go down the same lane at once" (strokes: List<Stroke>) {
     }
   }
 }
+
+test "each event's mark is painted on its own row, under its process's name" (
+  strokes: List<Stroke>,
+  marks: List<Mark>,
+  moves: List<u8>,
+) {
+  var drawn = scribble(strokes, 10)
+  for choice in moves.first_items(4) { drawn.move_column(choice % 4, choice / 4 % 4) }
+  var picture = Picture.of(drawn)
+  for event, mark in marks.first_items(picture.marks.size) { picture.marks[event] = mark }
+  var frame = Frame.new((picture.layout.width, drawn.height()))
+  picture.paint_rows(edit frame, Corner {}, Highlight {})
+  rows = frame.text().lines().map(line => line.char_list())
+
+  // A scribble's process n has the nth letter.
+  names = picture.text().lines()[0].char_list()
+  xs = "ABCD".char_list().map(name => names.find(name) else panic("{name} isn't shown"))
+  for at, message in drawn.messages {
+    expect "{rows[message.send_row][xs[message.from]]}" == picture.marks[2 * at].glyph
+    expect "{rows[message.arrival_row][xs[message.to]]}" == picture.marks[2 * at + 1].glyph
+  }
+}

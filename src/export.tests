@@ -1,5 +1,6 @@
 import ./chart { Chart }
-import ./sketches { sketch }
+import ./model
+import ./sketches { Stroke, scribble, sketch }
 
 test "a page has the chart, its findings and the selected race the other way" {
   sheet = Sheet.of(sketch("x A -> S; y B => S"))
@@ -31,4 +32,47 @@ test "a circle has no other ordering" {
 
 test "an empty chart can be exported" {
   expect page(Sheet.of(Chart.new()), none).ends_with("Findings: 0 races, 0 circles\n")
+}
+
+// What the page should say, going by the model. A scribble's process n has the nth letter.
+fn expected_pairs(drawn: Chart) -> List<Text> {
+  names = ["A", "B", "C", "D"]
+  states = model.states_of(drawn.messages)
+  var jumps = List<Text>(), races = List<Text>()
+  for i, a in drawn.messages {
+    for j, b in drawn.messages {
+      if a.to != b.to or a.arrival_row >= b.arrival_row { continue }
+      (upper, lower) = ("{a.label} from {names[a.from]}", "{b.label} from {names[b.from]}")
+      if not model.can_come_first(states, 2 * j + 1, 2 * i + 1) { continue }
+      if model.can_come_first(states, 2 * i + 1, 2 * j + 1) {
+        races.push("◆ Race {races.size + 1} at {names[a.to]}: {lower} could arrive before {upper}")
+      } else if a.from == b.from and a.kind is :queued and b.kind is :queued {
+        jumps.push(
+          "! Jumped queue at {names[a.to]}: {upper} can't arrive before {b.label},"
+            + " which was queued first"
+        )
+      }
+    }
+  }
+
+  jumps + races
+}
+
+fn listed_findings(drawn: Chart) -> List<Text> {
+  (_, findings) = page(Sheet.of(drawn), none).cut_text("Findings: ")
+  (findings else panic("the page has no findings")).lines()[1..].map(line => "{line}")
+}
+
+test "a page words the model's races and jumped queues, whatever the layout" (
+  strokes: List<Stroke>,
+  moves: List<u8>,
+) {
+  var drawn = scribble(strokes, 7)
+  listed = listed_findings(drawn)
+  expect listed.filter(line => not line.starts_with("× Circle")) == expected_pairs(drawn)
+  for choice in moves.first_items(4) {
+    drawn.add_space(choice % 20)
+    drawn.move_column(choice % 4, choice / 4 % 4)
+    expect listed_findings(drawn) == listed
+  }
 }

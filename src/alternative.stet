@@ -142,7 +142,6 @@ fn rows_for(times: [Int]) -> List<Row> {
   events = List.filled_by(times.size, event => Event(event)).sorted_by(event => times[event])
   var rows = List.filled(times.size, Row(0)), row: Row = 0
   for at, event in events {
-    invariant rows.size == times.size
     invariant at == 0 or rows[events[at - 1]] == row
     invariant every j in 0..at {
       every i in 0..j { is_no_lower(rows, events[i], events[j]) }
@@ -179,9 +178,6 @@ proof fn page_keeps_run(links: [Link], times: [Int], rows: [Row], moved: [Messag
   claim is_possible(links, down_the_page(moved))
 
   spec page = down_the_page(moved)
-  prove every at in 0..links.size { times[2 * at] < times[2 * at + 1] }
-  prove page.size == times.size
-    and every event, time in page { time == 2 * rows[event] + event % 2 }
   prove every a, s in times {
     every b, t in times { (s < t) == (page[a] < page[b]) }
   }

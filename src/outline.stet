@@ -103,8 +103,6 @@ proof fn links_agree(messages: [Message], a: Message, b: Message) {
   require messages.size <= 1 << 48, messages.has(a), a.from != a.to
   claim agree(a, b, link_for(messages, a), link_for(messages, b))
 
-  place_grows(messages, a.from, a.send_row, b.arrival_row)
-  place_grows(messages, a.to, a.arrival_row, b.send_row)
   place_grows(messages, a.to, b.send_row, a.arrival_row)
 }
 

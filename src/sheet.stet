@@ -73,11 +73,7 @@ fn mark_races(edit marks: [Mark], races: [Pair]) {
     marks[event] == if is_racing(races, event) { :racing } else { was }
   }
 
-  for done, race in races {
-    invariant every event, was in old marks {
-      marks[event] == if is_racing(races[..done], event) { :racing } else { was }
-    }
-
+  for race in races {
     marks[arrival_of(race.first)] = :racing
     marks[arrival_of(race.second)] = :racing
   }
@@ -97,10 +93,6 @@ fn mark_circles(edit marks: [Mark], circles: [Circle]) {
   }
 
   for done, circle in circles {
-    invariant every event, was in old marks {
-      marks[event] == if is_stuck(circles[..done], event) { :stuck } else { was }
-    }
-
     for at, stuck in circle.stuck_at {
       invariant every event, was in old marks {
         is_marked = is_stuck(circles[..done], event)

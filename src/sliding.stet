@@ -118,7 +118,6 @@ proof fn findings_follow_shape(a: Analysis, b: Analysis, matching: Matching) {
 
   spec here = a.order.links
   spec there = b.order.links
-  shape_goes_both_ways(here, there, matching)
   forced_carries_back(here, there, matching)
   forced_carries_back(there, here, reversed(matching))
   prove every x in 0..2 * here.size {
@@ -136,11 +135,6 @@ proof fn findings_follow_shape(a: Analysis, b: Analysis, matching: Matching) {
 
   circles_carry_over(here, there, matching, a.circles, b.circles)
   circles_carry_over(there, here, reversed(matching), b.circles, a.circles)
-}
-
-proof fn shape_goes_both_ways(a: [Link], b: [Link], matching: Matching) {
-  require have_same_shape(a, b, matching)
-  claim have_same_shape(b, a, reversed(matching))
 }
 
 proof fn forced_carries_back(a: [Link], b: [Link], matching: Matching) {
@@ -173,7 +167,6 @@ proof fn run_carries_over(a: [Link], b: [Link], matching: Matching, times: [Int]
   claim if is_possible(a, times) { is_possible(b, new) }
   claim if follows_lines(a, times) { follows_lines(b, new) }
 
-  shape_goes_both_ways(a, b, matching)
   events_match(b, a, reversed(matching))
   prove every event, time in new { time == times[moved(matching.back, event)] }
   prove every m, was in matching.back {
@@ -239,7 +232,6 @@ proof fn stuck_carries_over(
   claim is_stuck_in(b, renumbered(times, matching), new)
 
   run_carries_over(a, b, matching, times, renumbered(times, matching))
-  shape_goes_both_ways(a, b, matching)
   events_match(a, b, matching)
   events_match(b, a, reversed(matching))
   prove every x in 0..2 * a.size {

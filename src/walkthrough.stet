@@ -226,8 +226,6 @@ fn follow_waits(lines: Lines, start: Event, edit is_seen: List<Bool>) -> (List<E
 
   var path = List<Event>(), event = start
   while not is_seen[event] {
-    invariant is_path(lines.outline.links, lines.times, start, path, event)
-    invariant marks_path(old is_seen, is_seen, path)
     decreases is_seen.count(seen => not seen)
 
     is_seen[event] = true
@@ -304,21 +302,7 @@ proof fn keeps_up(links: [Link], times: [Int], other: [Int], until: Int) {
     if other[release_of(links, event)] < until { times[event] != unreached }
   }
 
-  if until > 0 {
-    keeps_up(links, times, other, until - 1)
-    prove every event in 0..times.size {
-      if other[release_of(links, event)] < until and times[event] == unreached {
-        is_next(links, times, event)
-      }
-    }
-
-    prove every event in 0..times.size {
-      if other[release_of(links, event)] < until and times[event] == unreached {
-        is_next(links, times, release_of(links, event))
-          and is_ready(links, times, release_of(links, event))
-      }
-    }
-  }
+  if until > 0 { keeps_up(links, times, other, until - 1) }
 }
 
 // A circle that some run is stuck in is where its processes come to rest.
@@ -328,9 +312,6 @@ proof fn stuck_at_rest(links: [Link], rest: [Int], times: [Int], events: [Event]
   claim is_loop(links, rest, events)
 
   none_is_first(links, events, rest, unreached)
-  prove every at, event in events {
-    waits_for(links, event, events[if at + 1 < events.size { at + 1 } else { 0 }])
-  }
 }
 
 // A process waits for only one other, so waits that have entered a circle never leave it.
@@ -341,14 +322,7 @@ proof fn stays_in_loop(links: [Link], times: [Int], chain: [Event], from: Int, e
   decreases chain.size - from
   claim every at in from..chain.size { events.has(chain[at]) }
 
-  if from + 1 < chain.size {
-    prove every at, event in events {
-      waits_for(links, event, events[if at + 1 < events.size { at + 1 } else { 0 }])
-    }
-
-    prove waits_for(links, chain[from], chain[from + 1])
-    stays_in_loop(links, times, chain, from + 1, events)
-  }
+  if from + 1 < chain.size { stays_in_loop(links, times, chain, from + 1, events) }
 }
 
 proof fn loops_that_meet(links: [Link], times: [Int], a: [Event], b: [Event], shared: Event) {

@@ -28,6 +28,8 @@
   at most one message, so an arrow that's dropped on a used row makes room for itself.
 - An end that's dragged past the other end takes it along.
 - Only arrivals at the same process are called a race. Races are listed even if the chart has a circle.
+- Findings are listed by where their messages are sent. So sliding a send past another can change the
+  races' numbers, and which process a circle is listed from.
 - Only circles that the processes get to are reported. One that's behind another shows up once the
   first is mended. A process that's only waiting behind a circle isn't listed as part of it.
 - An alternative keeps each process's sends in their drawn order, and drops the blank rows. If the

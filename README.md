@@ -49,17 +49,46 @@ kernel. A chart of 2,000 messages is analyzed in under 0.2 s, and time and memor
 square of that number.
 
 ## What's proved
-- When one event is said to have to precede another, it does in every run that keeps the rules.
-  Those rules never compare heights on different lines.
-- The races are exactly the pairs of arrivals at one process of which neither has to precede the other.
-- The order that's worked out for an alternative keeps all five rules, and swaps the two arrivals.
-- Adding or removing space, or moving a column, doesn't change the analysis's only input: the
-  messages, and the order of their ends down each line.
+A *run* is an order of the events that keeps the five rules, which never compare heights on different
+lines. A run *as drawn* is one in which each process follows its own line from the top. It doesn't look
+at the order of a queue, since a jumped queue is a finding of its own.
+
+- **Order.** One event is said to have to precede another exactly when it does in every run.
+- **Races** are exactly the pairs of arrivals at one process that have a run each way.
+- **Jumped queues** are exactly the pairs of messages in one queue that are drawn arriving out of turn.
+  No run has them in that order.
+- **Circles.** A run as drawn gets to each circle that's reported, and in no such run does a message
+  that it waits at ever arrive. Every circle that such a run gets to is reported. A chart has no circle
+  exactly when it runs to its end. The search for circles always ends, and never panics.
+- No finding is listed twice. A chart with no circle and no jumped queue can happen just as it's drawn.
+- **Layout.** Two charts with the same messages, and their ends in the same order down each line, have
+  the same order, races, jumped queues and circles. That covers sliding one process's send above
+  another's. Adding or removing space, or moving a column, doesn't change the analysis's input at all.
+- **The alternative** that's handed to the screen and the export has the same processes and messages.
+  Read down the page it's a run, with the two arrivals swapped and only those two marked.
+- **The sheet.** The findings that go with a chart are always that chart's. The list has each of them
+  once, and each event has the mark of the most serious finding that it's in.
 - Every edit leaves each arrow between two different processes of the chart, not pointing up, and on
-  rows of its own. A file is checked for the same when it's opened.
+  rows of its own.
+- Files are written only by saving and exporting, and an export never replaces one. A chart isn't saved
+  if its numbers are too large for it to be opened again.
+
+The proofs end at the chart, its marks and its list of findings. They take src/rules.stet and
+src/as_drawn.stet as the meaning of the rules, so those two are worth reading. Apart from the search
+for circles, they say nothing of a call that panics or never ends.
+
+## What's checked at run time
+A file is checked for the rules about arrows when it's opened. Two arrivals are checked to be free to
+swap before an alternative is drawn. A panic in the editor takes back that one key.
 
 ## What's only tested
-Circles are compared with a slow model that runs small charts, as are precedence, races and the
-alternative as it's finally drawn. Jumped queues, the wording, the drawing, the keys, the mouse, undo,
-saving and export are tested by examples or generated inputs. Nothing is proved never to panic. A
-panic in the editor takes back that one key.
+- Turning findings into words, numbering repeated labels, and painting the chart and its marks, on the
+  screen and in an export. That includes showing the race that was selected.
+- That an edit or a drag does what was asked, and the keys, the mouse and undo.
+- That an alternative keeps the other arrivals in their drawn order where it can, and has no circle or
+  jumped queue of its own.
+- That a saved chart reads back, survives a crash or a power cut, and doesn't overwrite another
+  program's file.
+
+Order, races, jumped queues, circles and alternatives are also compared with a slow model that runs
+small charts, and shares nothing with the proofs.

@@ -103,6 +103,7 @@ proof fn links_agree(messages: [Message], a: Message, b: Message) {
   require messages.size <= 1 << 48, messages.has(a), a.from != a.to
   claim agree(a, b, link_for(messages, a), link_for(messages, b))
 
+  // A place is a count of the ends above, so it grows down the line.
   place_grows(messages, a.to, b.send_row, a.arrival_row)
 }
 

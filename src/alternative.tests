@@ -22,6 +22,18 @@ test "another race keeps the order that's drawn" {
     == "x A -> S; y B -> S; x; p C -> T; q D -> T; p"
 }
 
+test "another race keeps its order even if the winner needs one of its arrivals" {
+  expect first_alternative("x A -> S; p C -> T; q D => T; y D -> S")
+    == "x A -> S; p C -> T; q D => T; y D -> S; x"
+}
+
+test "a mistake elsewhere in the chart doesn't turn another race around" {
+  races = "x A -> S; y B -> S; p C -> T; q D -> T; p"
+  mistake = each("u E -> F; v E -> F; u", "u E => F; v F => E; u")
+  expect first_alternative("{races}; {mistake}")
+    .starts_with("x A -> S; y B -> S; x; p C -> T; q D -> T; p;")
+}
+
 test "a chart that's stuck as drawn still has an alternative that runs" {
   expect first_alternative("p A => B; q B => A; p; x A -> S; y B -> S")
     == "p A => B; q B => A; x A -> S; y B -> S; x"

@@ -58,6 +58,36 @@ test "every alternative is a run of the same messages, with the race swapped" (
   }
 }
 
+test "two other arrivals change places only if no run could keep them too" (strokes: List<Stroke>) {
+  drawn = scribble(strokes, 7)
+  analysis = analyze(Outline.of(drawn))
+  for race in analysis.races {
+    events = events_down_the_page(drawn, Alternative.of(drawn, analysis.order, race).chart)
+    var kept: List<(Int, Int)> = [(race.second, race.first)], turned = List<(Int, Int)>()
+    for (a, b) in pairs_to_keep(drawn, race) {
+      is_kept = events.first_where(event => event == 2 * a + 1 or event == 2 * b + 1) == 2 * a + 1
+      if is_kept { kept.push((a, b)) } else { turned.push((a, b)) }
+    }
+
+    expect model.has_run_with(drawn.messages, kept)
+    for pair in turned { expect not model.has_run_with(drawn.messages, kept + [pair]) }
+  }
+}
+
+// Every two arrivals on one line, from the top, apart from those that the winner passes on its way
+// up to the loser's place.
+fn pairs_to_keep(drawn: Chart, race: Pair) -> List<(Int, Int)> {
+  var pairs = List<(Int, Int)>()
+  for i, a in drawn.messages {
+    for j, b in drawn.messages {
+      is_passed = j == race.second and a.arrival_row >= drawn.messages[race.first].arrival_row
+      if a.to == b.to and a.arrival_row < b.arrival_row and not is_passed { pairs.push((i, j)) }
+    }
+  }
+
+  pairs
+}
+
 // Lists the new chart's events from the top, by their numbers in the original.
 fn events_down_the_page(original: Chart, redrawn: Chart) -> List<Int> {
   var events = List<(Int, Int)>()

@@ -78,6 +78,24 @@ pub fn can_come_first(states: [State], event: Int, other: Int) -> Bool {
   states.any(state => has_happened(state, event) and not has_happened(state, other))
 }
 
+// Whether there's a whole run in which each pair's first message arrives before its second.
+pub fn has_run_with(messages: [Message], pairs: [(Int, Int)]) -> Bool {
+  var states = Set.of([State(0)])
+  for _ in 0..2 * messages.size {
+    var next = Set<State>()
+    for state in states {
+      for event in 0..2 * messages.size {
+        is_early = pairs.any(((a, b)) => event == 2 * b + 1 and not has_arrived(state, a))
+        if can_happen(messages, state, event) and not is_early { next.add(state | (1 << event)) }
+      }
+    }
+
+    states = next
+  }
+
+  not states.is_empty()
+}
+
 // Returns the state in which nothing more can happen, if every process keeps to its own line.
 pub fn end_as_drawn(messages: [Message]) -> State {
   var state: State = 0

@@ -32,8 +32,9 @@
   races' numbers, and which process a circle is listed from.
 - Only circles that the processes get to are reported. One that's behind another shows up once the
   first is mended. A process that's only waiting behind a circle isn't listed as part of it.
-- An alternative keeps each process's sends in their drawn order, and drops the blank rows. If the
-  chart can't run as drawn, it starts from a run in which every message arrives at once.
+- An alternative keeps each process's sends in their drawn order, and drops the blank rows. The arrival
+  that wins moves up past the one that loses. Any other two on a line change places only if no run
+  could keep them as well as those that are kept. A circle or a jumped queue is drawn as it could run.
 - Process names are unique. Labels needn't be, and repeated ones are shown as ok#1, ok#2 and so on.
   A number is skipped if it would give another message's label.
 - A new arrow is of the kind that was last chosen with `b`, and queued at first.

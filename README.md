@@ -65,7 +65,8 @@ at the order of a queue, since a jumped queue is a finding of its own.
   the same order, races, jumped queues and circles. That covers sliding one process's send above
   another's. Adding or removing space, or moving a column, doesn't change the analysis's input at all.
 - **The alternative** that's handed to the screen and the export has the same processes and messages.
-  Read down the page it's a run, with the two arrivals swapped and only those two marked.
+  Read down the page it's a run, with the two arrivals swapped and only those two marked. The search
+  for that run always ends.
 - **The sheet.** The findings that go with a chart are always that chart's. The list has each of them
   once, and each event has the mark of the most serious finding that it's in.
 - Every edit leaves each arrow between two different processes of the chart, not pointing up, and on
@@ -74,8 +75,8 @@ at the order of a queue, since a jumped queue is a finding of its own.
   if its numbers are too large for it to be opened again.
 
 The proofs end at the chart, its marks and its list of findings. They take src/rules.stet and
-src/as_drawn.stet as the meaning of the rules, so those two are worth reading. Apart from the search
-for circles, they say nothing of a call that panics or never ends.
+src/as_drawn.stet as the meaning of the rules, so those two are worth reading. Except where it's said
+above, they say nothing of a call that panics or never ends.
 
 ## What's checked at run time
 A file is checked for the rules about arrows when it's opened. Two arrivals are checked to be free to

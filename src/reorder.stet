@@ -1,36 +1,53 @@
 // Finds a run in which a race goes the other way.
-import ./outline { Event, Link, arrival_of, message_of, send_of }
+//
+// The run is made of steps. Each event is one, except that a blocking send goes with its arrival,
+// so that its sender is free to take messages until then.
+import ./outline { Event, Link, arrival_of, is_send, message_of }
 import ./precedence { Precedence, leads_to }
 import ./rules { is_possible }
 
-// Returns a time for each event, such that message `winner` arrives before `loser`. It keeps to the
-// order of `preferred` as far as it can, if that's a possible run.
+// Returns a time for each event, such that message `winner` arrives before `loser`. Other arrivals
+// keep their order on each line where they can, and the rest keeps close to the times in
+// `preferred`.
 pub fn reorder(order: Precedence, preferred: [Int], winner: Size, loser: Size) -> List<Int> {
   require order.links[winner].to == order.links[loser].to and winner != loser
   require not order.must_precede(arrival_of(loser), arrival_of(winner))
 
+  claim terminates
   claim is_possible(order.links, result)
   claim result[arrival_of(winner)] < result[arrival_of(loser)]
 
-  // The other choice delivers each message as soon as it's sent, which always works.
-  start = if is_tidy_run(order.links, preferred) {
-    copy preferred
-  } else {
-    List.filled_by(2 * order.links.size, event => Int(event))
+  count = 2 * order.links.size
+  steps = List
+    .filled_by(count, event => Event(event))
+    .filter(event => step_of(order.links, event) == event)
+    .sorted_by(event => preferred[event])
+  goal = Goal { order, winner: arrival_of(winner), loser: arrival_of(loser), steps }
+  var run = Run { turns: List.filled(count, not_taken) }
+  nothing_held = List.filled(count, false)
+  for done, step in steps {
+    invariant keeps_to(goal, run)
+    invariant every at in 0..done { run.turns[steps[at]] != not_taken }
+
+    if run.turns[step] == not_taken { run.take_step(goal, step, nothing_held) }
   }
 
-  times = List.filled_by(start.size, event => {
-    if is_put_off(order, start, winner, loser, event) {
-      start[event] + start.size
-    } else {
-      start[event]
-    }
+  times = List.filled_by(count, event => {
+    step = step_of(order.links, event)
+    2 * run.turns[step] + Int(step == event)
   })
 
-  // Whatever follows from an event that's put off is put off too, so no rule is broken.
-  prove is_tidy(order.links, start)
-  prove every a in 0..start.size {
-    every b in 0..start.size {
+  prove every event in 0..count { steps.has(step_of(order.links, event)) }
+  prove every event in 0..count { run.turns[step_of(order.links, event)] != not_taken }
+  prove every a in 0..count {
+    every b in 0..count {
+      (x, y) = (step_of(order.links, a), step_of(order.links, b))
+      if leads_to(order.links, a, b) { x == y or order.must_precede(x, y) }
+    }
+  }
+
+  prove every a in 0..count {
+    every b in 0..count {
       if leads_to(order.links, a, b) { times[a] < times[b] }
     }
   }
@@ -38,49 +55,106 @@ pub fn reorder(order: Precedence, preferred: [Int], winner: Size, loser: Size) -
   times
 }
 
-// The loser's arrival is put off, with everything after it that the winner can do without. A
-// blocking send goes with its arrival, so that its sender is free to take messages until then.
-fn is_put_off(order: Precedence, start: [Int], winner: Size, loser: Size, event: Event) -> Bool {
-  leader = leader_of(order.links, event)
-  start[leader] >= start[arrival_of(loser)]
-    and leader != arrival_of(winner)
-    and not order.must_precede(leader, arrival_of(winner))
-}
-
-fn leader_of(links: [Link], event: Event) -> Event {
+fn step_of(links: [Link], event: Event) -> Event {
   if links[message_of(event)].kind is :blocking { arrival_of(message_of(event)) } else { event }
 }
 
-// A tidy run keeps every rule, and takes each blocking message the moment that it's sent.
-spec fn is_tidy(links: [Link], times: [Int]) -> Bool {
-  times.size == 2 * links.size
-    and (every a, s in times {
-      every b, t in times {
-        (a == b or s != t) and (if leads_to(links, a, b) { s < t })
-      }
+// `winner` and `loser` are the race's arrivals, and `steps` has every step in the preferred order.
+type Goal { order: read Precedence, winner: Event, loser: Event, steps: List<Event> }
+  claim @winner < 2 * @order.links.size and @loser < 2 * @order.links.size
+  claim @winner != @loser and not @order.must_precede(@loser, @winner)
+  claim every step in @steps { step < 2 * @order.links.size }
+
+// Whether the rules put a before b, once the winner has to come before the loser.
+fn Goal.forces(self, a: Event, b: Event) -> Bool {
+  @order.must_precede(a, b)
+    or ((b == @loser or @order.must_precede(@loser, b))
+      and (a == @winner or @order.must_precede(a, @winner)))
+}
+
+// Whether a and b are arrivals on one line, and a is above b once the winner has moved up to the
+// loser's place.
+fn Goal.prefers(self, a: Event, b: Event) -> Bool {
+  upper = @order.links[message_of(a)]
+  lower = @order.links[message_of(if b == @winner { @loser } else { b })]
+  not is_send(a)
+    and not is_send(b)
+    and upper.to == lower.to
+    and upper.arrival_place < lower.arrival_place
+}
+
+const not_taken = -1
+
+// `turns` numbers the steps that have been taken, by their events.
+type Run { turns: List<Int>, now: Size = 0 }
+
+// Takes this step, after all that's forced or preferred to come before it. `held` marks the steps
+// that are waiting for this one, which are the only ones that it overtakes.
+fn Run.take_step(edit self, goal: Goal, step: Event, held: [Bool]) {
+  proved require keeps_to(goal, self) and is_closed(goal, held)
+  proved require step < held.size and @turns[step] == not_taken and not held[step]
+  decreases held.count(is_held => not is_held)
+
+  claim terminates
+  claim keeps_to(goal, self) and @turns[step] != not_taken
+  claim every event, was in old @turns {
+    if was != not_taken or held[event] { @turns[event] == was }
+  }
+
+  now_held =
+    List.filled_by(held.size, other => held[other] or other == step or goal.forces(step, other))
+  prove is_closed(goal, now_held)
+  proof fewer_are_free(held, now_held)
+  for done, earlier in goal.steps {
+    invariant keeps_to(goal, self)
+    invariant every event, was in old @turns {
+      if was != not_taken or now_held[event] { @turns[event] == was }
+    }
+
+    invariant every at in 0..done {
+      if goal.forces(goal.steps[at], step) { @turns[goal.steps[at]] != not_taken }
+    }
+
+    if @turns[earlier] == not_taken
+        and not now_held[earlier]
+        and (goal.forces(earlier, step) or goal.prefers(earlier, step)) {
+      @take_step(goal, earlier, now_held)
+    }
+  }
+
+  @turns[step] = @now
+  @now += 1
+}
+
+// Whether the steps so far have turns of their own, each after all that's forced to come before it.
+spec fn keeps_to(goal: Goal, run: Run) -> Bool {
+  run.turns.size == 2 * goal.order.links.size
+    and (every turn in run.turns { not_taken <= turn < run.now })
+    and (every a, s in run.turns {
+      every b, t in run.turns { a == b or s != t or s == not_taken }
     })
-    and every message, link in links {
-      if link.kind is :blocking { times[2 * message + 1] == times[2 * message] + 1 }
+    and every a in goal.steps {
+      every b, turn in run.turns {
+        if turn != not_taken and goal.forces(a, b) { not_taken < run.turns[a] < turn }
+      }
     }
 }
 
-fn is_tidy_run(links: [Link], times: [Int]) -> Bool {
-  claim if result {
-    is_tidy(links, times) and every time in times { 0 <= time < times.size }
-  }
-
-  if times.size != 2 * links.size or times.any(time => not 0 <= time < times.size) { return false }
-  for a, s in times {
-    for b, t in times {
-      if a != b and s == t or leads_to(links, a, b) and s >= t { return false }
+// Whether all that's forced to follow a held step is held too.
+spec fn is_closed(goal: Goal, held: [Bool]) -> Bool {
+  held.size == 2 * goal.order.links.size and every a in 0..held.size {
+    every b in 0..held.size {
+      if held[a] and goal.forces(a, b) { held[b] }
     }
   }
+}
 
-  for message, link in links {
-    if link.kind is :blocking and times[arrival_of(message)] != times[send_of(message)] + 1 {
-      return false
-    }
+proof fn fewer_are_free(before: [Bool], after: [Bool]) {
+  require before.size == after.size, every at, is_held in before { after[at] or not is_held }
+  claim after.count(is_held => not is_held) + Int(before != after)
+    <= before.count(is_held => not is_held)
+
+  if before.size > 0 {
+    fewer_are_free(before[..before.size - 1], after[..after.size - 1])
   }
-
-  true
 }

@@ -3,6 +3,7 @@ import sockets { FakeSignals }
 import system { FakeDisk, FakeEnv, FakeLog, FakeStdin, FakeStdout }
 import tasks
 import unix { FakeTerminal }
+import extra/tui
 import ./sketches { sketch, written }
 
 with Env = FakeEnv.new(),
@@ -69,6 +70,26 @@ test "a chart that can't be saved is printed at the end" {
   Stdin.after(2s, "q")
   expect main() == 1
   expect Stdout.out.contains("Not saved") and Stdout.out.contains(`"name": "A"`)
+}
+
+// Returns the screen as it was just before the program left it.
+fn last_screen() -> Text {
+  (shown, _) = Stdout.out.cut_bytes("\x1b[?1049l")
+  var pane = tui.Pane.new(80, 24, 0)
+  _ = pane.push(shown)
+  pane.frame(0).text()
+}
+
+test "the warning goes away once a change that couldn't be saved is undone" {
+  run_as_written()
+  Fs.files["chart.json"] = storage.encode(sketch("x A -> B"))
+    .replace(`"arrival_row": 0`, `"arrival_row": 1000000000`)
+    .into_bytes()
+  Stdin.after(1s, "o")
+  Stdin.after(2s, "u")
+  Stdin.after(3s, "q")
+  expect main() == 0 and Stdout.out.contains("Not saved")
+  expect last_screen().contains("0 races") and not last_screen().contains("Not saved")
 }
 
 test "a file that isn't a chart is left alone" {

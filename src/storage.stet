@@ -52,6 +52,13 @@ pub fn Storage.save(edit self, path: Path, drawn: Chart) {
   // A chart isn't written if its numbers would stop it from being opened again.
   claim before io.update { check_numbers(drawn) returned _ }
 
+  // However a save fails, another is due, whatever the chart is by then.
+  claim if succeeds {
+    @holds(drawn)
+  } else {
+    every later: Chart { not @holds(later) }
+  }
+
   check_numbers(drawn)
   contents = encode(drawn).into_bytes()
   @ours.push_unique(contents)

@@ -42,4 +42,4 @@
 - A file that isn't a valid chart, or has a row or an id over a billion, is refused and left alone.
   A chart that's edited past a billion can't be saved.
 - If another program changes the file, it isn't overwritten. A chart that can't be saved gets a warning
-  on the screen, and is printed when the program ends.
+  on the screen until a save succeeds, and is printed if the program ends before that.

@@ -43,7 +43,7 @@ pub fn Storage.chart(self) -> read Chart { @saved.value }
 
 pub fn encode(drawn: Chart) -> Text { "{json.pretty(json.encode(drawn))}\n" }
 
-// After a save has failed, it isn't known what the file holds.
+// After a save has failed, the file isn't taken to hold anything until one succeeds.
 pub fn Storage.holds(self, drawn: Chart) -> Bool { not @has_failed and drawn == @chart() }
 
 pub fn Storage.save(edit self, path: Path, drawn: Chart) {
@@ -59,10 +59,10 @@ pub fn Storage.save(edit self, path: Path, drawn: Chart) {
     every later: Chart { not @holds(later) }
   }
 
+  @has_failed = true
   check_numbers(drawn)
   contents = encode(drawn).into_bytes()
   @ours.push_unique(contents)
-  @has_failed = true
   io.update(path, found => {
     if found is some(bytes) and not @ours.any(known => known == bytes) {
       fail Problem.changed_elsewhere

@@ -86,6 +86,11 @@ test "a drag shows its result at once, and Escape or one undo takes it all back"
   expect chart_after("x A -> B; y C -> B", "jl jjb{each(escape, " u")}") == "x A -> B; y C -> B"
 }
 
+test "a drag that's taken back leaves the same race selected" {
+  desk = after("x A -> S; y B -> S; z C -> S", "\t\t ll{each(escape, " u", "hh ")}v")
+  expect desk.shows("z reaches S before y")
+}
+
 test "an arrow can't be dropped on its own process, but can pass over it" {
   expect after("x A -> B", "jl h ").shows("A message has to go to another process.")
   expect chart_after("x A -> B; y C -> B", "j l l ") == "x C -> B; y C -> B"

@@ -38,6 +38,8 @@
 - Process names are unique. Labels needn't be, and repeated ones are shown as ok#1, ok#2 and so on.
   A number is skipped if it would give another message's label.
 - A new arrow is of the kind that was last chosen with `b`, and queued at first.
+- After an edit, the selection keeps its position in the list of findings, or goes to the first if the
+  list is now too short. Esc and undo bring back the finding that was selected.
 - An export cuts a run of blank rows to three.
 - A file that isn't a valid chart, or has a row or an id over a billion, is refused and left alone.
   A chart that's edited past a billion can't be saved.

@@ -10,7 +10,7 @@ pub type Subject = new_process | process | message(Size)
 
 pub type Mode = browsing | naming(Subject) | dragging(Drag, before: Version)
 
-pub type Version { chart: Frozen<Chart>, cursor: Spot }
+pub type Version { chart: Frozen<Chart>, cursor: Spot, selected: Size }
 
 // The whole state is copied at every key, so its large parts are frozen.
 pub type App {
@@ -60,7 +60,9 @@ pub fn App.select(edit self, position: Int) {
   @cursor = Spot.of_event(@chart(), finding.events()[0])
 }
 
-fn App.version(self) -> Version { Version { chart: Frozen.of(@chart()), cursor: @cursor } }
+fn App.version(self) -> Version {
+  Version { chart: Frozen.of(@chart()), cursor: @cursor, selected: @selected }
+}
 
 fn App.show(edit self, take drawn: Chart) {
   // Keeping the old sheet to save time never leaves a stale one.
@@ -99,7 +101,7 @@ pub fn App.redo(edit self) {
 }
 
 fn App.restore(edit self, version: Version) {
-  @cursor = version.cursor
+  (@cursor, @selected) = (version.cursor, version.selected)
   @show(version.chart.value)
 }
 
@@ -185,6 +187,7 @@ fn App.start_drag(edit self, take grip: Grip, kind: Kind) {
 // Shows the chart as it would be after a drop, or as it was if a drop would be refused.
 fn App.show_drag(edit self) {
   :dragging(drag, before) = @mode else return
+  @selected = before.selected
   @show(dropped(drag, before, @cursor) catch Refusal(_) { before.chart.value })
 }
 

@@ -50,6 +50,13 @@ test "a name that's taken stays in the prompt" {
   expect desk.shows("Another process has that name.") and desk.shows("Process name: B")
 }
 
+test "any kind of space is dropped from the ends of a name" {
+  space = each(" ", "\u{a0}", "\u{3000}")
+  expect after("x A -> B", "pB{space}\r").shows("Another process has that name.")
+  expect names_after("x A -> B", "p{space}\r") == "A, P3, B"
+  expect chart_after("x A -> B", "jr{space}y{space}\r") == "y A -> B"
+}
+
 test "keys act on the name, the message or the space under the cursor" {
   expect chart_after("x A -> B", "rdisk\rjrread\rb") == "read disk => B"
   expect chart_after("x A -> B; y B -> C", "jx") == "; y B -> C"

@@ -37,6 +37,7 @@
   could keep them as well as those that are kept. A circle or a jumped queue is drawn as it could run.
 - Process names are unique. Labels needn't be, and repeated ones are shown as ok#1, ok#2 and so on.
   A number is skipped if it would give another message's label.
+- A name or a label that's typed loses any kind of space at its ends.
 - A new arrow is of the kind that was last chosen with `b`, and queued at first.
 - After an edit, the selection keeps its position in the list of findings, or goes to the first if the
   list is now too short. Esc and undo bring back the finding that was selected.

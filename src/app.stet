@@ -1,4 +1,5 @@
 // The state of the editor, and what the user can do to it. This module knows nothing about keys.
+import unicode
 import ./chart { Chart, Kind, Name, Refusal }
 import ./drag { Drag, Grip }
 import ./outline { message_of }
@@ -141,7 +142,8 @@ fn unused_name(prefix: Str, taken: [Name]) -> Name {
 // A name that's refused stays in the prompt, to be corrected.
 pub fn App.finish_naming(edit self) {
   :naming(subject) = @mode else return
-  typed = if @draft.is_blank() { @default_name(subject) } else { Name.of(@draft.trim()) }
+  trimmed = unicode.trim(@draft)
+  typed = if trimmed.is_empty() { @default_name(subject) } else { Name.of(trimmed) }
   name = typed else return @tell("A name can't have control characters.")
   column = if subject is :new_process {
     min(@cursor.column + 1, @chart().processes.size)

@@ -63,7 +63,9 @@ at the order of a queue, since a jumped queue is a finding of its own.
 - No finding is listed twice. A chart with no circle and no jumped queue can happen just as it's drawn.
 - **Layout.** Two charts with the same messages, and their ends in the same order down each line, have
   the same order, races, jumped queues and circles. That covers sliding one process's send above
-  another's. Adding or removing space, or moving a column, doesn't change the analysis's input at all.
+  another's. Adding or removing space, or moving a column, doesn't change the analysis's input at all,
+  nor any name or label. That the editor does no more than that is proved for adding a row and shifting
+  a column, and only tested for removing a row and dragging.
 - **The alternative** that's handed to the screen and the export has the same processes and messages.
   Read down the page it's a run, with the two arrivals swapped and only those two marked. The search
   for that run always ends.

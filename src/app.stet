@@ -1,6 +1,6 @@
 // The state of the editor, and what the user can do to it. This module knows nothing about keys.
 import unicode
-import ./chart { Chart, Kind, Name, Refusal }
+import ./chart { Chart, Kind, Name, Refusal, differ_only_in_layout, have_same_names }
 import ./drag { Drag, Grip }
 import ./outline { message_of }
 import ./sheet { Finding, Sheet }
@@ -233,11 +233,17 @@ pub fn App.remove(edit self) {
 }
 
 pub fn App.add_space(edit self) {
+  claim differ_only_in_layout(old @chart(), @chart()) and have_same_names(old @chart(), @chart())
+
   row = max(@cursor.row, 0)
   @change((edit drawn) => drawn.add_space(row))
 }
 
 pub fn App.shift_column(edit self, by: Int) {
+  require @mode is :browsing
+
+  claim differ_only_in_layout(old @chart(), @chart()) and have_same_names(old @chart(), @chart())
+
   from = @cursor.column
   to = Spot.nearest(@chart(), from + by, @cursor.row).column
   if to == from { return }

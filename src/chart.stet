@@ -157,8 +157,17 @@ pub spec fn differ_only_in_layout(a: Chart, b: Chart) -> Bool {
     }
 }
 
+// Whether each process has the same name in both charts, and each message the same label.
+pub spec fn have_same_names(a: Chart, b: Chart) -> Bool {
+  a.processes.size == b.processes.size
+    and (every process in a.processes { b.processes.has(process) })
+    and a.messages.size == b.messages.size
+    and every at, message in a.messages { message.label == b.messages[at].label }
+}
+
 pub fn Chart.move_column(edit self, from: Size, to: Size) {
-  claim differ_only_in_layout(old self, self)
+  claim differ_only_in_layout(old self, self) and have_same_names(old self, self)
+  claim @processes[to] == (old @processes)[from]
 
   process = @processes.remove(from)
   @processes.insert(to, process)
@@ -166,7 +175,7 @@ pub fn Chart.move_column(edit self, from: Size, to: Size) {
 
 // Makes this row blank, by moving it and everything below it down.
 pub fn Chart.add_space(edit self, row: Row) {
-  claim differ_only_in_layout(old self, self)
+  claim differ_only_in_layout(old self, self) and have_same_names(old self, self)
   claim every at, was in old @messages {
     @messages[at].send_row == was.send_row + Int(was.send_row >= row)
       and @messages[at].arrival_row == was.arrival_row + Int(was.arrival_row >= row)
@@ -182,7 +191,11 @@ pub fn Chart.add_space(edit self, row: Row) {
 pub fn Chart.remove_space(edit self, row: Row) {
   require @message_on(row) is none
 
-  claim differ_only_in_layout(old self, self)
+  claim differ_only_in_layout(old self, self) and have_same_names(old self, self)
+  claim every at, was in old @messages {
+    @messages[at].send_row == was.send_row - Int(was.send_row > row)
+      and @messages[at].arrival_row == was.arrival_row - Int(was.arrival_row > row)
+  }
 
   for edit message in @messages {
     if message.send_row > row { message.send_row -= 1 }

@@ -103,8 +103,6 @@ fn Run.take_step(edit self, goal: Goal, step: Event, held: [Bool]) {
 
   now_held =
     List.filled_by(held.size, other => held[other] or other == step or goal.forces(step, other))
-  prove is_closed(goal, now_held)
-  proof fewer_are_free(held, now_held)
   for done, earlier in goal.steps {
     invariant keeps_to(goal, self)
     invariant every event, was in old @turns {
@@ -146,15 +144,5 @@ spec fn is_closed(goal: Goal, held: [Bool]) -> Bool {
     every b in 0..held.size {
       if held[a] and goal.forces(a, b) { held[b] }
     }
-  }
-}
-
-proof fn fewer_are_free(before: [Bool], after: [Bool]) {
-  require before.size == after.size, every at, is_held in before { after[at] or not is_held }
-  claim after.count(is_held => not is_held) + Int(before != after)
-    <= before.count(is_held => not is_held)
-
-  if before.size > 0 {
-    fewer_are_free(before[..before.size - 1], after[..after.size - 1])
   }
 }

@@ -14,6 +14,14 @@
   handed over directly and doesn't go through the queue.
 - **Does a blocking send wait for a reply?** Here it waits only until its message is taken. A reply
   is another arrow.
+- **Should a circle that's behind another be listed?** Here it isn't, since the processes never get to
+  it. So a chart that says "1 circle" may have more, each of which shows once the one before is mended.
+- **Where should a chart go that can't be saved?** Here it's printed when the program ends, so it's
+  lost if the terminal is closed instead. The alternative is a rescue file beside the chart's own.
+- **Should the editor watch its file?** Here another program's change is noticed only at the next save.
+  If the file is replaced or removed after the last one, quitting says nothing, and the chart is gone.
+- **Should the findings panel grow?** Here it has four lines, so that the chart stays still. At 80
+  columns that cuts off the words for a circle of about seven processes or more. An export has them all.
 
 ## Rules that must always hold
 1. Being higher on the page never by itself orders events in different processes.

@@ -1,21 +1,6 @@
 # Notes
 
 ## Open questions about the spec
-- **What forces an order?** The spec doesn't say. These five rules are all that is assumed:
-  1. A message arrives after it is sent.
-  2. A process sends only after everything that's drawn above the send on its own line.
-  3. After a blocking send, the sender sends nothing more until that message has arrived.
-  4. Queued messages from one process to another arrive in the order in which they were sent.
-  5. A process takes no message while it is blocked.
-- **Can a process choose whose message to take?** Here it can't. It takes whichever comes, so an
-  arrival can happen before events that are drawn above it on the same line. A kernel that can
-  receive from one named sender has fewer races than are flagged.
-- **Can a blocking message overtake a queued one from the same sender?** Here it can, since it's
-  handed over directly and doesn't go through the queue.
-- **Does a blocking send wait for a reply?** Here it waits only until its message is taken. A reply
-  is another arrow.
-- **Should a circle that's behind another be listed?** Here it isn't, since the processes never get to
-  it. So a chart that says "1 circle" may have more, each of which shows once the one before is mended.
 - **Where should a chart go that can't be saved?** Here it's printed when the program ends, so it's
   lost if the terminal is closed instead. The alternative is a rescue file beside the chart's own.
 - **Should the editor watch its file?** Here another program's change is noticed only at the next save.
@@ -32,14 +17,23 @@
 6. My chart isn't lost: what I drew is there when I come back, and a file that isn't mine is left alone.
 
 ## Other rules
+- Only these five rules force an order:
+  1. A message arrives after it is sent.
+  2. A process sends only after everything that's drawn above the send on its own line.
+  3. After a blocking send, the sender sends nothing more until that message has arrived.
+  4. Queued messages from one process to another arrive in the order in which they were sent.
+  5. A process takes no message while it is blocked.
+- A process takes whichever message comes, and can't choose a sender. So an arrival can happen before
+  events that are drawn above it on the same line.
+- A blocking message may overtake a queued one from the same sender. Its sender waits only until it's
+  taken, and a reply is another arrow.
 - A message goes to another process, and arrives on its own row or a lower one. A row has the ends of
   at most one message, so an arrow that's dropped on a used row makes room for itself.
 - An end that's dragged past the other end takes it along.
 - Only arrivals at the same process are called a race. Races are listed even if the chart has a circle.
 - Findings are listed by where their messages are sent. So sliding a send past another can change the
   races' numbers, and which process a circle is listed from.
-- Only circles that the processes get to are reported. One that's behind another shows up once the
-  first is mended. A process that's only waiting behind a circle isn't listed as part of it.
+- A process that's only waiting behind a circle isn't listed as part of it.
 - An alternative keeps each process's sends in their drawn order, and drops the blank rows. The arrival
   that wins moves up past the one that loses. Any other two on a line change places only if no run
   could keep them as well as those that are kept. A circle or a jumped queue is drawn as it could run.

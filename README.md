@@ -41,11 +41,12 @@ again. Drop the head lower down for a message that arrives later. The mouse can 
 ## Findings
 - `◆` **A race:** two arrivals at one process, neither of which is forced to come first.
 - `×` **A circle** of blocked senders, each waiting for the next. If one of them is instead waiting for
-  a message that can't be sent yet, it's called a circle of waits.
+  a message that can't be sent yet, it's called a circle of waits. A circle that's behind another isn't
+  listed, since the processes never get to it. It shows up once the first is mended.
 - `!` **A jumped queue:** a queued message is drawn arriving before an earlier one from its sender.
 
-The five rules that force an order are at the top of [NOTES.md](NOTES.md). Check that they fit your
-kernel. A chart of 2,000 messages is analyzed in under 0.2 s, and time and memory grow with the
+The five rules that force an order are in [NOTES.md](NOTES.md). Check that they fit your kernel.
+A chart of 2,000 messages is analyzed in under 0.2 s, and time and memory grow with the
 square of that number.
 
 ## What's proved

@@ -1,0 +1,164 @@
+// What's on the disk once the program has ended. These run the real main, under its limits, on a
+// simulated machine where the test plays the other program.
+import io
+import json
+import extra/tui
+import server/scenarios {
+  HostProcess, becomes_true, main_host, read_file, remove_file, run_command, set_disk_fault,
+  start_command, wait, write_file,
+}
+import ./chart { Chart }
+import ./main
+import ./sketches { sketch }
+import ./storage
+
+with scenarios
+
+const add_z = "pZ\r"
+
+fn first_chart() -> Text { storage.encode(sketch("x A -> S; y B -> S")) }
+
+fn with_process(name: Str) -> Text {
+  var drawn = sketch("x A -> S; y B -> S")
+  drawn.add_process(1, "{name}")
+  storage.encode(drawn)
+}
+
+// What another program replaces the file with.
+const theirs = `{"processes": [], "messages": []}`
+
+fn with_chart_in(path: Str, scene: fn()) {
+  scenarios.run(main.main, autostart: false, () => {
+    write_file(path, first_chart())
+    scene()
+  })
+}
+
+fn shows(editor: HostProcess, text: Str) -> Bool {
+  var pane = tui.Pane.new(80, 24, 0)
+  _ = pane.push(editor.terminal_output().bytes)
+  pane.frame(0).text().words().list().join(" ").contains(text)
+}
+
+fn open(path: Str) -> HostProcess {
+  editor = start_command(path, has_terminal: true)
+  expect becomes_true(1s, () => shows(editor, "q quit"))
+  editor
+}
+
+// Types the keys, and leaves time for a save.
+fn press(editor: HostProcess, keys: Str) {
+  editor.type_text(keys)
+  wait(1s)
+}
+
+// The ways to end the program, with its exit status if the chart is in its own file, and if not.
+table Exit | usual: Int | unsaved: Int {
+  quit     | 0          | 1
+  ctrl_c   | 130        | 1
+  sigterm  | 143        | 143
+  hangup   | 129        | 129
+}
+
+fn end(editor: HostProcess, exit: Exit) -> Int? {
+  match exit {
+    :quit => editor.type_text("q")
+    :ctrl_c => editor.type_text("\x03")
+    :sigterm => editor.signal(:term)
+    :hangup => editor.signal(:hup)
+  }
+
+  editor.wait_for_exit(10s)
+}
+
+// Expects the disk to have these files and no others.
+fn expect_files(expected: [(Text, Text)]) {
+  found = main_host().edit_disk(
+    (edit disk) => disk.files.map((path, contents) => (copy path, contents.utf8_lossy()))
+  )
+  expect found.sorted() == expected.sorted()
+}
+
+test "a chart that can't be saved is rescued under the first free name, however the program ends" {
+  exit = each(Exit.all)
+  with_chart_in("c.json", () => {
+    for number in [1, 3] { write_file("c.json.rescue-{number}", "earlier") }
+    editor = open("c.json")
+    write_file("c.json", theirs)
+    press(editor, add_z)
+    expect shows(editor, "Not saved")
+    expect end(editor, exit) == exit.unsaved
+    expect_files([
+      ("c.json", theirs),
+      ("c.json.rescue-1", "earlier"),
+      ("c.json.rescue-2", with_process("Z")),
+      ("c.json.rescue-3", "earlier"),
+    ])
+  })
+}
+
+test "the warning says that quitting writes a rescue file, however long the reason is" {
+  path = "{"folder/".repeat(12)}c.json"
+  with_chart_in(path, () => {
+    editor = open(path)
+    set_disk_fault(:full)
+    press(editor, add_z)
+    expect shows(editor, "Not saved") and shows(editor, "Quitting writes a rescue file.")
+
+    set_disk_fault(:ok)
+    write_file(path, theirs)
+    wait(1s)
+    expect shows(
+      editor,
+      "Not saved: another program has changed the file. Quitting writes a rescue file.",
+    )
+  })
+}
+
+test "the rescue goes beside the chart's file, wherever that is" {
+  path = each("sub/c.json", "/tmp/c.json")
+  with_chart_in(path, () => {
+    editor = open(path)
+    write_file(path, theirs)
+    press(editor, add_z)
+    expect end(editor, :quit) == 1
+    expect_files([(path, theirs), ("{path}.rescue-1", with_process("Z"))])
+    expect shows(editor, "{path}.rescue-1") and shows(editor, "another program has changed")
+  })
+}
+
+test "a rescue that can't go beside the file goes in the working folder" {
+  with_chart_in("sub/c.json", () => {
+    editor = open("sub/c.json")
+    main_host().run_function(() => io.remove_tree("sub") catch e { panic("{e}") })
+    write_file("sub", "plain")
+    press(editor, add_z)
+    expect end(editor, :quit) == 1
+    expect_files([("sub", "plain"), ("c.json.rescue-1", with_process("Z"))])
+  })
+}
+
+test "a chart that's past a billion is rescued as it is" {
+  with_chart_in("c.json", () => {
+    at_the_limit =
+      storage.encode(sketch("x A -> B")).replace(`"arrival_row": 0`, `"arrival_row": 1000000000`)
+    write_file("c.json", at_the_limit)
+    editor = open("c.json")
+    press(editor, "jjo")
+    expect end(editor, :quit) == 1
+    expect_files([
+      ("c.json", at_the_limit),
+      ("c.json.rescue-1", at_the_limit.replace("1000000000", "1000000001")),
+    ])
+  })
+}
+
+test "a chart that's saved needs no rescue" {
+  with_chart_in("c.json", () => {
+    editor = open("c.json")
+    editor.type_text(add_z)
+    wait(each(1ms, 1s))
+    expect end(editor, :quit) == 0
+    expect_files([("c.json", with_process("Z"))])
+  })
+}

@@ -1,0 +1,60 @@
+#!/usr/bin/env python3
+# Ends the built program in each way on a real terminal, which a fake can't show being closed. The
+# chart is outside the working folder, and another program has replaced its file.
+import fcntl
+import os
+import pty
+import select
+import signal
+import struct
+import subprocess
+import termios
+from pathlib import Path
+
+PROGRAM = os.environ["PROGRAM"]
+THEIRS = '{"processes": [], "messages": []}'
+
+
+def start(path, folder):
+    terminal, its_side = pty.openpty()
+    fcntl.ioctl(terminal, termios.TIOCSWINSZ, struct.pack("4H", 24, 80, 0, 0))
+    editor = subprocess.Popen(
+        [PROGRAM, path], cwd=folder, stdin=its_side, stdout=its_side, stderr=subprocess.PIPE,
+        env={**os.environ, "TERM": "xterm"}, start_new_session=True,
+        preexec_fn=lambda: fcntl.ioctl(0, termios.TIOCSCTTY, 0),
+    )
+    os.close(its_side)
+    wait_for(terminal, b"q quit")
+    return editor, terminal
+
+
+def wait_for(terminal, text):
+    shown = b""
+    while text not in shown:
+        assert select.select([terminal], [], [], 20)[0], f"it didn't show {text}, but {shown}"
+        shown += os.read(terminal, 65536)
+
+
+EXITS = [
+    ("quit", lambda editor, terminal: os.write(terminal, b"q"), 1),
+    ("ctrl-c", lambda editor, terminal: os.write(terminal, b"\x03"), 1),
+    ("sigterm", lambda editor, terminal: editor.terminate(), -signal.SIGTERM),
+    ("closed", lambda editor, terminal: os.close(terminal), -signal.SIGHUP),
+]
+
+for name, end, status in EXITS:
+    working, charts = Path(name, "working"), Path(name, "charts")
+    working.mkdir(parents=True)
+    charts.mkdir()
+    editor, terminal = start("../charts/c.json", working)
+    (charts / "c.json").write_text(THEIRS)
+    os.write(terminal, b"pZebra\r")
+    wait_for(terminal, b"Not saved")
+    end(editor, terminal)
+    _, said = editor.communicate(timeout=20)
+
+    assert editor.returncode == status, (name, editor.returncode)
+    assert sorted(os.listdir(charts)) == ["c.json", "c.json.rescue-1"], (name, said)
+    assert os.listdir(working) == [] and (charts / "c.json").read_text() == THEIRS
+    assert b"another program has changed" in said and b"../charts/c.json.rescue-1" in said, said
+    assert b"Zebra" in subprocess.check_output([PROGRAM, charts / "c.json.rescue-1", "--print"])

@@ -2,6 +2,8 @@
 // simulated machine where the test plays the other program.
 import io
 import json
+import sim
+import tasks
 import extra/tui
 import server/scenarios {
   HostProcess, becomes_true, main_host, read_file, remove_file, run_command, set_disk_fault,
@@ -160,5 +162,120 @@ test "a chart that's saved needs no rescue" {
     wait(each(1ms, 1s))
     expect end(editor, :quit) == 0
     expect_files([("c.json", with_process("Z"))])
+  })
+}
+
+type Step = add_row | undo | look | cancel_drag | pause | replace | remove
+
+// What has become of the chart and its file, going by the steps alone.
+type Story { rows_added: Size = 0, is_replaced: Bool = false }
+
+// Most steps take less time than a save waits for.
+fn Story.play(edit self, editor: HostProcess, step: Step) {
+  home = "\x1b[H"
+  match step {
+    :add_row => {
+      editor.type_text("{home}o")
+      @rows_added += 1
+    }
+    :undo => {
+      editor.type_text("u")
+      @rows_added = max(@rows_added - 1, 0)
+    }
+    :look => editor.type_text("jl\tvv")
+    :cancel_drag => {
+      press(editor, "\t jjj")
+      editor.type_text("\x1b")
+    }
+    :pause => wait(1s)
+    :replace => {
+      write_file("c.json", theirs)
+      @is_replaced = true
+    }
+    :remove => {
+      remove_file("c.json")
+      @is_replaced = false
+    }
+  }
+
+  wait(70ms)
+}
+
+fn Story.files(self) -> List<(Text, Text)> {
+  mine = storage.encode(sketch("{";".repeat(@rows_added)}x A -> S; y B -> S"))
+  if @is_replaced { [("c.json", theirs), ("c.json.rescue-1", mine)] } else { [("c.json", mine)] }
+}
+
+test "my chart ends up in a file, and nobody else's file is changed" (
+  steps: List<Step>,
+  exit: Exit,
+) {
+  with_chart_in("c.json", () => {
+    editor = open("c.json")
+    var story = Story {}
+    for step in steps.first_items(8) + [Step.pause, Step.add_row] { story.play(editor, step) }
+    expect end(editor, exit) == if story.is_replaced { exit.unsaved } else { exit.usual }
+    expect_files(story.files())
+  })
+}
+
+test "my chart ends up in a file, whichever write of the last save fails" {
+  with_chart_in("c.json", () => {
+    editor = open("c.json")
+    passed = each(0..10)
+    main_host().edit_disk((edit disk) => { disk.failing_changes = [passed] })
+    editor.type_text(add_z)
+    kept_in = if end(editor, :quit) == 0 { "c.json" } else { "c.json.rescue-1" }
+    main_host().power_loss()
+    expect read_file(kept_in) == with_process("Z")
+  })
+}
+
+test "editors that end at the same time each keep their chart" {
+  with_chart_in("c.json", () => {
+    names = ["X", "Y", "Z"]
+    editors = names.map(_ => open("c.json"))
+    simulate(only: [], () => {
+      for at, editor in editors { editor.type_text("p{names[at]}\rq") }
+      for editor in editors { expect editor.wait_for_exit(1m) is not none }
+    })
+
+    kept = ["c.json", "c.json.rescue-1", "c.json.rescue-2"].filter_map(path => read_file(path))
+    expect kept.sorted() == names.map(name => with_process(name))
+  })
+}
+
+test "a signal doesn't cut the last save or the rescue short" {
+  with_chart_in("c.json", () => {
+    editor = open("c.json")
+    write_file("c.json", theirs)
+    set_disk_fault(:slow(500ms))
+    editor.type_text("{add_z}q")
+    wait(100ms)
+    editor.signal(each(:int, :term, :hup))
+    expect editor.wait_for_exit(10s) == 1
+    expect_files([("c.json", theirs), ("c.json.rescue-1", with_process("Z"))])
+  })
+}
+
+test "a chart is rescued if another program is stuck in a save of its file" {
+  with_chart_in("c.json", () => {
+    editor = open("c.json")
+    _ = tasks.all(
+      () => main_host()
+        .run_function(
+          () => io.update("c.json", _ => {
+            _ = tasks.sleep(20s)
+            copy theirs.bytes
+          }) catch e {
+            panic("{e}")
+          }
+        ),
+      () => {
+        press(editor, add_z)
+        end(editor, :hangup)
+      },
+    )
+    expect_files([("c.json", theirs), ("c.json.rescue-1", with_process("Z"))])
   })
 }

@@ -1,8 +1,6 @@
 # Notes
 
 ## Open questions about the spec
-- **Where should a chart go that can't be saved?** Here it's printed when the program ends, so it's
-  lost if the terminal is closed instead. The alternative is a rescue file beside the chart's own.
 - **Should the editor watch its file?** Here another program's change is noticed only at the next save.
   If the file is replaced or removed after the last one, quitting says nothing, and the chart is gone.
 - **Should the findings panel grow?** Here it has four lines, so that the chart stays still. At 80
@@ -14,7 +12,9 @@
 3. Adding space or rearranging the columns never changes the findings.
 4. The alternative for a race has the same messages, swaps the two arrivals, and could really happen.
 5. A circle is reported exactly when the processes get stuck by following their lines as drawn.
-6. My chart isn't lost: what I drew is there when I come back, and a file that isn't mine is left alone.
+6. My chart isn't lost. After `q`, Ctrl-C, SIGTERM or a closed terminal, a chart that I edited is in its
+   own file or in a rescue file, if either could be written.
+7. A file that isn't mine is never changed, and that includes an earlier rescue.
 
 ## Other rules
 - Only these five rules force an order:
@@ -47,4 +47,6 @@
 - A file that isn't a valid chart, or has a row or an id over a billion, is refused and left alone.
   A chart that's edited past a billion can't be saved.
 - If another program changes the file, it isn't overwritten. A chart that can't be saved gets a warning
-  on the screen until a save succeeds, and is printed if the program ends before that.
+  on the screen until a save succeeds, which says that quitting writes a rescue file.
+- The last save waits 2 s for another editor's save of the same file, and then the chart is rescued.
+  A signal that comes during that save or the rescue is ignored.

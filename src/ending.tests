@@ -1,7 +1,6 @@
 // What's on the disk once the program has ended. These run the real main, under its limits, on a
 // simulated machine where the test plays the other program.
 import io
-import json
 import sim
 import tasks
 import extra/tui
@@ -9,7 +8,6 @@ import server/scenarios {
   HostProcess, becomes_true, main_host, read_file, remove_file, run_command, set_disk_fault,
   start_command, wait, write_file,
 }
-import ./chart { Chart }
 import ./main
 import ./sketches { sketch }
 import ./storage
@@ -125,7 +123,8 @@ test "the rescue goes beside the chart's file, wherever that is" {
     press(editor, add_z)
     expect end(editor, :quit) == 1
     expect_files([(path, theirs), ("{path}.rescue-1", with_process("Z"))])
-    expect shows(editor, "{path}.rescue-1") and shows(editor, "another program has changed")
+    expect editor.terminal_output()
+      .contains("{path}.rescue-1: another program has changed the file")
   })
 }
 

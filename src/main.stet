@@ -4,17 +4,20 @@
 import cli
 import io
 import screen_io { ScreenIo }
+import sockets
 import terminal
 import extra/term_ui as ui
 import ./app { App }
+import ./chart { Chart }
 import ./export
+import ./rescue
 import ./screen { Screen }
 import ./sheet { Finding, Sheet }
 import ./storage { Storage }
 import ./view
 
-// A file is only ever written by saving the chart, or by exporting it.
-claim never uses files except [files.read, Storage.save, export.save]
+// A file is only ever written by saving, rescuing or exporting the chart.
+claim never uses files except [files.read, Storage.save, rescue.save, export.save]
 
 // Draws a sequence chart, and finds the arrivals that could swap.
 data Options {
@@ -27,6 +30,9 @@ Options is cli.Cli { file as "FILE", race as "--race N" }
 
 // How long the program has to finish after a signal such as SIGTERM.
 const time_to_stop = 5s
+
+// How long the last save waits for another program's. It leaves time for a rescue.
+const last_save_wait = 2s
 
 const save_delay = 250ms
 
@@ -41,7 +47,7 @@ fn autosave(path: Path, edit state: State) {
       state.storage.save(path, drawn)
       Text()
     } catch e {
-      "Not saved: {e}"
+      "Not saved: {e}. Quitting writes a rescue file."
     }
   }
 }
@@ -83,9 +89,26 @@ fn edit_chart(path: Path, take storage: Storage) -> ui.Ending {
 fn save_at_end(path: Path, edit state: State) {
   drawn = state.screen.app.settled_chart()
   if state.storage.holds(drawn) { return }
-  state.storage.save(path, drawn) catch e {
-    Console.print(storage.encode(drawn))
-    fail Failure { message: "can't save the chart, so it's printed above: {e}" }
+
+  // A second Ctrl-C, or closing the terminal after q, mustn't end the program before this does.
+  sockets.ignore_signals([:int, :term, :hup], () => save_or_rescue(path, edit state.storage, drawn))
+}
+
+fn save_or_rescue(path: Path, edit stored: Storage, drawn: Chart) {
+  // Only a chart that's in its own file is a success, and only one that's in no file is printed.
+  claim succeeds == (Storage.save(_, path, drawn) returned _)
+  claim if fails { rescue.save(path, storage.encode(drawn).bytes) called }
+  claim rescue.save.calls.size == Int(fails)
+  claim before Console.print { rescue.save failed }
+
+  stored.save(path, drawn, wait: last_save_wait) catch e {
+    contents = storage.encode(drawn)
+    rescued = rescue.save(path, contents) catch _ {
+      Console.print(contents)
+      fail Failure { message: "can't save the chart, so it's printed above: {e}" }
+    }
+
+    fail Failure { message: "can't save the chart, so it's in {rescued}: {e}" }
   }
 }
 

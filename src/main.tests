@@ -63,7 +63,7 @@ test "after SIGTERM, the chart is saved and the terminal is put back" {
   expect Terminal.mode is :normal and Signals.exit_signal == :term and saved_chart() == "x A => B"
 }
 
-test "a chart that can't be saved is printed at the end" {
+test "a chart that can't be saved or rescued is printed at the end" {
   run_as_written()
   Fs.free_bytes = 0
   Stdin.after(1s, "pA\r")

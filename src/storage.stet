@@ -46,7 +46,8 @@ pub fn encode(drawn: Chart) -> Text { "{json.pretty(json.encode(drawn))}\n" }
 // After a save has failed, the file isn't taken to hold anything until one succeeds.
 pub fn Storage.holds(self, drawn: Chart) -> Bool { not @has_failed and drawn == @chart() }
 
-pub fn Storage.save(edit self, path: Path, drawn: Chart) {
+// `wait` is how long to wait if another program is saving the same file.
+pub fn Storage.save(edit self, path: Path, drawn: Chart, wait: Duration = forever) {
   claim never uses files except [io.update]
 
   // A chart isn't written if its numbers would stop it from being opened again.
@@ -63,7 +64,7 @@ pub fn Storage.save(edit self, path: Path, drawn: Chart) {
   check_numbers(drawn)
   contents = encode(drawn).into_bytes()
   @ours.push_unique(contents)
-  io.update(path, found => {
+  io.update(path, wait: wait, found => {
     if found is some(bytes) and not @ours.any(known => known == bytes) {
       fail Problem.changed_elsewhere
     }

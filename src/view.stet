@@ -14,7 +14,7 @@ const findings_height = 6
 pub fn show(edit screen: Screen) {
   ui.intercept_keys(event => keys.handle(edit screen, event))
   if not screen.warning.is_empty() {
-    ui.label(screen.warning, style: Style { color: :red, bold: true })
+    ui.text(screen.warning, style: Style { color: :red, bold: true })
   }
 
   if edit screen.cover is :comparison(comparison) {

@@ -164,6 +164,54 @@ test "a chart that's saved needs no rescue" {
   })
 }
 
+test "a chart whose file is replaced after the last save is rescued" {
+  with_chart_in("c.json", () => {
+    editor = open("c.json")
+    press(editor, add_z)
+
+    // A checkout may bring back the very file that I opened.
+    replacement: Text = each(theirs, first_chart(), "not a chart", "")
+    write_file("c.json", replacement)
+    expect end(editor, :quit) == 1
+    expect shows(editor, "c.json.rescue-1") and not editor.terminal_output().contains(`"name"`)
+    expect_files([("c.json", replacement), ("c.json.rescue-1", with_process("Z"))])
+    printed = run_command("c.json.rescue-1 --print").stdout
+    expect printed.contains(" Z ") and printed.contains("Findings: 1 race,")
+  })
+}
+
+test "a file that's removed after the last save is written again" {
+  with_chart_in("c.json", () => {
+    editor = open("c.json")
+    press(editor, add_z)
+    remove_file("c.json")
+    expect end(editor, :quit) == 0
+    expect_files([("c.json", with_process("Z"))])
+  })
+}
+
+test "a file that holds my chart in another layout is left alone, with no rescue" {
+  with_chart_in("c.json", () => {
+    editor = open("c.json")
+    press(editor, add_z)
+    on_one_line = with_process("Z").replace("\n", "")
+    write_file("c.json", on_one_line)
+    expect end(editor, :quit) == 0
+    expect_files([("c.json", on_one_line)])
+  })
+}
+
+test "a chart that I only looked at writes nothing, whatever became of its file" {
+  is_replaced = each(true, false)
+  with_chart_in("c.json", () => {
+    editor = open("c.json")
+    press(editor, "jl\t")
+    if is_replaced { write_file("c.json", theirs) } else { remove_file("c.json") }
+    expect end(editor, :quit) == 0
+    if is_replaced { expect_files([("c.json", theirs)]) } else { expect_files([]) }
+  })
+}
+
 type Step = add_row | undo | look | cancel_drag | pause | replace | remove
 
 // What has become of the chart and its file, going by the steps alone.

@@ -215,7 +215,8 @@ test "a chart that I only looked at writes nothing, whatever became of its file"
 type Step = add_row | undo | look | cancel_drag | pause | replace | remove
 
 // What has become of the chart and its file, going by the steps alone.
-type Story { rows_added: Size = 0, is_replaced: Bool = false }
+type Story { rows_added: Size = 0, is_edited: Bool = false, file: Fate = :untouched }
+type Fate = untouched | replaced | removed
 
 // Most steps take less time than a save waits for.
 fn Story.play(edit self, editor: HostProcess, step: Step) {
@@ -224,6 +225,7 @@ fn Story.play(edit self, editor: HostProcess, step: Step) {
     :add_row => {
       editor.type_text("{home}o")
       @rows_added += 1
+      @is_edited = true
     }
     :undo => {
       editor.type_text("u")
@@ -237,11 +239,11 @@ fn Story.play(edit self, editor: HostProcess, step: Step) {
     :pause => wait(1s)
     :replace => {
       write_file("c.json", theirs)
-      @is_replaced = true
+      @file = :replaced
     }
     :remove => {
       remove_file("c.json")
-      @is_replaced = false
+      @file = :removed
     }
   }
 
@@ -250,7 +252,12 @@ fn Story.play(edit self, editor: HostProcess, step: Step) {
 
 fn Story.files(self) -> List<(Text, Text)> {
   mine = storage.encode(sketch("{";".repeat(@rows_added)}x A -> S; y B -> S"))
-  if @is_replaced { [("c.json", theirs), ("c.json.rescue-1", mine)] } else { [("c.json", mine)] }
+  match @file {
+    :replaced if @is_edited => [("c.json", theirs), ("c.json.rescue-1", mine)]
+    :replaced => [("c.json", theirs)]
+    :removed if not @is_edited => []
+    :untouched | :removed => [("c.json", mine)]
+  }
 }
 
 test "my chart ends up in a file, and nobody else's file is changed" (
@@ -260,8 +267,9 @@ test "my chart ends up in a file, and nobody else's file is changed" (
   with_chart_in("c.json", () => {
     editor = open("c.json")
     var story = Story {}
-    for step in steps.first_items(8) + [Step.pause, Step.add_row] { story.play(editor, step) }
-    expect end(editor, exit) == if story.is_replaced { exit.unsaved } else { exit.usual }
+    for step in steps.first_items(8) { story.play(editor, step) }
+    is_unsaved = story.is_edited and story.file is :replaced
+    expect end(editor, exit) == if is_unsaved { exit.unsaved } else { exit.usual }
     expect_files(story.files())
   })
 }

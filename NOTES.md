@@ -1,8 +1,6 @@
 # Notes
 
 ## Open questions about the spec
-- **Should the editor watch its file?** Here another program's change is noticed only at the next save.
-  If the file is replaced or removed after the last one, quitting says nothing, and the chart is gone.
 - **Should the findings panel grow?** Here it has four lines, so that the chart stays still. At 80
   columns that cuts off the words for a circle of about seven processes or more. An export has them all.
 
@@ -48,5 +46,10 @@
   A chart that's edited past a billion can't be saved.
 - If another program changes the file, it isn't overwritten. A chart that can't be saved gets a warning
   on the screen until a save succeeds, which says that quitting writes a rescue file.
+- A chart counts as edited even if the edit was undone. A drag that's never dropped isn't an edit.
+- The file isn't watched, so another program's change is noticed at the next save or at the end. At the
+  end, a file that has my saved chart with other spacing still counts as holding it.
+- A file that's gone is written again, but a folder that's gone isn't made again. The chart is then
+  rescued in the working folder.
 - The last save waits 2 s for another editor's save of the same file, and then the chart is rescued.
   A signal that comes during that save or the rescue is ignored.

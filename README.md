@@ -39,12 +39,15 @@ again. Drop the head lower down for a message that arrives later. The mouse can 
 | `?`, `q` | Help, quit |
 
 ## Saving
-The chart is saved as you draw, but never over a file that another program has changed. If the program
-ends with a chart that it can't save, by `q`, Ctrl-C, SIGTERM or a closed terminal, it writes a rescue
-file beside the chart's own: c.json.rescue-1, or the first number that's free. That opens like any
-other chart, unless its rows or ids are past a billion. If it can't be written there it goes in the
-working folder, and failing that the chart is printed. Standard error says why the save failed and
-where the chart is. The exit status is 1, unless a signal ended the program.
+The chart is saved as you draw, but never over a file that another program has changed. When the
+program ends, by `q`, Ctrl-C, SIGTERM or a closed terminal, it checks that a chart that you edited is
+still in its file, and writes the file again if it's gone. A chart that you only looked at writes nothing.
+
+If the file now holds something else, or the save fails for any other reason, the chart goes in a rescue
+file beside its own: c.json.rescue-1, or the first number that's free. That opens like any other chart,
+unless its rows or ids are past a billion. If it can't be written there it goes in the working folder,
+and failing that the chart is printed. Standard error says why the save failed and where the chart is.
+The exit status is 1, unless a signal ended the program.
 
 ## Findings
 - `◆` **A race:** two arrivals at one process, neither of which is forced to come first.

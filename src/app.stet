@@ -39,6 +39,9 @@ pub fn App.settled_chart(self) -> read Chart {
   if @mode is :dragging(_, before) { before.chart.value } else { @chart() }
 }
 
+// A change that was undone counts, but a drag that was never dropped doesn't.
+pub fn App.is_edited(self) -> Bool { not @past.is_empty() or not @undone.is_empty() }
+
 pub fn App.move_to(edit self, column: Int, row: Int) {
   allowed_row = if @mode is :dragging(drag, _) { drag.allowed_row(row) } else { row }
   spot = Spot.nearest(@chart(), column, allowed_row)

@@ -87,11 +87,26 @@ fn edit_chart(path: Path, take storage: Storage) -> ui.Ending {
 }
 
 fn save_at_end(path: Path, edit state: State) {
+  // An edited chart is only taken to be safe if it's found in its file now, or is saved there now.
+  spec editor = (old state).screen.app
+  claim if editor.is_edited() and succeeds {
+    Storage.still_holds(_, path, editor.settled_chart()) returned true
+      or Storage.save(_, path, editor.settled_chart()) returned _
+  }
+
+  claim if not editor.is_edited() {
+    succeeds and Storage.save never called and rescue.save never called
+  }
+
+  if not state.screen.app.is_edited() { return }
   drawn = state.screen.app.settled_chart()
-  if state.storage.holds(drawn) { return }
 
   // A second Ctrl-C, or closing the terminal after q, mustn't end the program before this does.
-  sockets.ignore_signals([:int, :term, :hup], () => save_or_rescue(path, edit state.storage, drawn))
+  sockets.ignore_signals([:int, :term, :hup], () => {
+    if not state.storage.still_holds(path, drawn) {
+      save_or_rescue(path, edit state.storage, drawn)
+    }
+  })
 }
 
 fn save_or_rescue(path: Path, edit stored: Storage, drawn: Chart) {

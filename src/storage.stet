@@ -46,6 +46,16 @@ pub fn encode(drawn: Chart) -> Text { "{json.pretty(json.encode(drawn))}\n" }
 // After a save has failed, the file isn't taken to hold anything until one succeeds.
 pub fn Storage.holds(self, drawn: Chart) -> Bool { not @has_failed and drawn == @chart() }
 
+// Like `holds`, but also looks at the file, which may have been replaced or removed since it was
+// saved. One that can't be opened, for any reason, isn't known to hold anything.
+pub fn Storage.still_holds(self, path: Path, drawn: Chart) -> Bool {
+  claim if result {
+    any Storage.open(opened) returned some(found) { opened == path and found.chart() == drawn }
+  }
+
+  @holds(drawn) and (Storage.open(path) catch _ { none }) is some(found) and found.holds(drawn)
+}
+
 // `wait` is how long to wait if another program is saving the same file.
 pub fn Storage.save(edit self, path: Path, drawn: Chart, wait: Duration = forever) {
   claim never uses files except [io.update]

@@ -113,6 +113,16 @@ test "e exports the selected race, and never overwrites an earlier export" {
   expect io.read_text("sketch-2.txt").contains("Race 2, the other way: z reaches S before x")
 }
 
+test "e and q work while a circle's waits are shown" {
+  run_as_written()
+  put_chart("x A => B; y B => A; x")
+  Stdin.after(1s, "eve")
+  Stdin.after(2s, "q")
+  expect main() == 0
+  expect last_screen().contains("v back") and last_screen().contains("Exported to sketch-2.txt")
+  expect io.read_text("sketch-2.txt") == io.read_text("sketch-1.txt")
+}
+
 test "an export that fails says so" {
   run_as_written()
   put_chart("x A -> S")

@@ -162,6 +162,75 @@ test "v needs a race" {
   expect after("x A => B; y B => A; x", "v").shows("Only a race has")
 }
 
+// Each process sends a blocking message to the next, and all of them are sent before any arrives.
+fn ring(names: [Text], labels: [Text]) -> Text {
+  sends =
+    List.filled_by(names.size, at => "{labels[at]} {names[at]} => {names[(at + 1) % names.size]}")
+  (sends + labels).join("; ")
+}
+
+fn numbered_ring(prefix: Str, size: Size) -> Text {
+  ring(List.filled_by(size, at => "{prefix}{at}"), List.filled_by(size, at => "m{prefix}{at}"))
+}
+
+// The text inside the panel, row by row, without its scrollbar or blank rows.
+fn Desk.panel_rows(self) -> List<Text> {
+  @frame.text()
+    .lines()
+    .filter(line => line.starts_with("│"))
+    .map(line => "{line.replace("│", "").replace("┃", "").trim()}")
+    .filter(row => not row.is_empty())
+}
+
+const down = "\x1b[B"
+
+test "the panel says that v shows the rest of a long circle, and it does" {
+  names: List<Text> = ["app", "vfs", "fs", "pager", "driver", "net", "log", "clock"]
+  labels: List<Text> = ["open", "lookup", "fault", "read", "send", "write", "tick", "alarm"]
+  var desk = after(ring(names, labels), "jjl")
+  before = desk.frame.text()
+  cursor = desk.screen.app.cursor
+  expect desk.shows("v shows the rest") and desk.panel_rows().size == 4
+
+  desk.type("v")
+  expect desk.panel_rows() == [
+    "app is blocked sending open to vfs",
+    "vfs is blocked sending lookup to fs",
+    "fs is blocked sending fault to pager",
+    "pager is blocked sending read to driver",
+    "driver is blocked sending send to net",
+    "net is blocked sending write to log",
+    "log is blocked sending tick to clock",
+    "clock is blocked sending alarm to app",
+  ]
+
+  desk.type("{down}jlxv")
+  expect desk.frame.text() == before and desk.screen.app.cursor == cursor
+}
+
+test "the keys and the wheel reach each wait of a ring of 40" {
+  (forward, back) =
+    each((down, "\x1b[A"), ("j", "k"), ("\x1b[6~", "\x1b[5~"), ("\x1b[<65;5;5M", "\x1b[<64;5;5M"))
+  var desk = after(numbered_ring("p", 40), "v"), seen = List<Text>()
+  for _ in 0..40 {
+    for row in desk.panel_rows() { seen.push_unique(row) }
+    desk.type(forward)
+  }
+
+  expect seen == List.filled_by(40, at => "p{at} is blocked sending mp{at} to p{(at + 1) % 40}")
+  desk.type(back)
+  expect not desk.shows("p39 is blocked")
+}
+
+test "Tab goes on from a circle's waits to the top of the next circle's, or to a race" {
+  var desk = after("{numbered_ring("p", 30)}; {numbered_ring("q", 30)}; x A -> S; y B -> S", "v")
+  desk.type(down.repeat(5))
+  for expected in ["q0 is blocked sending", "y reaches S before x", "p0 is blocked sending"] {
+    desk.type("\t")
+    expect desk.shows(expected) and desk.shows("v back")
+  }
+}
+
 test "? lists the keys, and any key closes that" {
   expect after("x A -> B", "?").shows("undo, redo")
   expect chart_after("x A -> B", "?xjb") == "x A => B"

@@ -1,6 +1,7 @@
 // A Session runs the view with no terminal.
 import extra/tui { Frame }
-import ./sketches { sketch, written }
+import ./export
+import ./sketches { Stroke, scribble, sketch, written }
 
 const escape = "\x1b"
 
@@ -228,6 +229,54 @@ test "Tab goes on from a circle's waits to the top of the next circle's, or to a
   for expected in ["q0 is blocked sending", "y reaches S before x", "p0 is blocked sending"] {
     desk.type("\t")
     expect desk.shows(expected) and desk.shows("v back")
+  }
+}
+
+data Crowd {
+  processes: Int where 2 <= it <= 10,
+  name_parts: Int where 0 <= it <= 12,
+  columns: Int where 24 <= it <= 120,
+  rows: Int where 8 <= it <= 30,
+}
+
+// A row can end inside a word or at a space, so spaces aren't compared.
+fn unspaced(text: Str) -> Text { text.replace(" ", "") }
+
+test "all that an export says of a circle can be read on the screen" (
+  crowd: Crowd,
+  strokes: List<Stroke>,
+) {
+  name = "p{List.filled_by(crowd.name_parts, at => "{at}{["_", "界", "é"][at % 3]}").join("")}"
+  rows = "{written(scribble(strokes, 6))}; {numbered_ring(name, crowd.processes)}"
+  var desk = Desk.new(rows, (crowd.columns, crowd.rows))
+  exported = export.page(desk.screen.app.sheet, none)
+  circles = exported.lines().filter(line => line.starts_with("× Circle"))
+  expect not circles.is_empty()
+  for circle in circles {
+    is_whole = unspaced(desk.panel_rows().join("")).contains(unspaced(circle))
+    expect desk.shows("v shows the rest") != is_whole
+
+    desk.type("v")
+    var unread = desk.rows_to_the_end()
+    for wait in (circle.cut(':').1 else panic("it has a title")).split(';') {
+      var found = ""
+      while found.size < unspaced(wait).size { found.add(unspaced(unread.remove(0))) }
+      expect found == unspaced(wait)
+    }
+
+    expect unread.is_empty()
+    desk.type("v\t")
+  }
+}
+
+// Scrolls down until nothing moves, and returns all the rows that were seen.
+fn Desk.rows_to_the_end(edit self) -> List<Text> {
+  var seen = @panel_rows()
+  loop {
+    before = @panel_rows()
+    @type(down)
+    if @panel_rows() == before { return seen }
+    seen.extend(@panel_rows().last_items(1))
   }
 }
 

@@ -1,8 +1,7 @@
 # Notes
 
 ## Open questions about the spec
-- **Should the findings panel grow?** Here it has four lines, so that the chart stays still. At 80
-  columns that cuts off the words for a circle of about seven processes or more. An export has them all.
+None.
 
 ## Rules that must always hold
 1. Being higher on the page never by itself orders events in different processes.
@@ -13,6 +12,7 @@
 6. My chart isn't lost. After `q`, Ctrl-C, SIGTERM or a closed terminal, a chart that I edited is in its
    own file or in a rescue file, if either could be written.
 7. A file that isn't mine is never changed, and that includes an earlier rescue.
+8. Every wait of a listed circle can be read on the screen.
 
 ## Other rules
 - Only these five rules force an order:
@@ -41,6 +41,7 @@
 - A new arrow is of the kind that was last chosen with `b`, and queued at first.
 - After an edit, the selection keeps its position in the list of findings, or goes to the first if the
   list is now too short. Esc and undo bring back the finding that was selected.
+- While `v` shows a race or a circle, Tab shows the next one. At a jumped queue it goes back to the chart.
 - An export cuts a run of blank rows to three.
 - A file that isn't a valid chart, or has a row or an id over a billion, is refused and left alone.
   A chart that's edited past a billion can't be saved.

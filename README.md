@@ -34,7 +34,7 @@ again. Drop the head lower down for a message that arrives later. The mouse can 
 | `o`, `<`, `>` | Add a blank row, move a column |
 | `u`, `U` | Undo, redo |
 | tab or `n`, `N` | Select the next finding, or the previous one |
-| `v` | View the selected race the other way |
+| `v` | View the selected race the other way, or all of the selected circle's waits. The arrows scroll |
 | `e` | Export to sketch-1.txt, sketch-2.txt and so on, with the selected race the other way |
 | `?`, `q` | Help, quit |
 
@@ -53,7 +53,8 @@ The exit status is 1, unless a signal ended the program.
 - `◆` **A race:** two arrivals at one process, neither of which is forced to come first.
 - `×` **A circle** of blocked senders, each waiting for the next. If one of them is instead waiting for
   a message that can't be sent yet, it's called a circle of waits. A circle that's behind another isn't
-  listed, since the processes never get to it. It shows up once the first is mended.
+  listed, since the processes never get to it. It shows up once the first is mended. If the panel is too
+  small for a circle, `v` shows the rest.
 - `!` **A jumped queue:** a queued message is drawn arriving before an earlier one from its sender.
 
 The five rules that force an order are in [NOTES.md](NOTES.md). Check that they fit your kernel.

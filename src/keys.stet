@@ -17,7 +17,7 @@ pub const help = [
   ("<  >", "move the column"),
   ("u  U", "undo, redo"),
   ("tab, n  N", "select the next finding, or the previous one"),
-  ("v", "view the selected race the other way"),
+  ("v", "view the selected race the other way, or a circle's waits"),
   ("e", "export as text, with the selected race the other way"),
   ("q", "quit"),
 ]
@@ -33,7 +33,7 @@ pub fn handle(edit screen: Screen, event: Event) -> Bool {
   screen.app.notice.clear()
   match screen.cover {
     :help => screen.cover = :nothing
-    :comparison(_) => return compare(edit screen, key)
+    :comparison(_) | :waits(_) => return view(edit screen, key)
     :nothing => match screen.app.mode {
       :browsing => return move_cursor(edit screen.app, key) or browse(edit screen, key)
       :dragging(_, _) => return move_cursor(edit screen.app, key) or drag(edit screen.app, key)
@@ -87,7 +87,7 @@ fn browse(edit screen: Screen, key: Key) -> Bool {
     :char('>') => app.shift_column(1)
     :char('u') => app.undo()
     :char('U') => app.redo()
-    :char('v') => screen.compare()
+    :char('v') => screen.view_finding()
     :char('?') => screen.cover = :help
     else => app.select(app.selected + (finding_step_for(key) else return false))
   }
@@ -106,15 +106,18 @@ fn drag(edit app: App, key: Key) -> Bool {
   true
 }
 
-fn compare(edit screen: Screen, key: Key) -> Bool {
+// A circle's waits are in a list that takes its own keys for scrolling.
+fn view(edit screen: Screen, key: Key) -> Bool {
   if key is :escape | :char('v') {
     screen.cover = :nothing
   } else if finding_step_for(key) is some(step) {
     screen.app.select(screen.app.selected + step)
-    screen.compare()
-  } else {
+    screen.view_finding()
+  } else if edit screen.cover is :comparison(comparison) {
     (columns, rows) = step_for(key) else return false
-    if edit screen.cover is :comparison(comparison) { comparison.scroll(columns, rows) }
+    comparison.scroll(columns, rows)
+  } else {
+    return false
   }
 
   true

@@ -2,8 +2,9 @@
 import ./app { App }
 import ./comparison { Comparison }
 import ./drawing { Corner }
+import ./walkthrough { Circle }
 
-pub type Cover = nothing | help | comparison(Comparison)
+pub type Cover = nothing | help | comparison(Comparison) | waits(Circle)
 
 pub data Screen {
   app: App,
@@ -13,12 +14,14 @@ pub data Screen {
   warning: Text = "",
 }
 
-// Covers the editor with the selected race's other ordering.
-pub fn Screen.compare(edit self) {
-  if @app.finding() is some(:race(_, pair)) {
-    @cover = :comparison(Comparison.of(@app.sheet, pair))
-  } else {
-    @cover = :nothing
-    @app.tell("Only a race has another ordering. Select one with Tab.")
+// Covers the editor with the selected race's other ordering, or the selected circle's waits.
+pub fn Screen.view_finding(edit self) {
+  match @app.finding() {
+    some(:race(_, pair)) => @cover = :comparison(Comparison.of(@app.sheet, pair))
+    some(:circle(circle)) => @cover = :waits(circle)
+    some(:overtake(_)) | none => {
+      @cover = :nothing
+      @app.tell("Only a race has another ordering. Select one with Tab.")
+    }
   }
 }

@@ -155,10 +155,8 @@ pub fn Sheet.summary(self) -> Text {
 // The words name no row or column, so they don't change with the layout.
 pub fn Sheet.describe(self, finding: Finding) -> Text {
   match finding {
-    :circle(circle) => {
-      title = if circle.is_all_senders() { "Circle of blocked senders" } else { "Circle of waits" }
-      "{title}: {circle.stuck_at.map(event => @describe_wait(event)).join("; ")}"
-    }
+    :circle(circle) =>
+      "{circle_title(circle)}: {circle.stuck_at.map(event => @describe_wait(event)).join("; ")}"
     :overtake(pair) => "Jumped queue at {@receiver(pair.first)}: {@with_sender(pair.first)}"
       + " can't arrive before {@caption(pair.second)}, which was queued first"
     :race(number, pair) => "Race {number} at {@receiver(pair.first)}: {@with_sender(pair.second)}"
@@ -179,7 +177,11 @@ pub fn Sheet.describe_event(self, event: Event) -> Text {
   "{name}: ↑ {before} must come before, ↓ {after} must come after, {free} either way"
 }
 
-fn Sheet.describe_wait(self, event: Event) -> Text {
+pub fn circle_title(circle: Circle) -> Text {
+  if circle.is_all_senders() { "Circle of blocked senders" } else { "Circle of waits" }
+}
+
+pub fn Sheet.describe_wait(self, event: Event) -> Text {
   message = message_of(event)
   if is_send(event) {
     "{@sender(message)} is blocked sending {@caption(message)} to {@receiver(message)}"

@@ -7,8 +7,12 @@ import ./keys
 import ./mouse
 import ./page
 import ./screen { Screen }
+import ./sheet { circle_title }
+import ./walkthrough { Circle }
 
 const findings_height = 6
+
+const viewing_hints = "arrows scroll  tab next finding  e export  v back  q quit"
 
 // This runs several times for each key, so it changes the app only inside a handler.
 pub fn show(edit screen: Screen) {
@@ -20,7 +24,11 @@ pub fn show(edit screen: Screen) {
   if edit screen.cover is :comparison(comparison) {
     comparison.show()
     status_line(screen.app, "Other arrivals keep their order where they can.")
-    hints("arrows scroll  tab next finding  e export  v back  q quit")
+    hints(viewing_hints)
+  } else if screen.cover is :waits(circle) {
+    waits_panel(screen.app, circle)
+    status_line(screen.app, "Each process waits for the next, and the last for the first.")
+    hints(viewing_hints)
   } else {
     editor(edit screen)
   }
@@ -62,11 +70,39 @@ fn findings_panel(edit app: App) {
         finding = app.sheet.finding(at) else panic("it's below the count")
         line = "{finding.mark().glyph} {app.sheet.describe(finding)}"
         style = Style { color: finding.mark().color }
-        if at == app.selected { ui.text(line, style: style) } else { ui.label(line, style: style) }
+        if at != app.selected { return ui.label(line, style: style) }
+        if finding is :circle(_) { circle_text(line, style) } else { ui.text(line, style: style) }
       },
     )
     if chosen != app.selected and app.mode is :browsing { app.select(chosen) }
   })
+}
+
+// If the words don't fit in the findings panel, its last row says where to read them.
+fn circle_text(text: Str, style: Style) {
+  room = findings_height - 2  // inside the border
+  ui.with_size(height: :fit, (columns, _) => {
+    rows = tui.wrap([tui.Run { text, style }], columns)
+    if rows.size <= room { return ui.text(text, style: style) }
+    for row in rows[..room - 1] { ui.styled_text(row) }
+    ui.label("… v shows the rest", style: style)
+  })
+}
+
+// Each circle is a component of its own, so that the next one starts at its top.
+fn waits_panel(app: App, circle: Circle) {
+  ui.component(
+    "circle {app.selected}",
+    () => ui.panel(circle_title(circle), padding: (1, 0), () => {
+      ui.scroll_list(
+        "waits",
+        circle.stuck_at.size,
+        at => ui.text(app.sheet.describe_wait(circle.stuck_at[at])),
+      )
+      if ui.is_pressed(:char('j')) { ui.scroll_by("waits", 1) }
+      if ui.is_pressed(:char('k')) { ui.scroll_by("waits", -1) }
+    }),
+  )
 }
 
 fn status_line(app: App, usual: Str) {

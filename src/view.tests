@@ -159,8 +159,8 @@ test "the other ordering opens at its race, and scrolls" {
   expect not desk.shows("first")
 }
 
-test "v needs a race" {
-  expect after("x A => B; y B => A; x", "v").shows("Only a race has")
+test "v needs a race or a circle" {
+  expect after(each("x A -> B", "x A -> B; y A -> B; x"), "v").shows("Only a race has")
 }
 
 // Each process sends a blocking message to the next, and all of them are sent before any arrives.
@@ -232,6 +232,18 @@ test "Tab goes on from a circle's waits to the top of the next circle's, or to a
   }
 }
 
+test "the panel has all of the selected circle or else points to v, whichever way it's reached" {
+  rows =
+    "{numbered_ring("p", 3)}; {numbered_ring("q", 7)}; {numbered_ring("r", 5)}; x A -> S; y B -> S"
+  var desk = Desk.new(rows, (each(50..=84), 24))
+  for key in "nnnnNNNN".chars {
+    desk.type("{key}")
+    some(:circle(circle)) = desk.screen.app.finding() else continue
+    words = desk.screen.app.sheet.describe(:circle(circle))
+    expect desk.shows("v shows the rest") != desk.panel_has(words)
+  }
+}
+
 data Crowd {
   processes: Int where 2 <= it <= 10,
   name_parts: Int where 0 <= it <= 12,
@@ -241,6 +253,10 @@ data Crowd {
 
 // A row can end inside a word or at a space, so spaces aren't compared.
 fn unspaced(text: Str) -> Text { text.replace(" ", "") }
+
+fn Desk.panel_has(self, text: Str) -> Bool {
+  unspaced(@panel_rows().join("")).contains(unspaced(text))
+}
 
 test "all that an export says of a circle can be read on the screen" (
   crowd: Crowd,
@@ -253,8 +269,7 @@ test "all that an export says of a circle can be read on the screen" (
   circles = exported.lines().filter(line => line.starts_with("× Circle"))
   expect not circles.is_empty()
   for circle in circles {
-    is_whole = unspaced(desk.panel_rows().join("")).contains(unspaced(circle))
-    expect desk.shows("v shows the rest") != is_whole
+    expect desk.shows("v shows the rest") != desk.panel_has(circle)
 
     desk.type("v")
     var unread = desk.rows_to_the_end()

@@ -53,7 +53,10 @@ pub fn Storage.still_holds(self, path: Path, drawn: Chart) -> Bool {
     any Storage.open(opened) returned some(found) { opened == path and found.chart() == drawn }
   }
 
-  @holds(drawn) and (Storage.open(path) catch _ { none }) is some(found) and found.holds(drawn)
+  // Opening a named pipe would wait for ever.
+  is_plain_file = (io.stat(path) catch _ { return false })?.kind == :file
+  if not is_plain_file or not @holds(drawn) { return false }
+  (Storage.open(path) catch _ { return false }) is some(found) and found.holds(drawn)
 }
 
 // `wait` is how long to wait if another program is saving the same file.

@@ -1,6 +1,7 @@
 #!/usr/bin/env python3
 # Ends the built program in each way on a real terminal, which a fake can't show being closed. The
 # chart is outside the working folder, and another program has replaced its file.
+import atexit
 import fcntl
 import os
 import pty
@@ -9,6 +10,7 @@ import signal
 import struct
 import subprocess
 import termios
+import time
 from pathlib import Path
 
 PROGRAM = os.environ["PROGRAM"]
@@ -23,6 +25,7 @@ def start(path, folder):
         env={**os.environ, "TERM": "xterm"}, start_new_session=True,
         preexec_fn=lambda: fcntl.ioctl(0, termios.TIOCSCTTY, 0),
     )
+    atexit.register(editor.kill)
     os.close(its_side)
     wait_for(terminal, b"q quit")
     return editor, terminal
@@ -58,3 +61,16 @@ for name, end, status in EXITS:
     assert os.listdir(working) == [] and (charts / "c.json").read_text() == THEIRS
     assert b"another program has changed" in said and b"../charts/c.json.rescue-1" in said, said
     assert b"Zebra" in subprocess.check_output([PROGRAM, charts / "c.json.rescue-1", "--print"])
+
+# A named pipe in the file's place mustn't keep the program waiting.
+editor, terminal = start("c.json", ".")
+os.write(terminal, b"pZebra\r")
+deadline = time.monotonic() + 20
+while not os.path.exists("c.json"):
+    assert time.monotonic() < deadline, "it wasn't saved"
+    time.sleep(0.05)
+os.mkfifo("pipe")
+os.rename("pipe", "c.json")
+os.write(terminal, b"q")
+assert editor.wait(timeout=20) == 1
+assert Path("c.json").is_fifo() and "Zebra" in Path("c.json.rescue-1").read_text()

@@ -47,6 +47,16 @@ test "of two editors that save at once, one is told, and the other's chart is ke
   expect reopened().chart() == charts[Int(saved[1])]
 }
 
+test "a file isn't taken for mine because I once tried to save the same chart" {
+  var storage = start_with("x A -> B")
+  io.save("chart.json", "something else")
+  expect storage.save("chart.json", sketch("y A -> B")) fails :changed_elsewhere
+
+  io.save("chart.json", encode(sketch("y A -> B")))
+  expect storage.save("chart.json", sketch("z A -> B")) fails :changed_elsewhere
+  expect reopened().chart() == sketch("y A -> B")
+}
+
 test "a failing disk leaves a whole chart, and doesn't stop a later save" {
   var storage = start_with("x A -> B")
   simulate(() => storage.save("chart.json", sketch("y A -> B")) catch _ {})

@@ -73,6 +73,9 @@ pub fn Storage.save(edit self, path: Path, drawn: Chart, wait: Duration = foreve
     every later: Chart { not @holds(later) }
   }
 
+  // A save that's refused has written nothing, so it makes no other contents count as ours.
+  claim if fails Problem { @ours == old @ours }
+
   @has_failed = true
   check_numbers(drawn)
   contents = encode(drawn).into_bytes()

@@ -79,6 +79,7 @@ pub fn Storage.save(edit self, path: Path, drawn: Chart, wait: Duration = foreve
   @has_failed = true
   check_numbers(drawn)
   contents = encode(drawn).into_bytes()
+  ours_before = copy @ours
   @ours.push_unique(contents)
   io.update(path, wait: wait, found => {
     if found is some(bytes) and not @ours.any(known => known == bytes) {
@@ -86,7 +87,10 @@ pub fn Storage.save(edit self, path: Path, drawn: Chart, wait: Duration = foreve
     }
 
     contents
-  })
+  }) catch Problem(problem) {
+    @ours = ours_before
+    fail problem
+  }
 
   self = Storage { saved: Frozen.of(drawn), ours: [contents] }
 }

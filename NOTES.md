@@ -1,7 +1,9 @@
 # Notes
 
 ## Open questions about the spec
-None.
+- **Is a rescue beside the chart worth `may edit anything`?** Here it's taken to be. No narrower limit
+  allows one outside the working folder, so only the claims now restrict what the program writes. With
+  `may edit $1, .`, a chart from elsewhere would be rescued in the working folder instead.
 
 ## Rules that must always hold
 1. Being higher on the page never by itself orders events in different processes.

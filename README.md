@@ -86,12 +86,15 @@ at the order of a queue, since a jumped queue is a finding of its own.
   once, and each event has the mark of the most serious finding that it's in.
 - Every edit leaves each arrow between two different processes of the chart, not pointing up, and on
   rows of its own.
-- Files are written only by saving and exporting, and an export never replaces one. A chart isn't saved
-  if its numbers are too large for it to be opened again.
+- Files are written only by saving, rescuing and exporting, and a rescue or an export never replaces one.
+  A chart isn't saved in its own file if its numbers are too large for it to be opened again.
+- **The last save.** It succeeds for an edited chart only if that chart has just been read from its file
+  or saved there. If that save fails, one rescue of the same chart is tried, and the chart is printed only
+  if that fails too. It writes nothing for a chart that wasn't edited.
 
-The proofs end at the chart, its marks and its list of findings. They take src/rules.stet and
-src/as_drawn.stet as the meaning of the rules, so those two are worth reading. Except where it's said
-above, they say nothing of a call that panics or never ends.
+The proofs about findings end at the chart, its marks and its list of findings. They take
+src/rules.stet and src/as_drawn.stet as the meaning of the rules, so those two are worth reading. Except
+where it's said above, the proofs say nothing of a call that panics or never ends.
 
 ## What's checked at run time
 A file is checked for the rules about arrows when it's opened. Two arrivals are checked to be free to
@@ -105,6 +108,8 @@ swap before an alternative is drawn. A panic in the editor takes back that one k
   jumped queue of its own.
 - That a saved chart reads back, survives a crash or a power cut, and doesn't overwrite another
   program's file.
+- That each way of ending gets to the last save, what counts as an edit, and a rescue's name and folder.
+- That every wait of a circle can be read on the screen.
 
 Order, races, jumped queues, circles and alternatives are also compared with a slow model that runs
 small charts, and shares nothing with the proofs.

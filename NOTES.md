@@ -1,32 +1,53 @@
 # Notes
 
 ## Open questions about the spec
-- **Is a rescue beside the chart worth `may edit anything`?** Here it's taken to be. No narrower limit
-  allows one outside the working folder, so only the claims now restrict what the program writes. With
-  `may edit $1, .`, a chart from elsewhere would be rescued in the working folder instead.
+- **Is it a race if only the sixth rule stops the swap?** The ticket on calls says that arrivals race as if
+  calls were merely blocking, and also that each alternative keeps its callers waiting. Both can't hold
+  here: A calls S; S sends T `go`; T sends A a blocking `n`, which arrives below the reply; S takes `x`
+  from B and replies to A; T sends S `y`. A can't take `n` during its call, so `y` can't beat `x`. Rules 2
+  and 4 below are kept, and such a pair isn't listed. It takes a blocking message to a process that calls.
 
 ## Rules that must always hold
 1. Being higher on the page never by itself orders events in different processes.
-2. Two arrivals at a process are flagged as racing exactly when neither is forced to come first.
+2. Two arrivals at a process are flagged as racing exactly when neither is forced to come first, and
+   neither is a reply.
 3. Adding space or rearranging the columns never changes the findings.
 4. The alternative for a race has the same messages, swaps the two arrivals, and could really happen.
-5. A circle is reported exactly when the processes get stuck by following their lines as drawn.
+5. A circle is reported exactly when the processes get stuck by following their lines as drawn, each
+   waiting for the next. Waiting for a process that has finished makes no circle.
 6. My chart isn't lost. After `q`, Ctrl-C, SIGTERM or a closed terminal, a chart that I edited is in its
    own file or in a rescue file, if either could be written.
-7. A file that isn't mine is never changed, and that includes an earlier rescue.
+7. A file that isn't mine is never changed, and that includes an earlier rescue. Only the chart's own
+   file is ever replaced.
 8. Every wait of a listed circle can be read on the screen.
+9. A chart with no finding but races can happen as drawn, with every call answered once and each caller
+   doing nothing meanwhile. So can each of its alternatives, where every reply answers the same call.
+10. Height across lines, space and the order of columns never change which call a reply answers, or the
+    set of findings.
+11. Calls and replies change nothing about a chart that has none: its findings, export or saved form.
 
 ## Other rules
-- Only these five rules force an order:
+- Only these six rules force an order:
   1. A message arrives after it is sent.
   2. A process sends only after everything that's drawn above the send on its own line.
-  3. After a blocking send, the sender sends nothing more until that message has arrived.
+  3. After a blocking send or a call, the sender sends nothing more until that message has arrived.
   4. Queued messages from one process to another arrive in the order in which they were sent.
   5. A process takes no message while it is blocked.
+  6. Between a call and its reply's arrival, the caller sends nothing and takes nothing else.
+- In a chart with a circle, a jumped queue or a broken call, the ↑ and ↓ marks, the races and the
+  alternatives go by the first five alone.
+- A reply never blocks, and is in no queue. A stray one is still sent and taken.
+- As drawn, a caller gets no further down its line until its reply has been sent. Until then it's a
+  blocked sender that waits for the process it called, whether or not the call was taken, and a circle
+  marks it at the call's send.
+- Broken calls are listed even if the processes never get that far. Only an answered call can have a
+  busy caller, and only the first event that's in its way is named and marked.
+- Circles come first, then jumped queues, broken calls and races, in the list and when an event has
+  two marks. A broken call is listed by where the call or the stray reply is sent.
 - A process takes whichever message comes, and can't choose a sender. So an arrival can happen before
   events that are drawn above it on the same line.
 - A blocking message may overtake a queued one from the same sender. Its sender waits only until it's
-  taken, and a reply is another arrow.
+  taken.
 - A message goes to another process, and arrives on its own row or a lower one. A row has the ends of
   at most one message, so an arrow that's dropped on a used row makes room for itself.
 - An end that's dragged past the other end takes it along.
@@ -40,10 +61,14 @@
 - Process names are unique. Labels needn't be, and repeated ones are shown as ok#1, ok#2 and so on.
   A number is skipped if it would give another message's label.
 - A name or a label that's typed loses any kind of space at its ends.
-- A new arrow is of the kind that was last chosen with `b`, and queued at first.
+- A new arrow is a reply wherever it would answer a call that's so far unanswered. Elsewhere it's of the
+  kind that was last chosen with `b` or `c`, not counting replies, and queued at first.
+- During a drag, `b` and `c` switch from the kind that's shown, and the arrow then keeps that choice
+  wherever it goes. Dragging an end of an old arrow never changes its kind by itself.
 - After an edit, the selection keeps its position in the list of findings, or goes to the first if the
   list is now too short. Esc and undo bring back the finding that was selected.
-- While `v` shows a race or a circle, Tab shows the next one. At a jumped queue it goes back to the chart.
+- While `v` shows a race or a circle, Tab shows the next one. At a jumped queue or a broken call it
+  goes back to the chart.
 - An export cuts a run of blank rows to three.
 - A file that isn't a valid chart, or has a row or an id over a billion, is refused and left alone.
   A chart that's edited past a billion can't be saved.

@@ -41,6 +41,8 @@ type State { screen: Screen, storage: Storage }
 
 // Drawing goes on after a failure, and the save is tried again.
 fn autosave(path: Path, edit state: State) {
+  claim before Storage.save(_, saved) { saved == path }
+
   drawn = state.screen.app.settled_chart()
   if not state.storage.holds(drawn) and ui.every("save", save_delay) {
     state.screen.warning = {
@@ -63,6 +65,8 @@ fn export_on_request(edit app: App) {
 }
 
 fn edit_chart(path: Path, take storage: Storage) -> ui.Ending {
+  claim never uses Storage.save except [autosave, save_at_end]
+
   var state = State { screen: Screen { app: App.new(storage.chart()) }, storage }
   outcome = terminal.full_screen(time_to_stop, display => with ScreenIo = display.io() {
     ui.run(
@@ -87,6 +91,8 @@ fn edit_chart(path: Path, take storage: Storage) -> ui.Ending {
 }
 
 fn save_at_end(path: Path, edit state: State) {
+  claim before Storage.save(_, saved) { saved == path }
+
   // An edited chart is only taken to be safe if it's found in its file now, or is saved there now.
   spec editor = (old state).screen.app
   claim if editor.is_edited() and succeeds {
@@ -139,6 +145,10 @@ fn print_chart(sheet: Sheet, race_number: Int?) {
 }
 
 fn run(options: Options) -> u8 {
+  // The chart's own file is the one that it was opened from.
+  claim before edit_chart(edited) { Storage.open(edited) returned _ }
+  claim never uses files except [files.read, edit_chart]
+
   path: Path = if options.file is some(file) { file.path() } else { "chart.json" }
   opened = Storage.open(path) catch e { fail Failure { message: "can't open the chart: {e}" } }
   if options.print {

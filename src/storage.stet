@@ -62,6 +62,7 @@ pub fn Storage.still_holds(self, path: Path, drawn: Chart) -> Bool {
 // `wait` is how long to wait if another program is saving the same file.
 pub fn Storage.save(edit self, path: Path, drawn: Chart, wait: Duration = forever) {
   claim never uses files except [io.update]
+  claim before io.update(replaced) { replaced == path }
 
   // A chart isn't written if its numbers would stop it from being opened again.
   claim before io.update { check_numbers(drawn) returned _ }

@@ -1,6 +1,6 @@
 import ./findings { analyze }
 import ./model
-import ./sketches { Stroke, scribble, sketch, written }
+import ./sketches { Stroke, Traffic, generated, sketch, written }
 
 fn first_alternative(rows: Str) -> Text {
   drawn = sketch(rows)
@@ -42,7 +42,7 @@ test "a chart that's stuck as drawn still has an alternative that runs" {
 test "every alternative is a run of the same messages, with the race swapped" (
   strokes: List<Stroke>,
 ) {
-  drawn = scribble(strokes, 9)
+  drawn = generated(each(Traffic.all), strokes, 9)
   analysis = analyze(Outline.of(drawn))
   for race in analysis.races {
     other = Alternative.of(drawn, analysis.order, race)
@@ -59,7 +59,7 @@ test "every alternative is a run of the same messages, with the race swapped" (
 }
 
 test "two other arrivals change places only if no run could keep them too" (strokes: List<Stroke>) {
-  drawn = scribble(strokes, 7)
+  drawn = generated(each(Traffic.all), strokes, 7)
   analysis = analyze(Outline.of(drawn))
   for race in analysis.races {
     events = events_down_the_page(drawn, Alternative.of(drawn, analysis.order, race).chart)

@@ -55,7 +55,7 @@ pub spec fn is_chain(links: [Link], events: [Event]) -> Bool {
 pub spec fn waits_for(links: [Link], event: Int, next: Int) -> Bool {
   0 <= event < 2 * links.size
     and if event % 2 == 0 {
-      links[event / 2].kind is :blocking and is_above(links, next, event + 1)
+      links[event / 2].kind.blocks() and is_above(links, next, event + 1)
     } else {
       is_above(links, next, event - 1)
     }
@@ -78,7 +78,7 @@ pub spec fn never_arrives(links: [Link], message: Int) -> Bool {
 pub spec fn release_of(links: [Link], event: Int) -> Int {
   require 0 <= event < 2 * links.size
 
-  if links[event / 2].kind is :blocking { 2 * (event / 2) + 1 } else { event }
+  if links[event / 2].kind.blocks() { 2 * (event / 2) + 1 } else { event }
 }
 
 pub spec fn is_above(links: [Link], a: Int, b: Int) -> Bool {

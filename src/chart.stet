@@ -18,7 +18,10 @@ fn is_name(text: Str) -> Bool {
 
 pub data Process { id: ProcessId, name: Name }
 
-pub type Kind = queued | blocking
+pub type Kind = queued | blocking | call | reply
+
+// Whether the sender waits for the message to be taken. A caller then waits for its reply too.
+pub fn Kind.blocks(self) -> Bool { self is :blocking | :call }
 
 pub fn Kind.other(self) -> Kind {
   if self is :queued { :blocking } else { :queued }
@@ -94,6 +97,10 @@ pub fn Chart.message_on(self, row: Int) -> Size? {
 // Returns the number of rows down to the last arrival.
 pub fn Chart.height(self) -> Int {
   @messages.map(message => message.arrival_row + 1).max() else 0
+}
+
+pub fn Chart.has_calls_or_replies(self) -> Bool {
+  @messages.any(message => message.kind is :call | :reply)
 }
 
 // Returns each message's label, with a number after it if several messages have that label.

@@ -8,6 +8,11 @@ import ./outline { arrival_of, is_send, send_of }
 pub const header_height = 2
 
 pub const legend = "──► queued   ══► blocking   ◆ racing   × stuck   ! jumps the queue"
+pub const call_legend = "━━► call     ┄┄► reply      ? broken call"
+
+pub fn legend_for(drawn: Chart) -> Text {
+  if drawn.has_calls_or_replies() { "{legend}\n{call_legend}" } else { legend }
+}
 
 // What's drawn where an arrow meets a line.
 pub table Mark | glyph: Str | color: Color {
@@ -48,6 +53,8 @@ data Pen { across: Str, down: Str, top_corners: [Str; 2], bottom_corners: [Str; 
 table pen_for(kind: Kind) -> Pen {
   :queued   => Pen { across: "─", down: "│", top_corners: ["╮", "╭"], bottom_corners: ["╰", "╯"] }
   :blocking => Pen { across: "═", down: "║", top_corners: ["╗", "╔"], bottom_corners: ["╚", "╝"] }
+  :call     => Pen { across: "━", down: "┃", top_corners: ["┓", "┏"], bottom_corners: ["┗", "┛"] }
+  :reply    => Pen { across: "┄", down: "┊", top_corners: ["╮", "╭"], bottom_corners: ["╰", "╯"] }
 }
 
 pub fn Picture.paint_header(self, edit frame: Frame, left: Int) {

@@ -1,6 +1,6 @@
 import ./chart { Chart }
 import ./model
-import ./sketches { Stroke, scribble, sketch }
+import ./sketches { Stroke, Traffic, generated, sketch }
 
 test "a page has the chart, its findings and the selected race the other way" {
   sheet = Sheet.of(sketch("x A -> S; y B => S"))
@@ -25,6 +25,24 @@ test "a page has the chart, its findings and the selected race the other way" {
   ]
 }
 
+test "the four kinds look different, and the legend explains them" {
+  sheet = Sheet.of(sketch("w A -> S; x S => A; y A calls S; y; z S answers A; z"))
+  expect page(sheet, none).lines()[2..11] == [
+    "  ●────── w ─────►○",
+    "  ○◄═════ x ══════●",
+    "  ●━━━━━━ y ━━━┓  ╎",
+    "  ╎            ┗━►○",
+    "  ╎  ╭┄┄┄ z ┄┄┄┄┄┄●",
+    "  ○◄┄╯            ╎",
+    "",
+    "──► queued   ══► blocking   ◆ racing   × stuck   ! jumps the queue",
+    "━━► call     ┄┄► reply      ? broken call",
+  ]
+
+  expect page(Sheet.of(sketch(each("x A calls S", "x A answers S"))), none)
+    .contains("? broken call")
+}
+
 test "a circle has no other ordering" {
   sheet = Sheet.of(sketch("x A => B; y B => A; x"))
   expect page(sheet, sheet.finding(0)) == page(sheet, none)
@@ -42,6 +60,7 @@ fn expected_pairs(drawn: Chart) -> List<Text> {
   for i, a in drawn.messages {
     for j, b in drawn.messages {
       if a.to != b.to or a.arrival_row >= b.arrival_row { continue }
+      if a.kind is :reply or b.kind is :reply { continue }
       (upper, lower) = ("{a.label} from {names[a.from]}", "{b.label} from {names[b.from]}")
       if not model.can_come_first(states, 2 * j + 1, 2 * i + 1) { continue }
       if model.can_come_first(states, 2 * i + 1, 2 * j + 1) {
@@ -67,7 +86,7 @@ test "a page words the model's races and jumped queues, whatever the layout" (
   strokes: List<Stroke>,
   moves: List<u8>,
 ) {
-  var drawn = scribble(strokes, 7)
+  var drawn = generated(each(Traffic.all), strokes, 7)
   listed = listed_findings(drawn)
   expect listed.filter(line => not line.starts_with("× Circle")) == expected_pairs(drawn)
   for choice in moves.first_items(4) {

@@ -80,7 +80,8 @@ pub spec fn are_the_circles(links: [Link], circles: [Circle]) -> Bool {
 }
 
 fn races(order: Precedence) -> List<Pair> {
-  // Two arrivals are flagged only if neither is forced to come first, and then they always are.
+  // Two arrivals are flagged only if neither is forced to come first, and then they always are,
+  // unless one is a reply.
   claim every pair in result { races_with(order, pair.first, pair.second) }
   claim every first, a in order.links {
     every second, b in order.links {
@@ -95,24 +96,31 @@ fn races(order: Precedence) -> List<Pair> {
 
   proof order_is_exact(order)
   pairs_where(order.links, (first, second) => {
-    not order.must_precede(arrival_of(first), arrival_of(second))
+    order.links[first].kind is not :reply
+      and order.links[second].kind is not :reply
+      and not order.must_precede(arrival_of(first), arrival_of(second))
       and not order.must_precede(arrival_of(second), arrival_of(first))
   })
 }
 
-// Whether two messages go to the same process, and neither is forced to arrive first.
+// Whether two messages go to the same process, and neither is a reply or forced to arrive first.
 spec fn races_with(order: Precedence, a: Size, b: Size) -> Bool {
   a != b
     and a < order.links.size
     and b < order.links.size
     and order.links[a].to == order.links[b].to
+    and order.links[a].kind is not :reply
+    and order.links[b].kind is not :reply
     and not order.must_precede(arrival_of(a), arrival_of(b))
     and not order.must_precede(arrival_of(b), arrival_of(a))
 }
 
-// Whether message a is drawn arriving above b, and each of them arrives first in some run.
+// Whether message a is drawn arriving above b, and each of them arrives first in some run. A reply
+// is in no race, since its receiver is waiting for it alone.
 pub spec fn is_race(links: [Link], a: Size, b: Size) -> Bool {
   arrives_above(links, a, b)
+    and links[a].kind is not :reply
+    and links[b].kind is not :reply
     and not is_forced(links, 2 * a + 1, 2 * b + 1)
     and not is_forced(links, 2 * b + 1, 2 * a + 1)
 }

@@ -1,6 +1,6 @@
 import ./chart { Chart, Message }
 import ./model
-import ./sketches { Stroke, scribble, sketch }
+import ./sketches { Stroke, Traffic, generated, sketch }
 
 // Names each finding by its messages' labels.
 fn found_in(drawn: Chart) -> List<Text> {
@@ -38,15 +38,23 @@ test "a queue keeps its order, but a blocking message goes around it" {
   expect found("x A => S; y A -> S") == ""
 }
 
+test "a call blocks, and a reply is in no race and no queue" {
+  expect found("x A calls S; y B calls S; q S answers B; p S answers A") == "race x y"
+  expect found("x A calls S; ok S answers A; y B -> A") == ""
+  expect found("x A calls S; y S -> A; ok S answers A; y") == ""
+}
+
 test "arrivals at different processes don't race" { expect found("x A -> B; y C -> D") == "" }
 
 test "two arrivals are flagged exactly if there's a run each way" (strokes: List<Stroke>) {
-  drawn = scribble(strokes, 7)
+  drawn = generated(each(Traffic.all), strokes, 7)
   flagged = analyze(Outline.of(drawn)).races
   states = model.states_of(drawn.messages)
   for first, a in drawn.messages {
     for second, b in drawn.messages {
       can_swap = a.to == b.to
+        and a.kind is not :reply
+        and b.kind is not :reply
         and a.arrival_row < b.arrival_row
         and model.can_come_first(states, 2 * first + 1, 2 * second + 1)
         and model.can_come_first(states, 2 * second + 1, 2 * first + 1)
@@ -58,7 +66,7 @@ test "two arrivals are flagged exactly if there's a run each way" (strokes: List
 test "a queue is jumped exactly where no run has two arrivals as they're drawn" (
   strokes: List<Stroke>,
 ) {
-  drawn = scribble(strokes, 7)
+  drawn = generated(each(Traffic.all), strokes, 7)
   flagged = analyze(Outline.of(drawn)).overtakes
   states = model.states_of(drawn.messages)
   for first, a in drawn.messages {
@@ -81,7 +89,7 @@ test "only messages in the same queue can jump it" {
 }
 
 test "space and the order of the columns change nothing" (strokes: List<Stroke>, rows: List<u8>) {
-  var drawn = scribble(strokes, 12)
+  var drawn = generated(each(Traffic.all), strokes, 12)
   before = found_in(drawn)
   for row in rows.first_items(10) {
     drawn.add_space(row % 30)
@@ -94,7 +102,7 @@ test "sliding an event past those of other processes changes nothing" (
   strokes: List<Stroke>,
   rows: List<u8>,
 ) {
-  var drawn = scribble(strokes, 12)
+  var drawn = generated(each(Traffic.all), strokes, 12)
   before = found_in(drawn).sorted()
   for choice in rows.first_items(30) {
     swap_rows_if_unrelated(edit drawn, choice % 20)

@@ -12,7 +12,9 @@ pub fn has_happened(state: State, event: Int) -> Bool { ((state >> event) & 1) =
 fn is_blocked(messages: [Message], state: State, process: Int) -> Bool {
   for at, message in messages {
     is_in_flight = is_sent(state, at) and not has_arrived(state, at)
-    if message.from == process and message.kind is :blocking and is_in_flight { return true }
+    if message.from == process and message.kind is :blocking | :call and is_in_flight {
+      return true
+    }
   }
 
   false
@@ -50,7 +52,7 @@ fn can_happen(messages: [Message], state: State, event: Int) -> Bool {
 
   is_sent(state, event / 2)
     and not is_blocked(messages, state, message.to)
-    and (message.kind is :blocking or is_first_in_queue(messages, state, message))
+    and (message.kind is not :queued or is_first_in_queue(messages, state, message))
 }
 
 fn explore(messages: [Message], state: State, edit finishes: Map<State, Bool>) -> Bool {
@@ -117,7 +119,7 @@ pub fn end_as_drawn(messages: [Message]) -> State {
 fn wait_of(messages: [Message], state: State, process: Int) -> (Int, Int)? {
   for at, message in messages {
     if has_arrived(state, at) { continue }
-    if message.from == process and message.kind is :blocking and is_sent(state, at) {
+    if message.from == process and message.kind is :blocking | :call and is_sent(state, at) {
       return (2 * at, message.to)
     }
 

@@ -11,8 +11,8 @@ pub fn leads_to(links: [Link], earlier: Event, later: Event) -> Bool {
   match (is_send(earlier), is_send(later)) {
     (true, true) => is_sent_earlier
     (true, false) => message_of(earlier) == message_of(later)
-    (false, true) => (a.to == b.from and a.arrival_place < b.send_place)
-      or (is_sent_earlier and a.kind is :blocking)
+    (false, true) =>
+      (a.to == b.from and a.arrival_place < b.send_place) or (is_sent_earlier and a.kind.blocks())
     (false, false) => is_sent_earlier and a.to == b.to and a.kind is :queued and b.kind is :queued
   }
 }
@@ -98,7 +98,7 @@ spec fn hurried(order: Precedence, event: Event) -> [Int] {
 // A blocking send stays with its arrival, so that its sender is free to take other messages.
 spec fn is_needed(order: Precedence, event: Event, other: Int) -> Bool {
   if not 0 <= other < 2 * order.links.size { return false }
-  if order.links[other / 2].kind is :blocking {
+  if order.links[other / 2].kind.blocks() {
     other / 2 == event / 2 or order.must_precede(2 * (other / 2) + 1, event)
   } else {
     other == event or order.must_precede(other, event)

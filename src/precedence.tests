@@ -1,6 +1,6 @@
 import ./model
 import ./outline { arrival_of, send_of }
-import ./sketches { Stroke, scribble, sketch }
+import ./sketches { Stroke, Traffic, generated, sketch }
 
 fn order_of(rows: Str) -> Precedence { Precedence.of(Outline.of(sketch(rows))) }
 
@@ -19,7 +19,7 @@ test "only a blocking sender waits for its message to arrive" {
 }
 
 test "an event must precede another exactly if it does in every run" (strokes: List<Stroke>) {
-  drawn = scribble(strokes, 7)
+  drawn = generated(each(Traffic.all), strokes, 7)
   order = Precedence.of(Outline.of(drawn))
   states = model.states_of(drawn.messages)
   for a in 0..2 * drawn.messages.size {

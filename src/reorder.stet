@@ -56,7 +56,7 @@ pub fn reorder(order: Precedence, preferred: [Int], winner: Size, loser: Size) -
 }
 
 fn step_of(links: [Link], event: Event) -> Event {
-  if links[message_of(event)].kind is :blocking { arrival_of(message_of(event)) } else { event }
+  if links[message_of(event)].kind.blocks() { arrival_of(message_of(event)) } else { event }
 }
 
 // `winner` and `loser` are the race's arrivals, and `steps` has every step in the preferred order.

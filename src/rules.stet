@@ -45,7 +45,7 @@ spec fn pair_keeps_order(
     and (if is_sent_earlier { a_sent < b_sent })
     and (if a.to == b.from and a.arrival_place < b.send_place { a_arrives < b_sent })
     // 3. A blocked sender sends nothing more until its message has arrived.
-    and (if is_sent_earlier and a.kind is :blocking { a_arrives < b_sent })
+    and (if is_sent_earlier and a.kind.blocks() { a_arrives < b_sent })
     // 4. A queue keeps its order.
     and (if is_sent_earlier and shares_a_queue { a_arrives < b_arrives })
 }
@@ -54,7 +54,7 @@ spec fn pair_keeps_order(
 pub spec fn nobody_takes_while_blocked(links: [Link], times: [Int]) -> Bool {
   times.size == 2 * links.size and every i, a in links {
     every j, b in links {
-      if a.kind is :blocking and b.to == a.from {
+      if a.kind.blocks() and b.to == a.from {
         not (times[2 * i] < times[2 * j + 1] < times[2 * i + 1])
       }
     }

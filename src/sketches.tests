@@ -1,9 +1,16 @@
 // Charts for tests to work on: written out by hand, or generated.
 import ./chart { Chart, Kind, Message, Name }
 
-// Builds a chart from its rows, which are separated by semicolons. "x A -> B" is a queued message
-// and "x A => B" a blocking one. It arrives on the same row, unless a later row is just "x". An
-// empty row is space. The columns are in the order in which the processes are first named.
+table arrow_for(kind: Kind) -> Str {
+  :queued   => "->"
+  :blocking => "=>"
+  :call     => "calls"
+  :reply    => "answers"
+}
+
+// Builds a chart from its rows, which are separated by semicolons. "x A -> B" is a queued message.
+// It arrives on the same row, unless a later row is just "x". An empty row is space. The columns
+// are in the order in which the processes are first named.
 pub fn sketch(rows: Str) -> Chart {
   var drawn = Chart.new()
   lines = rows.split(';').map(line => line.trim())
@@ -11,7 +18,7 @@ pub fn sketch(rows: Str) -> Chart {
     [label, from, arrow, to] = line.words().list() else continue
     drawn.add_message(Message {
       label: Name.of(label) else panic("it's a word"),
-      kind: if arrow == "=>" { :blocking } else { :queued },
+      kind: Kind.all.first_where(kind => arrow_for(kind) == arrow) else panic("it's an arrow"),
       from: id_of(edit drawn, from),
       to: id_of(edit drawn, to),
       send_row: row,
@@ -56,13 +63,27 @@ pub fn scribble(strokes: [Stroke], limit: Size) -> Chart {
   drawn
 }
 
+// Few scribbles would be without calls and replies by chance.
+pub type Traffic = no_calls | any_kinds
+
+pub fn generated(traffic: Traffic, strokes: [Stroke], limit: Size) -> Chart {
+  match traffic {
+    :no_calls => scribble(strokes.map(stroke => without_call(stroke)), limit)
+    :any_kinds => scribble(strokes, limit)
+  }
+}
+
+fn without_call(stroke: Stroke) -> Stroke {
+  Stroke { ..stroke, kind: if stroke.kind.blocks() { :blocking } else { :queued } }
+}
+
 // Returns the chart in the form that `sketch` reads.
 pub fn written(drawn: Chart) -> Text {
   List
     .filled_by(drawn.height(), row => {
       message = drawn.messages[drawn.message_on(row) else return Text()]
       if row != message.send_row { return "{message.label}" }
-      arrow = if message.kind is :blocking { "=>" } else { "->" }
+      arrow = arrow_for(message.kind)
       "{message.label} {drawn.name_of(message.from)} {arrow} {drawn.name_of(message.to)}"
     })
     .join("; ")

@@ -18,6 +18,12 @@ test "a chart reads back as it was saved" (strokes: List<Stroke>) {
   expect json.decode_saved<Chart>(encode(drawn)) == drawn
 }
 
+test "a kind is saved by its name" {
+  (arrow, name) =
+    each(("->", "queued"), ("=>", "blocking"), ("calls", "call"), ("answers", "reply"))
+  expect encode(sketch("x A {arrow} B")).contains("\"kind\": \"{name}\"")
+}
+
 test "a file that breaks a chart's rules is refused" {
   (from, to) = each(
     (`"to": 1`, `"to": 0`),

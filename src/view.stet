@@ -2,7 +2,7 @@
 import extra/term_ui as ui
 import extra/tui { Style }
 import ./app { App, Subject }
-import ./drawing { legend }
+import ./drawing { call_legend, legend, legend_for }
 import ./keys
 import ./mouse
 import ./page
@@ -60,7 +60,10 @@ fn chart_page(edit screen: Screen) {
 // The panel's height is fixed, so that the chart stays still as findings come and go.
 fn findings_panel(edit app: App) {
   ui.panel(app.sheet.summary(), height: :fixed(findings_height), padding: (1, 0), () => {
-    if app.sheet.finding_count() == 0 { return ui.text(legend, style: Style { dim: true }) }
+    if app.sheet.finding_count() == 0 {
+      return ui.text(legend_for(app.chart()), style: Style { dim: true })
+    }
+
     chosen = ui.list(
       "findings",
       app.sheet.finding_count(),
@@ -127,6 +130,7 @@ fn help_dialog() {
     for (names, meaning) in keys.help { ui.label("{names.pad_end(14)}{meaning}") }
     ui.separator()
     ui.label(legend)
+    ui.label(call_legend)
     ui.label("↑ must come before the event under the cursor   ↓ must come after it")
   })
 }

@@ -101,7 +101,7 @@ fn walk(outline: Outline) -> Lines {
     decreases lines.times.count(time => time == unreached)
 
     message = message_of(event)
-    if outline.links[message].kind is :blocking { lines.advance(send_of(message)) }
+    if outline.links[message].kind.blocks() { lines.advance(send_of(message)) }
     lines.advance(event)
   }
 
@@ -114,8 +114,8 @@ fn can_happen(lines: Lines, event: Event) -> Bool {
   message = message_of(event)
   link = lines.outline.links[message]
   match link.kind {
-    :queued => is_send(event) or lines.times[send_of(message)] != unreached
-    :blocking => not is_send(event) and lines.next_of(link.from) == send_of(message)
+    :queued | :reply => is_send(event) or lines.times[send_of(message)] != unreached
+    :blocking | :call => not is_send(event) and lines.next_of(link.from) == send_of(message)
   }
 }
 

@@ -1,5 +1,5 @@
 import ./model
-import ./sketches { Stroke, scribble, sketch }
+import ./sketches { Stroke, Traffic, generated, sketch }
 
 // Writes a blocked send as "x!", and a wait for a message as "x?".
 fn circles_in(rows: Str) -> Text {
@@ -42,7 +42,7 @@ test "a circle can pass through a process that's waiting for a message" {
 }
 
 test "the circles are those in which the model gets stuck" (strokes: List<Stroke>) {
-  drawn = scribble(strokes, 12)
+  drawn = generated(each(Traffic.all), strokes, 12)
   found = walk_through(Outline.of(drawn)).circles
   end = model.end_as_drawn(drawn.messages)
   expect found.is_empty() == (end == (1 << (2 * drawn.messages.size)) - 1)
@@ -56,7 +56,7 @@ test "the circles are those in which the model gets stuck" (strokes: List<Stroke
 }
 
 test "the walk delivers the same messages as the model" (strokes: List<Stroke>) {
-  drawn = scribble(strokes, 12)
+  drawn = generated(each(Traffic.all), strokes, 12)
   times = walk_through(Outline.of(drawn)).times
   end = model.end_as_drawn(drawn.messages)
   for at in 0..drawn.messages.size {

@@ -4,15 +4,15 @@ part of walkthrough
 // Whether an event could happen, if its process has got to it.
 spec fn is_ready(links: [Link], times: [Int], event: Int) -> Bool {
   times.size == 2 * links.size and 0 <= event < times.size and match links[event / 2].kind {
-    :queued => event % 2 == 0 or times[event - 1] != unreached
-    :blocking => event % 2 == 1 and is_next(links, times, event - 1)
+    :queued | :reply => event % 2 == 0 or times[event - 1] != unreached
+    :blocking | :call => event % 2 == 1 and is_next(links, times, event - 1)
   }
 }
 
 // A run as drawn, one event at a time, in which each blocking message is taken as it's sent.
 spec fn is_walk(links: [Link], times: [Int]) -> Bool {
   follows_lines(links, times) and is_one_at_a_time(times) and every m, link in links {
-    if link.kind is :blocking and times[2 * m] != unreached {
+    if link.kind.blocks() and times[2 * m] != unreached {
       times[2 * m + 1] == times[2 * m] + 1 and times[2 * m + 1] != unreached
     }
   }

@@ -9,6 +9,23 @@ fn is_sent(state: State, message: Int) -> Bool { has_happened(state, 2 * message
 fn has_arrived(state: State, message: Int) -> Bool { has_happened(state, 2 * message + 1) }
 pub fn has_happened(state: State, event: Int) -> Bool { ((state >> event) & 1) == 1 }
 
+fn nearest_call(messages: [Message], reply: Message) -> Size? {
+  if reply.kind is not :reply { return none }
+  for row in reverse 0..reply.send_row {
+    for at, call in messages {
+      is_between_them = call.from == reply.to and call.to == reply.from
+      if call.kind is :call and is_between_them and call.arrival_row == row { return at }
+    }
+  }
+
+  none
+}
+
+// The highest reply whose nearest call is this one.
+pub fn reply_of(messages: [Message], call: Size) -> Size? {
+  messages.find_where(reply => nearest_call(messages, reply) == call)
+}
+
 fn is_blocked(messages: [Message], state: State, process: Int) -> Bool {
   for at, message in messages {
     is_in_flight = is_sent(state, at) and not has_arrived(state, at)

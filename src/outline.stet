@@ -1,9 +1,18 @@
 // What a chart says, without how it's laid out. An outline has the order of the events down each
 // process's own line, and has no rows or columns. All findings are worked out from one.
 import ./chart { Chart, Kind, Message, ProcessId, differ_only_in_layout }
+import ./replies { answers, reply_to }
 
 // A message. A place is the number of events above that end, on the same process's line.
-pub data Link { kind: Kind, from: ProcessId, to: ProcessId, send_place: Size, arrival_place: Size }
+pub data Link {
+  kind: Kind,
+  from: ProcessId,
+  to: ProcessId,
+  send_place: Size,
+  arrival_place: Size,
+  // The message that answers it, if it's a call that has a reply.
+  reply: Size?,
+}
 
 // Message m is sent by event 2m, and arrives as event 2m + 1.
 pub type Event = Size
@@ -32,6 +41,21 @@ pub type Outline { pub readonly links: List<Link> }
         and (i == j or a.to != b.to or a.arrival_place != b.arrival_place)
     }
   }
+  claim replies_fit(@links)
+
+// Whether each call's reply goes back to the caller, from below the call's arrival.
+pub spec fn replies_fit(links: [Link]) -> Bool {
+  every at, call in links {
+    if call.reply is some(reply) {
+      at < reply < links.size
+        and call.kind is :call
+        and links[reply].kind is :reply
+        and links[reply].from == call.to
+        and links[reply].to == call.from
+        and call.arrival_place < links[reply].send_place
+    }
+  }
+}
 
 fn place(messages: [Message], process: ProcessId, row: Int) -> Size {
   messages.count(message => message.has_end_above(process, row))
@@ -44,6 +68,7 @@ fn link_for(messages: [Message], message: Message) -> Link {
     to: message.to,
     send_place: place(messages, message.from, message.send_row),
     arrival_place: place(messages, message.to, message.arrival_row),
+    reply: reply_to(messages, message),
   }
 }
 
@@ -56,6 +81,11 @@ pub fn Outline.of(drawn: Chart) -> Outline {
   }
 
   claim is_in_same_order(drawn.messages, result.links)
+  claim every i, call in drawn.messages {
+    every j, reply in drawn.messages {
+      (result.links[i].reply == j) == answers(drawn.messages, reply, call)
+    }
+  }
 
   prove every a in drawn.messages {
     every b in drawn.messages {

@@ -21,6 +21,7 @@ pub table Mark | glyph: Str | color: Color {
   racing       | "◆"        | :yellow
   stuck        | "×"        | :red
   overtaking   | "!"        | :magenta
+  broken       | "?"        | :magenta
 }
 
 // `marks` is by event.

@@ -1,4 +1,4 @@
-import ./chart { Chart }
+import ./chart { Chart, Message }
 import ./model
 import ./sketches { Stroke, Traffic, generated, sketch }
 
@@ -52,9 +52,11 @@ test "an empty chart can be exported" {
   expect page(Sheet.of(Chart.new()), none).ends_with("Findings: 0 races, 0 circles\n")
 }
 
-// What the page should say, going by the model. A scribble's process n has the nth letter.
-fn expected_pairs(drawn: Chart) -> List<Text> {
-  names = ["A", "B", "C", "D"]
+// A scribble's process n has the nth letter.
+const names = ["A", "B", "C", "D"]
+
+// What the page should say, going by the model, apart from its circles.
+fn expected_findings(drawn: Chart) -> List<Text> {
   states = model.states_of(drawn.messages)
   var jumps = List<Text>(), races = List<Text>()
   for i, a in drawn.messages {
@@ -74,7 +76,24 @@ fn expected_pairs(drawn: Chart) -> List<Text> {
     }
   }
 
-  jumps + races
+  broken = List.filled_by(drawn.messages.size, at => expected_fault(drawn.messages, at))
+  jumps + broken.filter_map(words => "? {try words}") + races
+}
+
+fn expected_fault(messages: [Message], at: Size) -> Text? {
+  message = messages[at]
+  (label, from, to) = (message.label, names[message.from], names[message.to])
+  if model.is_stray(messages, at) {
+    return "Stray reply: {label} from {from} answers no call from {to}"
+  }
+
+  if model.is_unanswered(messages, at) {
+    return "Unanswered call: {to} never answers {label} from {from}"
+  }
+
+  event = try model.first_in_the_way(messages, at)
+  action = "{["send", "take"][event % 2]} {messages[event / 2].label}"
+  "Busy caller: {from} can't {action} until {label} is answered"
 }
 
 fn listed_findings(drawn: Chart) -> List<Text> {
@@ -82,13 +101,13 @@ fn listed_findings(drawn: Chart) -> List<Text> {
   (findings else panic("the page has no findings")).lines()[1..].map(line => "{line}")
 }
 
-test "a page words the model's races and jumped queues, whatever the layout" (
+test "a page words the model's races, jumped queues and broken calls, whatever the layout" (
   strokes: List<Stroke>,
   moves: List<u8>,
 ) {
   var drawn = generated(each(Traffic.all), strokes, 7)
   listed = listed_findings(drawn)
-  expect listed.filter(line => not line.starts_with("× Circle")) == expected_pairs(drawn)
+  expect listed.filter(line => not line.starts_with("× Circle")) == expected_findings(drawn)
   for choice in moves.first_items(4) {
     drawn.add_space(choice % 20)
     drawn.move_column(choice % 4, choice / 4 % 4)

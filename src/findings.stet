@@ -1,5 +1,6 @@
 // What's worth pointing out in a chart.
 import ./as_drawn { follows_lines, is_above, is_stuck_in, release_of, unreached }
+import ./broken_calls { BrokenCall, are_the_broken_calls, find_broken_calls }
 import ./outline { Link, Outline, arrival_of }
 import ./precedence { Precedence, is_exact, order_is_exact }
 import ./rules { is_forced, is_possible, keeps_order }
@@ -13,6 +14,7 @@ pub data Analysis {
   circles: List<Circle>,
   // The first arrival is drawn jumping the queue, which can't happen.
   overtakes: List<Pair>,
+  broken_calls: List<BrokenCall>,
   // The second arrival could come before the first.
   races: List<Pair>,
 }
@@ -34,6 +36,7 @@ pub fn analyze(outline: Outline) -> Analysis {
   order = Precedence.of(outline)
   walk = walk_through(outline)
   jumped = overtakes(outline.links)
+  broken = find_broken_calls(outline)
   proof order_is_exact(order)
   prove if walk.circles.is_empty() and jumped.is_empty() {
     is_possible(outline.links, walk.times)
@@ -41,7 +44,13 @@ pub fn analyze(outline: Outline) -> Analysis {
     whole_walk_is_possible(outline, walk.times)
   }
 
-  Analysis { order, circles: walk.circles, overtakes: jumped, races: races(order) }
+  Analysis {
+    order,
+    circles: walk.circles,
+    overtakes: jumped,
+    broken_calls: broken,
+    races: races(order),
+  }
 }
 
 // What the findings have to be, in terms of the runs that the rules allow.
@@ -50,6 +59,7 @@ pub spec fn is_analysis_of(links: [Link], analysis: Analysis) -> Bool {
     and is_exact(analysis.order)
     and are_the_races(links, analysis.races)
     and are_the_overtakes(links, analysis.overtakes)
+    and are_the_broken_calls(links, analysis.broken_calls)
     and are_the_circles(links, analysis.circles)
 }
 

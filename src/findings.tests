@@ -10,7 +10,21 @@ fn found_in(drawn: Chart) -> List<Text> {
     "circle {circle.stuck_at.map(event => labels[event / 2]).sorted().join(" ")}"
   })
     + analysis.overtakes.map(pair => "overtake {labels[pair.first]} {labels[pair.second]}")
+    + analysis.broken_calls.map(broken => {
+      "broken {labels[broken.message]} {labels[broken.marked_event() / 2]}"
+    })
     + analysis.races.map(pair => "race {labels[pair.first]} {labels[pair.second]}")
+}
+
+// Names each call that's answered, with its reply.
+fn answers_in(drawn: Chart) -> Set<Text> {
+  var pairs = Set<Text>()
+  for at, link in Outline.of(drawn).links {
+    reply = link.reply else continue
+    pairs.add("{drawn.messages[at].label} {drawn.messages[reply].label}")
+  }
+
+  pairs
 }
 
 fn found(rows: Str) -> Text { found_in(sketch(rows)).join(", ") }
@@ -90,11 +104,11 @@ test "only messages in the same queue can jump it" {
 
 test "space and the order of the columns change nothing" (strokes: List<Stroke>, rows: List<u8>) {
   var drawn = generated(each(Traffic.all), strokes, 12)
-  before = found_in(drawn)
+  (before, answers) = (found_in(drawn), answers_in(drawn))
   for row in rows.first_items(10) {
     drawn.add_space(row % 30)
     drawn.move_column(row % 4, row / 4 % 4)
-    expect found_in(drawn) == before
+    expect found_in(drawn) == before and answers_in(drawn) == answers
   }
 }
 
@@ -103,10 +117,10 @@ test "sliding an event past those of other processes changes nothing" (
   rows: List<u8>,
 ) {
   var drawn = generated(each(Traffic.all), strokes, 12)
-  before = found_in(drawn).sorted()
+  (before, answers) = (found_in(drawn).sorted(), answers_in(drawn))
   for choice in rows.first_items(30) {
     swap_rows_if_unrelated(edit drawn, choice % 20)
-    expect found_in(drawn).sorted() == before
+    expect found_in(drawn).sorted() == before and answers_in(drawn) == answers
   }
 }
 

@@ -26,6 +26,28 @@ pub fn reply_of(messages: [Message], call: Size) -> Size? {
   messages.find_where(reply => nearest_call(messages, reply) == call)
 }
 
+pub fn is_unanswered(messages: [Message], at: Size) -> Bool {
+  messages[at].kind is :call and reply_of(messages, at) is none
+}
+
+pub fn is_stray(messages: [Message], at: Size) -> Bool {
+  call = nearest_call(messages, messages[at]) else return messages[at].kind is :reply
+  reply_of(messages, call) != at
+}
+
+// The first event on the caller's line that's drawn between this call and its reply's arrival.
+pub fn first_in_the_way(messages: [Message], call: Size) -> Int? {
+  reply = messages[try reply_of(messages, call)]
+  for row in messages[call].send_row + 1..reply.arrival_row {
+    for at, other in messages {
+      if other.from == reply.to and other.send_row == row { return 2 * at }
+      if other.to == reply.to and other.arrival_row == row { return 2 * at + 1 }
+    }
+  }
+
+  none
+}
+
 fn is_blocked(messages: [Message], state: State, process: Int) -> Bool {
   for at, message in messages {
     is_in_flight = is_sent(state, at) and not has_arrived(state, at)

@@ -1,18 +1,24 @@
 // A chart together with its findings, marked on the drawing and put into words.
 import ./alternative { Alternative, is_other_way }
+import ./broken_calls { BrokenCall }
 import ./chart { Chart }
 import ./drawing { Mark, Picture }
 import ./findings { Analysis, Pair, analyze, is_analysis_of }
-import ./outline { Event, Outline, arrival_of, is_send, message_of }
+import ./outline { Event, Outline, arrival_of, is_send, message_of, send_of }
 import ./walkthrough { Circle }
 
 // Races are numbered from 1.
-pub type Finding = circle(Circle) | overtake(Pair) | race(number: Int, Pair)
+pub type Finding =
+  | circle(Circle)
+  | overtake(Pair)
+  | broken_call(BrokenCall)
+  | race(number: Int, Pair)
 
 pub fn Finding.mark(self) -> Mark {
   match self {
     :circle(_) => :stuck
     :overtake(_) => :overtaking
+    :broken_call(_) => :broken
     :race(_, _) => :racing
   }
 }
@@ -21,6 +27,7 @@ pub fn Finding.events(self) -> List<Event> {
   match self {
     :circle(circle) => circle.stuck_at
     :overtake(pair) | :race(_, pair) => [arrival_of(pair.first), arrival_of(pair.second)]
+    :broken_call(broken) => [broken.marked_event(), send_of(broken.message)]
   }
 }
 
@@ -39,6 +46,7 @@ pub fn Sheet.of(take drawn: Chart) -> Sheet {
 
   // An event has room for one mark, so the more serious ones go on last.
   mark_races(edit picture.marks, analysis.races)
+  mark_broken_calls(edit picture.marks, analysis.broken_calls)
   mark_overtakes(edit picture.marks, analysis.overtakes)
   mark_circles(edit picture.marks, analysis.circles)
   Sheet { picture, analysis }
@@ -47,6 +55,7 @@ pub fn Sheet.of(take drawn: Chart) -> Sheet {
 spec fn mark_for(analysis: Analysis, event: Int) -> Mark {
   if is_stuck(analysis.circles, event) { return :stuck }
   if is_overtaking(analysis.overtakes, event) { return :overtaking }
+  if is_broken(analysis.broken_calls, event) { return :broken }
   race_mark_for(analysis.races, event)
 }
 
@@ -60,6 +69,16 @@ spec fn is_racing(races: [Pair], event: Int) -> Bool {
 
 spec fn is_overtaking(overtakes: [Pair], event: Int) -> Bool {
   any pair in overtakes { event == 2 * pair.first + 1 }
+}
+
+spec fn is_broken(found: [BrokenCall], event: Int) -> Bool {
+  any broken in found {
+    match broken.fault {
+      :unanswered => event == 2 * broken.message + 1
+      :stray => event == 2 * broken.message
+      :busy(first) => event == first
+    }
+  }
 }
 
 spec fn is_stuck(circles: [Circle], event: Int) -> Bool {
@@ -77,6 +96,14 @@ fn mark_races(edit marks: [Mark], races: [Pair]) {
     marks[arrival_of(race.first)] = :racing
     marks[arrival_of(race.second)] = :racing
   }
+}
+
+fn mark_broken_calls(edit marks: [Mark], found: [BrokenCall]) {
+  claim every event, was in old marks {
+    marks[event] == if is_broken(found, event) { :broken } else { was }
+  }
+
+  for broken in found { marks[broken.marked_event()] = :broken }
 }
 
 fn mark_overtakes(edit marks: [Mark], overtakes: [Pair]) {
@@ -109,17 +136,22 @@ pub fn Sheet.finding_count(self) -> Size {
   // The count is where the list ends.
   claim every at: Size { (@finding(at) is not none) == (at < result) }
 
-  @analysis.circles.size + @analysis.overtakes.size + @analysis.races.size
+  @analysis.circles.size
+    + @analysis.overtakes.size
+    + @analysis.broken_calls.size
+    + @analysis.races.size
 }
 
-// The circles come first, then the jumped queues, and then the races.
+// The circles come first, then the jumped queues, the broken calls and the races.
 pub fn Sheet.finding(self, at: Size) -> Finding? {
   // Every finding of the analysis has one position, and nothing else has any.
   spec overtakes_from = @analysis.circles.size
-  spec races_from = overtakes_from + @analysis.overtakes.size
+  spec broken_from = overtakes_from + @analysis.overtakes.size
+  spec races_from = broken_from + @analysis.broken_calls.size
   claim match result {
     some(:circle(circle)) => @analysis.circles.get(at) == circle
     some(:overtake(pair)) => @analysis.overtakes.get(at - overtakes_from) == pair
+    some(:broken_call(broken)) => @analysis.broken_calls.get(at - broken_from) == broken
     some(:race(number, pair)) =>
       number == at - races_from + 1 and @analysis.races.get(number - 1) == pair
     none => at >= races_from + @analysis.races.size
@@ -128,7 +160,9 @@ pub fn Sheet.finding(self, at: Size) -> Finding? {
   if @analysis.circles.get(at) is some(circle) { return :circle(circle) }
   past_circles = at - @analysis.circles.size
   if @analysis.overtakes.get(past_circles) is some(pair) { return :overtake(pair) }
-  @race(past_circles - @analysis.overtakes.size + 1)
+  past_overtakes = past_circles - @analysis.overtakes.size
+  if @analysis.broken_calls.get(past_overtakes) is some(broken) { return :broken_call(broken) }
+  @race(past_overtakes - @analysis.broken_calls.size + 1)
 }
 
 pub fn Sheet.race(self, number: Int) -> Finding? {
@@ -148,8 +182,17 @@ pub fn Sheet.race(self, number: Int) -> Finding? {
 pub fn Sheet.summary(self) -> Text {
   races = @analysis.races.size.with_noun("race", "races")
   circles = @analysis.circles.size.with_noun("circle", "circles")
-  if @analysis.overtakes.is_empty() { return "{races}, {circles}" }
-  "{races}, {circles}, {@analysis.overtakes.size.with_noun("jumped queue", "jumped queues")}"
+  var text = "{races}, {circles}"
+  (jumped, broken) = (@analysis.overtakes.size, @analysis.broken_calls.size)
+  if jumped > 0 {
+    text.add(", {jumped.with_noun("jumped queue", "jumped queues")}")
+  }
+
+  if broken > 0 {
+    text.add(", {broken.with_noun("broken call", "broken calls")}")
+  }
+
+  text
 }
 
 // The words name no row or column, so they don't change with the layout.
@@ -159,8 +202,21 @@ pub fn Sheet.describe(self, finding: Finding) -> Text {
       "{circle_title(circle)}: {circle.stuck_at.map(event => @describe_wait(event)).join("; ")}"
     :overtake(pair) => "Jumped queue at {@receiver(pair.first)}: {@with_sender(pair.first)}"
       + " can't arrive before {@caption(pair.second)}, which was queued first"
+    :broken_call(broken) => @describe_broken_call(broken)
     :race(number, pair) => "Race {number} at {@receiver(pair.first)}: {@with_sender(pair.second)}"
       + " could arrive before {@with_sender(pair.first)}"
+  }
+}
+
+fn Sheet.describe_broken_call(self, broken: BrokenCall) -> Text {
+  message = broken.message
+  match broken.fault {
+    :unanswered => "Unanswered call: {@receiver(message)} never answers {@with_sender(message)}"
+    :stray => "Stray reply: {@with_sender(message)} answers no call from {@receiver(message)}"
+    :busy(event) => {
+      action = "{if is_send(event) { "send" } else { "take" }} {@caption(message_of(event))}"
+      "Busy caller: {@sender(message)} can't {action} until {@caption(message)} is answered"
+    }
   }
 }
 

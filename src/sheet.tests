@@ -36,3 +36,44 @@ test "an event in several findings has the most serious one's mark" {
   expect Sheet.of(sketch("w A => B; x A -> B; y A -> B; x; w")).picture.marks
     == [:stuck, :arrived, :sent, :arrived, :sent, :stuck]
 }
+
+test "a caller that's drawn taking a message before its reply is busy" {
+  expect described("c A calls S; note S -> A; ok S answers A")
+    == ["Busy caller: A can't take note until c is answered"]
+}
+
+test "only the first event that's in a call's way is named and marked" {
+  rows = "c A calls S; x A -> B; y A -> C; ok S answers A"
+  expect described(rows) == ["Busy caller: A can't send x until c is answered"]
+  expect Sheet.of(sketch(rows)).picture.marks
+    == [:sent, :arrived, :broken, :arrived, :sent, :arrived, :sent, :arrived]
+}
+
+test "a call can't be answered by another process" {
+  rows = "c A calls S; fwd S => T; ok T answers A"
+  expect described(rows) == [
+    "Unanswered call: S never answers c from A",
+    "Stray reply: ok from T answers no call from A",
+  ]
+
+  sheet = Sheet.of(sketch(rows))
+  expect sheet.picture.marks == [:sent, :broken, :sent, :arrived, :broken, :arrived]
+  expect sheet.summary() == "0 races, 0 circles, 2 broken calls"
+}
+
+test "a server may answer out of turn, but only once" {
+  rows = "a A calls S; b B calls S; rb S answers B; ra S answers A"
+  race = "Race 1 at S: b from B could arrive before a from A"
+  expect described(rows) == [race]
+  expect described("{rows}; again S answers A")
+    == ["Stray reply: again from S answers no call from A", race]
+}
+
+test "a broken call comes after a jumped queue and before a race" {
+  sheet = Sheet.of(sketch("c A calls S; x B -> A; y B -> A; x; ok S answers A; d B calls S"))
+  expect sheet.summary() == "1 race, 0 circles, 1 jumped queue, 2 broken calls"
+  expect List.filled_by(4, at => sheet.finding(at)?.mark())
+    == [:overtaking, :broken, :broken, :racing]
+  expect sheet.picture.marks[arrival_of(2)] == :overtaking
+  expect sheet.picture.marks[arrival_of(4)] == :broken
+}

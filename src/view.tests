@@ -372,3 +372,16 @@ test "a jumped queue is counted and marked" {
   desk = after("x A -> B; y A -> B; x", "")
   expect desk.shows("0 races, 0 circles, 1 jumped queue") and desk.shows("! Jumped queue at B")
 }
+
+test "Tab goes to a broken call's mark, and v has nothing to show of it" {
+  rows = "a A calls S; b B calls S; ra S answers A"
+  expect after(rows, "").shows("? Unanswered call: S never answers b from B")
+  expect after(rows, "\t\t").shows("Arrival of b")
+  desk = after(rows, each("v", "\tv\t"))
+  expect desk.shows("Only a race has") and desk.screen.cover is :nothing
+}
+
+test "the panel's legend explains calls if the chart has any" {
+  expect after("c A calls S; ok S answers A", "").panel_rows() == [legend, call_legend]
+  expect after("x A => S", "").panel_rows() == [legend]
+}

@@ -53,9 +53,18 @@ test "every alternative is a run of the same messages, with the race swapped" (
     expect winner.arrival_row < loser.arrival_row
     expect model.is_run(drawn.messages, events_down_the_page(drawn, other.chart))
 
-    redone = analyze(Outline.of(other.chart))
+    // No order can mend some calls, such as one that has no reply.
+    redone = analyze(Outline.of(with_calls_merely_blocking(other.chart)))
     expect redone.circles.is_empty() and redone.overtakes.is_empty()
   }
+}
+
+fn with_calls_merely_blocking(take drawn: Chart) -> Chart {
+  for at in 0..drawn.messages.size {
+    if drawn.messages[at].kind is :call { drawn.set_kind(at, :blocking) }
+  }
+
+  drawn
 }
 
 test "two other arrivals change places only if no run could keep them too" (strokes: List<Stroke>) {

@@ -15,19 +15,17 @@ pub spec fn follows_lines(links: [Link], times: [Int]) -> Bool {
     })
     and every a in 0..times.size {
       every b in 0..times.size {
-        if is_above(links, a, b) and times[b] != unreached {
-          times[release_of(links, a)] < times[b]
-        }
+        if is_above(links, a, b) and times[b] != unreached { time_past(links, times, a) < times[b] }
       }
     }
 }
 
-// Whether `times` has every event that any run gets past.
+// Whether `times` gets past every event that any run gets past.
 pub spec fn goes_furthest(links: [Link], times: [Int]) -> Bool {
   times.size == 2 * links.size and every other: List<Int> {
     every event in 0..times.size {
-      if follows_lines(links, other) and other[release_of(links, event)] != unreached {
-        times[event] != unreached
+      if follows_lines(links, other) and time_past(links, other, event) != unreached {
+        time_past(links, times, event) != unreached
       }
     }
   }
@@ -50,35 +48,56 @@ pub spec fn is_chain(links: [Link], events: [Event]) -> Bool {
   every at in 1..events.size { waits_for(links, events[at - 1], events[at]) }
 }
 
-// Whether a process at `event` needs the other end of that message, which is below `next`. Only a
-// queued send needs nobody.
+// Whether a process at `event` needs something of the process that's at `next`, which has yet to
+// get to it. That's the other end of the message, or a call's reply.
 pub spec fn waits_for(links: [Link], event: Int, next: Int) -> Bool {
-  0 <= event < 2 * links.size
-    and if event % 2 == 0 {
-      links[event / 2].kind.blocks() and is_above(links, next, event + 1)
+  if not 0 <= event < 2 * links.size { return false }
+  if event % 2 == 1 { return is_above(links, next, event - 1) }
+  link = links[event / 2]
+  match link.kind {
+    :queued | :reply => false
+    :blocking => is_above(links, next, event + 1)
+    :call => if link.reply is some(reply) {
+      is_above(links, next, 2 * reply)
     } else {
-      is_above(links, next, event - 1)
+      0 <= next < 2 * links.size and line_of(links, next) == link.to
     }
+  }
 }
 
 pub spec fn has_got_to(links: [Link], times: [Int], event: Int) -> Bool {
   times.size == 2 * links.size and every other in 0..times.size {
-    if is_above(links, other, event) { times[release_of(links, other)] != unreached }
+    if is_above(links, other, event) { time_past(links, times, other) != unreached }
   }
 }
 
-// Whether a message arrives in no run at all.
-pub spec fn never_arrives(links: [Link], message: Int) -> Bool {
-  0 <= message < links.size and every times: List<Int> {
-    if follows_lines(links, times) { times[2 * message + 1] == unreached }
+// Whether a process gets past this event in no run at all.
+pub spec fn is_never_passed(links: [Link], event: Int) -> Bool {
+  0 <= event < 2 * links.size and every times: List<Int> {
+    if follows_lines(links, times) { time_past(links, times, event) == unreached }
   }
 }
 
-// What has to happen for a process to get past this event. A blocked sender waits for the arrival.
-pub spec fn release_of(links: [Link], event: Int) -> Int {
-  require 0 <= event < 2 * links.size
+// When a process gets past this event. A blocked sender waits for the arrival, and a caller for its
+// reply to be sent.
+pub spec fn time_past(links: [Link], times: [Int], event: Int) -> Int {
+  require times.size == 2 * links.size, 0 <= event < times.size
 
-  if links[event / 2].kind.blocks() { 2 * (event / 2) + 1 } else { event }
+  if event % 2 == 1 { return times[event] }
+  link = links[event / 2]
+  match link.kind {
+    :queued | :reply => times[event]
+    :blocking => times[event + 1]
+    :call => if link.reply is some(reply) and reply < links.size {
+      times[2 * reply]
+    } else {
+      unreached
+    }
+  }
+}
+
+pub spec fn are_all_answered(links: [Link]) -> Bool {
+  every link in links { link.kind is not :call or link.reply is not none }
 }
 
 pub spec fn is_above(links: [Link], a: Int, b: Int) -> Bool {
@@ -100,14 +119,14 @@ pub spec fn place_of(links: [Link], event: Int) -> Int {
   if event % 2 == 0 { links[event / 2].send_place } else { links[event / 2].arrival_place }
 }
 
-// A circle is really stuck: none of the messages that its processes wait at ever arrives.
+// A circle is really stuck: none of its processes ever gets any further.
 pub proof fn circle_never_moves(links: [Link], events: [Event]) {
   require is_circle(links, events)
-  claim every event in events { never_arrives(links, event / 2) }
+  claim every event in events { is_never_passed(links, event) }
 
   prove every times: List<Int> {
     if follows_lines(links, times) {
-      every event in events { times[2 * (event / 2) + 1] == unreached }
+      every event in events { time_past(links, times, event) == unreached }
     }
   } by {
     none_is_first(links, events, times, unreached)
@@ -118,7 +137,9 @@ pub proof fn circle_never_moves(links: [Link], events: [Event]) {
 pub proof fn none_is_first(links: [Link], events: [Event], times: [Int], until: Int) {
   require is_circle(links, events), follows_lines(links, times), 0 <= until <= unreached
   decreases until
-  claim every event in events { event < times.size and times[2 * (event / 2) + 1] >= until }
+  claim every event in events {
+    event < times.size and time_past(links, times, event) >= until
+  }
 
   prove every at, event in events {
     waits_for(links, event, events[if at + 1 < events.size { at + 1 } else { 0 }])

@@ -1,5 +1,5 @@
 // What's worth pointing out in a chart.
-import ./as_drawn { follows_lines, is_above, is_stuck_in, release_of, unreached }
+import ./as_drawn { follows_lines, is_above, is_stuck_in, time_past, unreached }
 import ./broken_calls { BrokenCall, are_the_broken_calls, find_broken_calls }
 import ./outline { Link, Outline, arrival_of }
 import ./precedence { Precedence, is_exact, order_is_exact }
@@ -27,7 +27,9 @@ pub fn analyze(outline: Outline) -> Analysis {
   claim is_analysis_of(outline.links, result)
 
   // If no mistake is reported, the chart can really happen with every line as it's drawn.
-  claim if result.circles.is_empty() and result.overtakes.is_empty() {
+  claim if result.circles.is_empty()
+      and result.overtakes.is_empty()
+      and result.broken_calls.is_empty() {
     any times: List<Int> {
       follows_lines(outline.links, times) and is_possible(outline.links, times)
     }
@@ -38,7 +40,7 @@ pub fn analyze(outline: Outline) -> Analysis {
   jumped = overtakes(outline.links)
   broken = find_broken_calls(outline)
   proof order_is_exact(order)
-  prove if walk.circles.is_empty() and jumped.is_empty() {
+  prove if walk.circles.is_empty() and jumped.is_empty() and broken.is_empty() {
     is_possible(outline.links, walk.times)
   } by {
     whole_walk_is_possible(outline, walk.times)
@@ -215,10 +217,10 @@ proof fn whole_walk_is_possible(outline: Outline, times: [Int]) {
   prove every i in 0..links.size {
     every j in 0..links.size {
       not jumps_queue(links, j, i)
-        and (if is_above(links, 2 * i, 2 * j) { times[release_of(links, 2 * i)] < times[2 * j] })
+        and (if is_above(links, 2 * i, 2 * j) { time_past(links, times, 2 * i) < times[2 * j] })
         and (if is_above(links, 2 * i + 1, 2 * j) { times[2 * i + 1] < times[2 * j] })
         and (if is_above(links, 2 * i, 2 * j + 1) {
-          times[release_of(links, 2 * i)] < times[2 * j + 1]
+          time_past(links, times, 2 * i) < times[2 * j + 1]
         })
         and (if is_above(links, 2 * i + 1, 2 * j + 1) { times[2 * i + 1] < times[2 * j + 1] })
     }

@@ -137,14 +137,28 @@ pub fn has_run_with(messages: [Message], pairs: [(Int, Int)]) -> Bool {
   not states.is_empty()
 }
 
+// The call that this process has made, if its reply hasn't been sent.
+fn open_call(messages: [Message], state: State, process: Int) -> Size? {
+  for at, call in messages {
+    if call.kind is not :call or call.from != process or not is_sent(state, at) { continue }
+    if not (reply_of(messages, at) is some(reply) and is_sent(state, reply)) { return at }
+  }
+
+  none
+}
+
 // Returns the state in which nothing more can happen, if every process keeps to its own line.
 pub fn end_as_drawn(messages: [Message]) -> State {
   var state: State = 0
   for _ in 0..2 * messages.size {
     for at, message in messages {
-      if can_happen(messages, state, 2 * at) { state |= 1 << (2 * at) }
+      if can_happen(messages, state, 2 * at) and open_call(messages, state, message.from) is none {
+        state |= 1 << (2 * at)
+      }
+
       if is_sent(state, at)
           and not is_blocked(messages, state, message.to)
+          and open_call(messages, state, message.to) is none
           and has_reached(messages, state, message.to, message.arrival_row) {
         state |= 1 << (2 * at + 1)
       }
@@ -156,6 +170,7 @@ pub fn end_as_drawn(messages: [Message]) -> State {
 
 // Returns the event at which a process has stopped, and the process that it's waiting for.
 fn wait_of(messages: [Message], state: State, process: Int) -> (Int, Int)? {
+  if open_call(messages, state, process) is some(call) { return (2 * call, messages[call].to) }
   for at, message in messages {
     if has_arrived(state, at) { continue }
     if message.from == process and message.kind is :blocking | :call and is_sent(state, at) {

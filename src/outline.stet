@@ -43,7 +43,8 @@ pub type Outline { pub readonly links: List<Link> }
   }
   claim replies_fit(@links)
 
-// Whether each call's reply goes back to the caller, from below the call's arrival.
+// Whether each call's reply goes back to the caller, from below the call's arrival, and is no other
+// call's.
 pub spec fn replies_fit(links: [Link]) -> Bool {
   every at, call in links {
     if call.reply is some(reply) {
@@ -53,6 +54,7 @@ pub spec fn replies_fit(links: [Link]) -> Bool {
         and links[reply].from == call.to
         and links[reply].to == call.from
         and call.arrival_place < links[reply].send_place
+        and every other, link in links { other == at or link.reply != reply }
     }
   }
 }

@@ -239,7 +239,9 @@ pub fn circle_title(circle: Circle) -> Text {
 
 pub fn Sheet.describe_wait(self, event: Event) -> Text {
   message = message_of(event)
-  if is_send(event) {
+  if is_send(event) and @picture.chart.messages[message].kind is :call {
+    "{@sender(message)} is waiting for {@receiver(message)} to answer {@caption(message)}"
+  } else if is_send(event) {
     "{@sender(message)} is blocked sending {@caption(message)} to {@receiver(message)}"
   } else {
     "{@receiver(message)} is waiting for {@with_sender(message)}"

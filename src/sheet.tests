@@ -77,3 +77,31 @@ test "a broken call comes after a jumped queue and before a race" {
   expect sheet.picture.marks[arrival_of(2)] == :overtaking
   expect sheet.picture.marks[arrival_of(4)] == :broken
 }
+
+test "a server that calls its caller back is in a circle with it" {
+  calls = "lookup vfs calls fs; stat fs calls vfs"
+  answered = "{calls}; info vfs answers fs; found fs answers vfs"
+  circle = "Circle of blocked senders: vfs is waiting for fs to answer lookup;"
+    + " fs is waiting for vfs to answer stat"
+  expect Sheet.of(sketch(answered)).summary() == "0 races, 1 circle, 1 broken call"
+  expect described(answered)
+    == [circle, "Busy caller: vfs can't take stat until lookup is answered"]
+  expect described(calls) == [
+    circle,
+    "Unanswered call: fs never answers lookup from vfs",
+    "Unanswered call: vfs never answers stat from fs",
+  ]
+}
+
+test "a server can send its caller a note for later, but only a queued one" {
+  expect described("c A calls S; note S -> A; ok S answers A; note").is_empty()
+  expect described("c A calls S; note S => A; ok S answers A; note")
+    == ["Circle of blocked senders: A is waiting for S to answer c; S is blocked sending note to A"]
+}
+
+test "a server can't wait for more from its caller" {
+  expect described("c A calls S; more A -> S; ok S answers A") == [
+    "Circle of waits: A is waiting for S to answer c; S is waiting for more from A",
+    "Busy caller: A can't send more until c is answered",
+  ]
+}

@@ -1,7 +1,7 @@
 // Only the order down each line matters. Adding space, moving a column, or sliding an event past
 // those of other processes leaves every finding as it was. There's no code here.
 import ./as_drawn {
-  follows_lines, has_got_to, is_above, is_circle, is_stuck_in, release_of, waits_for,
+  follows_lines, has_got_to, is_above, is_circle, is_stuck_in, time_past, waits_for,
 }
 import ./chart { Chart, Message }
 import ./findings { Analysis, Pair, analyze, are_the_circles, is_analysis_of, is_race, jumps_queue }
@@ -164,6 +164,10 @@ proof fn run_carries_over(a: [Link], b: [Link], matching: Matching, times: [Int]
     new == renumbered(times, matching)
   claim new.size == times.size
     and every event, time in times { new[moved(matching.to, event)] == time }
+  claim every event in 0..times.size {
+    time_past(b, new, moved(matching.to, event)) == time_past(a, times, event)
+  }
+
   claim if is_possible(a, times) { is_possible(b, new) }
   claim if follows_lines(a, times) { follows_lines(b, new) }
 
@@ -178,9 +182,7 @@ proof fn events_match(a: [Link], b: [Link], matching: Matching) {
   require have_same_shape(a, b, matching)
   claim every x in 0..2 * a.size {
     y = moved(matching.to, x)
-    0 <= y < 2 * a.size
-      and moved(matching.back, y) == x
-      and release_of(b, y) == moved(matching.to, release_of(a, x))
+    0 <= y < 2 * a.size and moved(matching.back, y) == x
   }
 
   claim every x in 0..2 * a.size {

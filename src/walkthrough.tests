@@ -41,11 +41,30 @@ test "a circle can pass through a process that's waiting for a message" {
   expect circles_in("x A => B; y A -> B; x") == "x! y?"
 }
 
+test "a caller waits for the process that it called, whether or not the call was taken" {
+  expect circles_in("x A calls B; y B => A") == "x! y!"
+  expect circles_in("x A calls B; y B => A; x") == "x! y!"
+}
+
+test "a caller goes on once its reply is sent, even if something else arrives first" {
+  expect circles_in("x A calls B; ok B answers A; y B => A; ok") == ""
+}
+
+test "waiting for a process that has finished makes no circle, and hides one that's behind it" {
+  expect circles_in("x A calls B; y C => A") == ""
+  expect circles_in("x A calls B; p A => C; q C => A; p") == ""
+  expect circles_in("x A calls B; p D => C; q C => D; p") == "p! q!"
+}
+
 test "the circles are those in which the model gets stuck" (strokes: List<Stroke>) {
   drawn = generated(each(Traffic.all), strokes, 12)
   found = walk_through(Outline.of(drawn)).circles
   end = model.end_as_drawn(drawn.messages)
-  expect found.is_empty() == (end == (1 << (2 * drawn.messages.size)) - 1)
+  if not List
+      .filled_by(drawn.messages.size, at => model.is_unanswered(drawn.messages, at))
+      .has(true) {
+    expect found.is_empty() == (end == (1 << (2 * drawn.messages.size)) - 1)
+  }
 
   expected =
     drawn.processes.filter_map(process => model.circle_from(drawn.messages, end, process.id))

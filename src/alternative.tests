@@ -5,7 +5,7 @@ import ./sketches { Stroke, Traffic, generated, sketch, written }
 fn first_alternative(rows: Str) -> Text {
   drawn = sketch(rows)
   analysis = analyze(Outline.of(drawn))
-  written(Alternative.of(drawn, analysis.order, analysis.races[0]).chart)
+  written(Alternative.of(drawn, analysis.order.chains, analysis.races[0]).chart)
 }
 
 test "a queued message is sent as before, and is held up on its way" {
@@ -45,7 +45,7 @@ test "every alternative is a run of the same messages, with the race swapped" (
   drawn = generated(each(Traffic.all), strokes, 9)
   analysis = analyze(Outline.of(drawn))
   for race in analysis.races {
-    other = Alternative.of(drawn, analysis.order, race)
+    other = Alternative.of(drawn, analysis.order.chains, race)
     (winner, loser) =
       (other.chart.messages[other.swapped.first], other.chart.messages[other.swapped.second])
     expect winner.label == drawn.messages[race.second].label
@@ -71,7 +71,7 @@ test "two other arrivals change places only if no run could keep them too" (stro
   drawn = generated(each(Traffic.all), strokes, 7)
   analysis = analyze(Outline.of(drawn))
   for race in analysis.races {
-    events = events_down_the_page(drawn, Alternative.of(drawn, analysis.order, race).chart)
+    events = events_down_the_page(drawn, Alternative.of(drawn, analysis.order.chains, race).chart)
     var kept: List<(Int, Int)> = [(race.second, race.first)], turned = List<(Int, Int)>()
     for (a, b) in pairs_to_keep(drawn, race) {
       is_kept = events.first_where(event => event == 2 * a + 1 or event == 2 * b + 1) == 2 * a + 1

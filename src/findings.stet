@@ -1,16 +1,17 @@
 // What's worth pointing out in a chart.
 import ./as_drawn { follows_lines, is_above, is_stuck_in, time_past, unreached }
 import ./broken_calls { BrokenCall, are_the_broken_calls, find_broken_calls }
+import ./order { Order, is_exact, order_is_exact }
 import ./outline { Link, Outline, arrival_of }
-import ./precedence { Precedence, is_exact, order_is_exact }
-import ./rules { is_forced, is_possible, keeps_order }
+import ./precedence { Precedence }
+import ./rules { Rules, is_forced, is_run, keeps_order }
 import ./walkthrough { Circle, has_every_circle, has_no_repeats, is_one_at_a_time, walk_through }
 
 // Two messages to one process, by their positions. `first` is drawn arriving above `second`.
 pub data Pair { first: Size, second: Size }
 
 pub data Analysis {
-  order: Precedence,
+  order: Order,
   circles: List<Circle>,
   // The first arrival is drawn jumping the queue, which can't happen.
   overtakes: List<Pair>,
@@ -20,32 +21,35 @@ pub data Analysis {
 }
 
 pub fn analyze(outline: Outline) -> Analysis {
-  claim result.order == Precedence.of(outline)
+  claim result.order.chains == Precedence.of(outline)
   claim result.races == races(result.order)
   claim result.overtakes == overtakes(outline.links)
   claim result.circles == walk_through(outline).circles
   claim is_analysis_of(outline.links, result)
 
   // If no mistake is reported, the chart can really happen with every line as it's drawn.
-  claim if result.circles.is_empty()
-      and result.overtakes.is_empty()
-      and result.broken_calls.is_empty() {
+  claim if has_no_mistake(result) {
     any times: List<Int> {
-      follows_lines(outline.links, times) and is_possible(outline.links, times)
+      follows_lines(outline.links, times) and is_run(:six, outline.links, times)
     }
   }
 
-  order = Precedence.of(outline)
   walk = walk_through(outline)
   jumped = overtakes(outline.links)
   broken = find_broken_calls(outline)
-  proof order_is_exact(order)
-  prove if walk.circles.is_empty() and jumped.is_empty() and broken.is_empty() {
-    is_possible(outline.links, walk.times)
-  } by {
+  is_sound = walk.circles.is_empty() and jumped.is_empty() and broken.is_empty()
+  prove if is_sound { is_run(:six, outline.links, walk.times) } by {
     whole_walk_is_possible(outline, walk.times)
   }
 
+  chains = Precedence.of(outline)
+  order = if is_sound and outline.links.any(link => link.kind is :call) {
+    Order.by_six_rules(chains, walk.times)
+  } else {
+    Order.by_five_rules(chains)
+  }
+
+  proof order_is_exact(order)
   Analysis {
     order,
     circles: walk.circles,
@@ -55,22 +59,28 @@ pub fn analyze(outline: Outline) -> Analysis {
   }
 }
 
+pub spec fn has_no_mistake(analysis: Analysis) -> Bool {
+  analysis.circles.size == 0 and analysis.overtakes.size == 0 and analysis.broken_calls.size == 0
+}
+
 // What the findings have to be, in terms of the runs that the rules allow.
 pub spec fn is_analysis_of(links: [Link], analysis: Analysis) -> Bool {
-  analysis.order.links == links
+  analysis.order.links() == links
+    and (analysis.order.rules is :six)
+      == (has_no_mistake(analysis) and any link in links { link.kind is :call })
     and is_exact(analysis.order)
-    and are_the_races(links, analysis.races)
+    and are_the_races(analysis.order.rules, links, analysis.races)
     and are_the_overtakes(links, analysis.overtakes)
     and are_the_broken_calls(links, analysis.broken_calls)
     and are_the_circles(links, analysis.circles)
 }
 
-pub spec fn are_the_races(links: [Link], pairs: [Pair]) -> Bool {
+pub spec fn are_the_races(rules: Rules, links: [Link], pairs: [Pair]) -> Bool {
   is_in_order(pairs)
-    and (every pair in pairs { is_race(links, pair.first, pair.second) })
+    and (every pair in pairs { is_race(rules, links, pair.first, pair.second) })
     and every first in 0..links.size {
       every second in 0..links.size {
-        if is_race(links, first, second) { pairs.has(Pair { first, second }) }
+        if is_race(rules, links, first, second) { pairs.has(Pair { first, second }) }
       }
     }
 }
@@ -91,12 +101,12 @@ pub spec fn are_the_circles(links: [Link], circles: [Circle]) -> Bool {
   }
 }
 
-fn races(order: Precedence) -> List<Pair> {
+fn races(order: Order) -> List<Pair> {
   // Two arrivals are flagged only if neither is forced to come first, and then they always are,
   // unless one is a reply.
   claim every pair in result { races_with(order, pair.first, pair.second) }
-  claim every first, a in order.links {
-    every second, b in order.links {
+  claim every first, a in order.links() {
+    every second, b in order.links() {
       if a.arrival_place < b.arrival_place and races_with(order, first, second) {
         result.has(Pair { first, second })
       }
@@ -104,37 +114,37 @@ fn races(order: Precedence) -> List<Pair> {
   }
 
   // Each is listed once, in the order that's drawn, and there really is a run each way.
-  claim are_the_races(order.links, result)
+  claim are_the_races(order.rules, order.links(), result)
 
   proof order_is_exact(order)
-  pairs_where(order.links, (first, second) => {
-    order.links[first].kind is not :reply
-      and order.links[second].kind is not :reply
+  pairs_where(order.links(), (first, second) => {
+    order.links()[first].kind is not :reply
+      and order.links()[second].kind is not :reply
       and not order.must_precede(arrival_of(first), arrival_of(second))
       and not order.must_precede(arrival_of(second), arrival_of(first))
   })
 }
 
 // Whether two messages go to the same process, and neither is a reply or forced to arrive first.
-spec fn races_with(order: Precedence, a: Size, b: Size) -> Bool {
+spec fn races_with(order: Order, a: Size, b: Size) -> Bool {
   a != b
-    and a < order.links.size
-    and b < order.links.size
-    and order.links[a].to == order.links[b].to
-    and order.links[a].kind is not :reply
-    and order.links[b].kind is not :reply
+    and a < order.links().size
+    and b < order.links().size
+    and order.links()[a].to == order.links()[b].to
+    and order.links()[a].kind is not :reply
+    and order.links()[b].kind is not :reply
     and not order.must_precede(arrival_of(a), arrival_of(b))
     and not order.must_precede(arrival_of(b), arrival_of(a))
 }
 
 // Whether message a is drawn arriving above b, and each of them arrives first in some run. A reply
 // is in no race, since its receiver is waiting for it alone.
-pub spec fn is_race(links: [Link], a: Size, b: Size) -> Bool {
+pub spec fn is_race(rules: Rules, links: [Link], a: Size, b: Size) -> Bool {
   arrives_above(links, a, b)
     and links[a].kind is not :reply
     and links[b].kind is not :reply
-    and not is_forced(links, 2 * a + 1, 2 * b + 1)
-    and not is_forced(links, 2 * b + 1, 2 * a + 1)
+    and not is_forced(rules, links, 2 * a + 1, 2 * b + 1)
+    and not is_forced(rules, links, 2 * b + 1, 2 * a + 1)
 }
 
 fn overtakes(links: [Link]) -> List<Pair> {
@@ -211,7 +221,8 @@ proof fn whole_walk_is_possible(outline: Outline, times: [Int]) {
   require follows_lines(outline.links, times), are_the_overtakes(outline.links, [])
   require every time in times { time != unreached }
   require is_one_at_a_time(times)
-  claim is_possible(outline.links, times)
+  require are_the_broken_calls(outline.links, [])
+  claim is_run(:six, outline.links, times)
 
   spec links = outline.links
   prove every i in 0..links.size {

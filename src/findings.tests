@@ -1,6 +1,6 @@
 import ./chart { Chart, Message }
 import ./model
-import ./sketches { Stroke, Traffic, generated, sketch }
+import ./sketches { Stroke, Traffic, conversation, generated, sketch }
 
 // Names each finding by its messages' labels.
 fn found_in(drawn: Chart) -> List<Text> {
@@ -56,6 +56,20 @@ test "a call blocks, and a reply is in no race and no queue" {
   expect found("x A calls S; y B calls S; q S answers B; p S answers A") == "race x y"
   expect found("x A calls S; ok S answers A; y B -> A") == ""
   expect found("x A calls S; y S -> A; ok S answers A; y") == ""
+}
+
+// This is the open question in NOTES.md.
+test "two arrivals don't race if only a caller taking a message could swap them" {
+  rows = "c A calls S; go S -> T; x B -> S; ok S answers A; n T => A; y T -> S"
+  expect found(rows) == "race c x"
+  expect found(rows.replace("n T =>", "n T ->")) == "race c x, race x y"
+}
+
+test "otherwise arrivals race as they would if calls were merely blocking" (strokes: List<Stroke>) {
+  drawn = conversation(strokes.filter(stroke => stroke.kind is not :blocking).first_items(40), 5)
+  analysis = analyze(Outline.of(drawn))
+  expect found_in(drawn).all(finding => finding.starts_with("race"))
+  expect analysis.races == races(Order.by_five_rules(analysis.order.chains))
 }
 
 test "arrivals at different processes don't race" { expect found("x A -> B; y C -> D") == "" }

@@ -94,12 +94,44 @@ fn can_happen(messages: [Message], state: State, event: Int) -> Bool {
     and (message.kind is not :queued or is_first_in_queue(messages, state, message))
 }
 
-fn explore(messages: [Message], state: State, edit finishes: Map<State, Bool>) -> Bool {
+// The calls that the sixth rule applies to, each with its reply. There are none if the chart has a
+// circle, a jumped queue or a broken call.
+fn waiting_calls(messages: [Message]) -> List<(Size, Size)> {
+  if end_as_drawn(messages) != (1 << (2 * messages.size)) - 1 { return [] }
+  var calls = List<(Size, Size)>()
+  for at, message in messages {
+    is_jumped = message.kind is :queued and messages[at + 1..].any(later => {
+      (later.kind, later.from, later.to) == (message.kind, message.from, message.to)
+        and later.arrival_row < message.arrival_row
+    })
+
+    is_busy = first_in_the_way(messages, at) is not none
+    if is_jumped or is_busy or is_unanswered(messages, at) or is_stray(messages, at) { return [] }
+    if reply_of(messages, at) is some(reply) { calls.push((at, reply)) }
+  }
+
+  calls
+}
+
+fn is_allowed(messages: [Message], calls: [(Size, Size)], state: State, event: Int) -> Bool {
+  process = if event % 2 == 0 { messages[event / 2].from } else { messages[event / 2].to }
+  can_happen(messages, state, event) and calls.all(((call, reply)) => {
+    is_waiting = is_sent(state, call) and not has_arrived(state, reply)
+    not is_waiting or messages[call].from != process or event == 2 * reply + 1
+  })
+}
+
+fn explore(
+  messages: [Message],
+  calls: [(Size, Size)],
+  state: State,
+  edit finishes: Map<State, Bool>,
+) -> Bool {
   if finishes.get(state) is some(known) { return known }
   var can_finish = state == (1 << (2 * messages.size)) - 1
   for event in 0..2 * messages.size {
-    if can_happen(messages, state, event)
-        and explore(messages, state | (1 << event), edit finishes) {
+    if is_allowed(messages, calls, state, event)
+        and explore(messages, calls, state | (1 << event), edit finishes) {
       can_finish = true
     }
   }
@@ -110,8 +142,13 @@ fn explore(messages: [Message], state: State, edit finishes: Map<State, Bool>) -
 
 // Returns every state of every run that gets to the end.
 pub fn states_of(messages: [Message]) -> List<State> {
+  states_with(messages, waiting_calls(messages))
+}
+
+// The same, if the sixth rule applies to just these calls.
+pub fn states_with(messages: [Message], calls: [(Size, Size)]) -> List<State> {
   var finishes = Map<State, Bool>()
-  _ = explore(messages, 0, edit finishes)
+  _ = explore(messages, calls, 0, edit finishes)
   finishes.filter_map((state, can_finish) => if can_finish { state } else { none })
 }
 

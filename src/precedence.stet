@@ -1,4 +1,4 @@
-// Which events must precede which.
+// Which events must precede which, by the first five rules.
 import ./outline { Event, Link, Outline, is_send, message_of }
 import ./rules { is_forced, is_possible, keeps_order }
 
@@ -63,7 +63,9 @@ pub proof fn order_is_exact(order: Precedence) {
   claim is_exact(order)
 
   prove every a in 0..2 * order.links.size {
-    every b in 0..2 * order.links.size { order.must_precede(a, b) == is_forced(order.links, a, b) }
+    every b in 0..2 * order.links.size {
+      order.must_precede(a, b) == is_forced(:five, order.links, a, b)
+    }
   } by {
     pair_is_exact(order, a, b)
   }
@@ -71,13 +73,15 @@ pub proof fn order_is_exact(order: Precedence) {
 
 pub spec fn is_exact(order: Precedence) -> Bool {
   every a in 0..2 * order.links.size {
-    every b in 0..2 * order.links.size { order.must_precede(a, b) == is_forced(order.links, a, b) }
+    every b in 0..2 * order.links.size {
+      order.must_precede(a, b) == is_forced(:five, order.links, a, b)
+    }
   }
 }
 
 proof fn pair_is_exact(order: Precedence, a: Event, b: Event) {
   require a < 2 * order.links.size, b < 2 * order.links.size
-  claim order.must_precede(a, b) == is_forced(order.links, a, b)
+  claim order.must_precede(a, b) == is_forced(:five, order.links, a, b)
 
   if not order.must_precede(a, b) {
     times = hurried(order, b)
@@ -150,7 +154,7 @@ fn causes_of_next(links: [Link], known: [List<Bool>]) -> List<Bool> {
   causes
 }
 
-fn merge(edit causes: List<Bool>, more: [Bool]) {
+pub fn merge(edit causes: List<Bool>, more: [Bool]) {
   require more.size <= causes.size
 
   claim causes.size == (old causes).size

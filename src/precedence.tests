@@ -21,7 +21,7 @@ test "only a blocking sender waits for its message to arrive" {
 test "an event must precede another exactly if it does in every run" (strokes: List<Stroke>) {
   drawn = generated(each(Traffic.all), strokes, 7)
   order = Precedence.of(Outline.of(drawn))
-  states = model.states_of(drawn.messages)
+  states = model.states_with(drawn.messages, [])
   for a in 0..2 * drawn.messages.size {
     for b in 0..2 * drawn.messages.size {
       expect order.must_precede(a, b) == (a != b and not model.can_come_first(states, b, a))

@@ -1,7 +1,15 @@
-// What could really happen: the five rules of NOTES.md. Only claims use this, and the code that
-// finds races has its own statement of them.
+// What could really happen: the six rules of NOTES.md. Only claims use these functions, and the
+// code that finds races has its own statement of them.
 import ./outline { Link }
 
+// A chart with a mistake in it may have no run that keeps the sixth rule.
+pub type Rules = five | six
+
+pub spec fn is_run(rules: Rules, links: [Link], times: [Int]) -> Bool {
+  is_possible(links, times) and (rules is :five or callers_wait(links, times))
+}
+
+// Whether the first five rules are kept.
 // `times` says when each event happens, so message m is sent at times[2m] and arrives at
 // times[2m + 1]. Places are only ever compared on one process's line.
 pub spec fn is_possible(links: [Link], times: [Int]) -> Bool {
@@ -14,9 +22,9 @@ pub spec fn is_possible(links: [Link], times: [Int]) -> Bool {
 }
 
 // Whether event a comes before event b in every run.
-pub spec fn is_forced(links: [Link], a: Int, b: Int) -> Bool {
+pub spec fn is_forced(rules: Rules, links: [Link], a: Int, b: Int) -> Bool {
   0 <= a < 2 * links.size and 0 <= b < 2 * links.size and every times: List<Int> {
-    if is_possible(links, times) { times[a] < times[b] }
+    if is_run(rules, links, times) { times[a] < times[b] }
   }
 }
 
@@ -56,6 +64,18 @@ pub spec fn nobody_takes_while_blocked(links: [Link], times: [Int]) -> Bool {
     every j, b in links {
       if a.kind.blocks() and b.to == a.from {
         not (times[2 * i] < times[2 * j + 1] < times[2 * i + 1])
+      }
+    }
+  }
+}
+
+// 6. Between a call and its reply's arrival, the caller sends nothing and takes nothing else.
+pub spec fn callers_wait(links: [Link], times: [Int]) -> Bool {
+  times.size == 2 * links.size and every i, a in links {
+    every j, b in links {
+      if a.reply is some(reply) and reply < links.size {
+        not (b.from == a.from and times[2 * i] < times[2 * j] < times[2 * reply + 1])
+          and not (b.to == a.from and times[2 * i] < times[2 * j + 1] < times[2 * reply + 1])
       }
     }
   }

@@ -223,12 +223,12 @@ fn Sheet.describe_broken_call(self, broken: BrokenCall) -> Text {
 pub fn Sheet.describe_event(self, event: Event) -> Text {
   var before = 0, after = 0
   order = @analysis.order
-  for other in 0..2 * order.links.size {
+  for other in 0..2 * order.links().size {
     if order.must_precede(other, event) { before += 1 }
     if order.must_precede(event, other) { after += 1 }
   }
 
-  free = 2 * order.links.size - 1 - before - after
+  free = 2 * order.links().size - 1 - before - after
   name = "{if is_send(event) { "Send" } else { "Arrival" }} of {@caption(message_of(event))}"
   "{name}: ↑ {before} must come before, ↓ {after} must come after, {free} either way"
 }
@@ -276,7 +276,7 @@ pub fn Sheet.swap(self, race: Pair) -> Swap {
   claim result.picture.marks.size == 2 * result.picture.chart.messages.size
   claim every event, mark in result.picture.marks { mark == race_mark_for([result.pair], event) }
 
-  other = Alternative.of(@picture.chart, @analysis.order, race)
+  other = Alternative.of(@picture.chart, @analysis.order.chains, race)
   var picture = Picture.of(other.chart)
   mark_races(edit picture.marks, [other.swapped])
   title = "{@caption(race.second)} reaches {@receiver(race.first)} before {@caption(race.first)}"

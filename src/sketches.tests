@@ -63,18 +63,65 @@ pub fn scribble(strokes: [Stroke], limit: Size) -> Chart {
   drawn
 }
 
-// Few scribbles would be without calls and replies by chance.
-pub type Traffic = no_calls | any_kinds
+// Few scribbles would be without calls and replies by chance, or have them and no mistake.
+pub type Traffic = no_calls | any_kinds | no_mistakes
 
 pub fn generated(traffic: Traffic, strokes: [Stroke], limit: Size) -> Chart {
   match traffic {
     :no_calls => scribble(strokes.map(stroke => without_call(stroke)), limit)
     :any_kinds => scribble(strokes, limit)
+    :no_mistakes => conversation(strokes.first_items(limit), 4)
   }
 }
 
 fn without_call(stroke: Stroke) -> Stroke {
   Stroke { ..stroke, kind: if stroke.kind.blocks() { :blocking } else { :queued } }
+}
+
+// Acts out the strokes among this many processes, so that the chart has no finding but races. A
+// stroke that can't happen is skipped, and at the end every call is answered.
+pub fn conversation(strokes: [Stroke], count: Size) -> Chart {
+  var talk = Talk {}
+  for stroke in strokes {
+    from = (stroke.from + 4 * stroke.row) % count
+    to = (from + 1 + (stroke.hops + 3 * stroke.drop) % (count - 1)) % count
+    if talk.is_waiting(from) or (stroke.kind.blocks() and talk.is_waiting(to)) { continue }
+    if stroke.kind is not :reply {
+      talk.send(stroke.kind, from, to)
+    } else if talk.calls.find_where(call => call.to == from) is some(at) {
+      talk.answer(at)
+    }
+  }
+
+  while not talk.calls.is_empty() { talk.answer(talk.calls.size - 1) }
+  var drawn = Chart.new()
+  for name in "ABCDEFGH"[..count].chars { _ = id_of(edit drawn, "{name}") }
+  for message in talk.sent { drawn.add_message(message) }
+  drawn
+}
+
+// `calls` are those that have yet to be answered.
+type Talk { sent: List<Message> = [], calls: List<Message> = [], row: Size = 0 }
+
+fn Talk.is_waiting(self, process: Size) -> Bool { @calls.any(call => call.from == process) }
+
+fn Talk.send(edit self, kind: Kind, from: Size, to: Size) {
+  message = Message { label: "m{@sent.size}", kind, from, to, send_row: @row, arrival_row: @row }
+  if kind is :call { @calls.push(message) }
+  @sent.push(message)
+  @row += 1
+}
+
+// What was queued for the caller during its call arrives after the reply.
+fn Talk.answer(edit self, at: Size) {
+  call = @calls.remove(at)
+  @send(:reply, call.to, call.from)
+  for edit held in @sent {
+    if held.kind is :queued and held.to == call.from and held.send_row > call.send_row {
+      held.arrival_row = @row
+      @row += 1
+    }
+  }
 }
 
 // Returns the chart in the form that `sketch` reads.

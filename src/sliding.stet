@@ -6,7 +6,7 @@ import ./as_drawn {
 import ./chart { Chart, Message }
 import ./findings { Analysis, Pair, analyze, are_the_circles, is_analysis_of, is_race, jumps_queue }
 import ./outline { Event, Link, Outline }
-import ./rules { is_forced, is_possible }
+import ./rules { Rules, callers_wait, is_forced, is_possible, is_run }
 import ./walkthrough { Circle, is_reported }
 
 // A chart lists its messages from the top of the page, so sliding a send can renumber them. Message
@@ -20,7 +20,7 @@ pub proof fn sliding_is_ignored(a: Chart, b: Chart, matching: Matching) {
   }
 
   if analyze(Outline.of(a)) returns before and analyze(Outline.of(b)) returns after {
-    prove have_same_shape(before.order.links, after.order.links, matching)
+    prove have_same_shape(before.order.links(), after.order.links(), matching)
     findings_follow_shape(before, after, matching)
   }
 }
@@ -40,8 +40,8 @@ pub spec fn have_same_lines(a: [Message], b: [Message], matching: Matching) -> B
 }
 
 pub spec fn have_same_findings(a: Analysis, b: Analysis, matching: Matching) -> Bool {
-  count = a.order.links.size
-  count == b.order.links.size
+  count = a.order.links().size
+  count == b.order.links().size
     and pairs_off(matching, count)
     and (every x in 0..2 * count {
       every y in 0..2 * count {
@@ -112,23 +112,25 @@ spec fn renumbered(times: [Int], matching: Matching) -> [Int] {
 }
 
 proof fn findings_follow_shape(a: Analysis, b: Analysis, matching: Matching) {
-  require have_same_shape(a.order.links, b.order.links, matching)
-  require is_analysis_of(a.order.links, a), is_analysis_of(b.order.links, b)
+  require have_same_shape(a.order.links(), b.order.links(), matching)
+  require is_analysis_of(a.order.links(), a), is_analysis_of(b.order.links(), b)
   claim have_same_findings(a, b, matching)
 
-  spec here = a.order.links
-  spec there = b.order.links
-  forced_carries_back(here, there, matching)
-  forced_carries_back(there, here, reversed(matching))
+  spec rules = a.order.rules
+  spec here = a.order.links()
+  spec there = b.order.links()
+  forced_carries_back(rules, here, there, matching)
+  forced_carries_back(rules, there, here, reversed(matching))
   prove every x in 0..2 * here.size {
     every y in 0..2 * here.size {
-      is_forced(here, x, y) == is_forced(there, moved(matching.to, x), moved(matching.to, y))
+      is_forced(rules, here, x, y)
+        == is_forced(rules, there, moved(matching.to, x), moved(matching.to, y))
     }
   }
 
   prove every i in 0..here.size {
     every j in 0..here.size {
-      is_race(here, i, j) == is_race(there, matching.to[i], matching.to[j])
+      is_race(rules, here, i, j) == is_race(rules, there, matching.to[i], matching.to[j])
         and jumps_queue(here, i, j) == jumps_queue(there, matching.to[i], matching.to[j])
     }
   }
@@ -137,18 +139,21 @@ proof fn findings_follow_shape(a: Analysis, b: Analysis, matching: Matching) {
   circles_carry_over(there, here, reversed(matching), b.circles, a.circles)
 }
 
-proof fn forced_carries_back(a: [Link], b: [Link], matching: Matching) {
+proof fn forced_carries_back(rules: Rules, a: [Link], b: [Link], matching: Matching) {
   require have_same_shape(a, b, matching)
   claim every x in 0..2 * a.size {
     every y in 0..2 * a.size {
-      if is_forced(b, moved(matching.to, x), moved(matching.to, y)) { is_forced(a, x, y) }
+      if is_forced(rules, b, moved(matching.to, x), moved(matching.to, y)) {
+        is_forced(rules, a, x, y)
+      }
     }
   }
 
   prove every times: List<Int> {
     every x in 0..2 * a.size {
       every y in 0..2 * a.size {
-        if is_possible(a, times) and is_forced(b, moved(matching.to, x), moved(matching.to, y)) {
+        if is_run(rules, a, times)
+            and is_forced(rules, b, moved(matching.to, x), moved(matching.to, y)) {
           times[x] < times[y]
         }
       }
@@ -169,6 +174,7 @@ proof fn run_carries_over(a: [Link], b: [Link], matching: Matching, times: [Int]
   }
 
   claim if is_possible(a, times) { is_possible(b, new) }
+  claim if callers_wait(a, times) { callers_wait(b, new) }
   claim if follows_lines(a, times) { follows_lines(b, new) }
 
   events_match(b, a, reversed(matching))

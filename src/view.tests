@@ -385,3 +385,8 @@ test "the panel's legend explains calls if the chart has any" {
   expect after("c A calls S; ok S answers A", "").panel_rows() == [legend, call_legend]
   expect after("x A => S", "").panel_rows() == [legend]
 }
+
+test "the marks keep a caller waiting for its reply" {
+  desk = after("c A calls S; note S -> A; ok S answers A; note", "jjjj")
+  expect desk.shows("Arrival of note: ↑ 5 must come before") and desk.frame.text().count("↑") == 6
+}

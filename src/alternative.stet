@@ -1,19 +1,19 @@
 // Draws a chart again, with one race going the other way.
 import ./chart { Chart, Message, Name, Row }
 import ./findings { Pair }
+import ./order { Order }
 import ./outline { Event, Link, Outline, arrival_of, message_of, send_of }
-import ./precedence { Precedence }
 import ./reorder { reorder }
-import ./rules { is_possible }
+import ./rules { Rules, is_run }
 import ./walkthrough { walk_through }
 
 // `swapped` has the two messages' positions in the new chart, in the order that they now arrive.
 pub data Alternative { chart: Chart, swapped: Pair }
 
-pub fn Alternative.of(drawn: Chart, order: Precedence, race: Pair) -> Alternative {
-  proved require order.links == Outline.of(drawn).links
+pub fn Alternative.of(drawn: Chart, order: Order, race: Pair) -> Alternative {
+  proved require order.links() == Outline.of(drawn).links
 
-  claim is_other_way(drawn, drawn.captions(), order.links, race, result)
+  claim is_other_way(drawn, drawn.captions(), order.rules, order.links(), race, result)
 
   times = reorder(order, walk_through(Outline.of(drawn)).times, race.second, race.first)
   rows = rows_for(times)
@@ -33,7 +33,7 @@ pub fn Alternative.of(drawn: Chart, order: Precedence, race: Pair) -> Alternativ
 
   prove every at in 0..moved.size { times[2 * at] < times[2 * at + 1] }
   prove have_own_rows(moved)
-  proof page_keeps_run(order.links, times, rows, moved)
+  proof page_keeps_run(order.rules, order.links(), times, rows, moved)
 
   redrawn = with_messages(drawn, moved)
   swapped = Pair {
@@ -44,7 +44,8 @@ pub fn Alternative.of(drawn: Chart, order: Precedence, race: Pair) -> Alternativ
   prove is_redrawn_as(
     drawn,
     captions,
-    order.links,
+    order.rules,
+    order.links(),
     race,
     Alternative { chart: redrawn, swapped },
     moved,
@@ -57,17 +58,21 @@ pub fn Alternative.of(drawn: Chart, order: Precedence, race: Pair) -> Alternativ
 pub spec fn is_other_way(
   drawn: Chart,
   captions: [Name],
+  rules: Rules,
   links: [Link],
   race: Pair,
   other: Alternative,
 ) -> Bool {
-  any moved: List<Message> { is_redrawn_as(drawn, captions, links, race, other, moved) }
+  any moved: List<Message> {
+    is_redrawn_as(drawn, captions, rules, links, race, other, moved)
+  }
 }
 
 // `moved` has the new chart's messages in the old one's order.
 spec fn is_redrawn_as(
   drawn: Chart,
   captions: [Name],
+  rules: Rules,
   links: [Link],
   race: Pair,
   other: Alternative,
@@ -84,7 +89,7 @@ spec fn is_redrawn_as(
         and now.from == was.from
         and now.to == was.to
     })
-    and is_possible(links, down_the_page(moved))
+    and is_run(rules, links, down_the_page(moved))
     and moved.get(race.second) is some(winner)
     and moved.get(race.first) is some(loser)
     and winner.arrival_row < loser.arrival_row
@@ -169,13 +174,13 @@ spec fn is_no_lower(rows: [Row], a: Int, b: Int) -> Bool {
     and (rows[a] < rows[b] or (rows[a] == rows[b] and a / 2 == b / 2))
 }
 
-proof fn page_keeps_run(links: [Link], times: [Int], rows: [Row], moved: [Message]) {
-  require is_possible(links, times), keeps_times(times, rows), moved.size == links.size
+proof fn page_keeps_run(rules: Rules, links: [Link], times: [Int], rows: [Row], moved: [Message]) {
+  require is_run(rules, links, times), keeps_times(times, rows), moved.size == links.size
   require every at, message in moved {
     message.send_row == rows[2 * at] and message.arrival_row == rows[2 * at + 1]
   }
 
-  claim is_possible(links, down_the_page(moved))
+  claim is_run(rules, links, down_the_page(moved))
 
   spec page = down_the_page(moved)
   prove every a, s in times {

@@ -1,11 +1,11 @@
 import ./findings { analyze }
 import ./model
-import ./sketches { Stroke, Traffic, generated, sketch, written }
+import ./sketches { Stroke, Traffic, conversation, generated, sketch, written }
 
 fn first_alternative(rows: Str) -> Text {
   drawn = sketch(rows)
   analysis = analyze(Outline.of(drawn))
-  written(Alternative.of(drawn, analysis.order.chains, analysis.races[0]).chart)
+  written(Alternative.of(drawn, analysis.order, analysis.races[0]).chart)
 }
 
 test "a queued message is sent as before, and is held up on its way" {
@@ -39,13 +39,49 @@ test "a chart that's stuck as drawn still has an alternative that runs" {
     == "p A => B; q B => A; x A -> S; y B -> S; x"
 }
 
+test "a server that calls another takes the winner first, and still makes one call at a time" {
+  first = "open A calls vfs; look1 vfs calls fs; got1 fs answers vfs; fd vfs answers A"
+  second = "look2 vfs calls fs; got2 fs answers vfs; info vfs answers B"
+  expect first_alternative("{first}; stat B calls vfs; {second}")
+    == "stat B calls vfs; {first}; {second}"
+}
+
+test "an arrival that the winner needs goes before a call that waits for the loser" {
+  drawn = sketch("c A calls S; x B -> S; ok S answers A; n T => A; y T -> S")
+  other = Alternative.of(drawn, analyze(Outline.of(drawn)).order, Pair { first: 1, second: 4 })
+  expect written(other.chart) == "n T => A; c A calls S; x B -> S; y T -> S; x; ok S answers A"
+}
+
+test "an alternative of a chart with only races has only races, and the same answers" (
+  strokes: List<Stroke>,
+) {
+  drawn = conversation(strokes.first_items(20), each(3, 6))
+  analysis = analyze(Outline.of(drawn))
+  for race in analysis.races {
+    other = Alternative.of(drawn, analysis.order, race).chart
+    redone = analyze(Outline.of(other))
+    expect redone.circles.is_empty() and redone.overtakes.is_empty()
+    expect redone.broken_calls.is_empty() and answers_in(other) == answers_in(drawn)
+  }
+}
+
+// Gives each call's reply, by their labels.
+fn answers_in(drawn: Chart) -> Map<Text, Text> {
+  var replies = Map<Text, Text>()
+  for at, call in drawn.messages {
+    replies[call.label] = drawn.messages[model.reply_of(drawn.messages, at) else continue].label
+  }
+
+  replies
+}
+
 test "every alternative is a run of the same messages, with the race swapped" (
   strokes: List<Stroke>,
 ) {
   drawn = generated(each(Traffic.all), strokes, 9)
   analysis = analyze(Outline.of(drawn))
   for race in analysis.races {
-    other = Alternative.of(drawn, analysis.order.chains, race)
+    other = Alternative.of(drawn, analysis.order, race)
     (winner, loser) =
       (other.chart.messages[other.swapped.first], other.chart.messages[other.swapped.second])
     expect winner.label == drawn.messages[race.second].label
@@ -71,7 +107,7 @@ test "two other arrivals change places only if no run could keep them too" (stro
   drawn = generated(each(Traffic.all), strokes, 7)
   analysis = analyze(Outline.of(drawn))
   for race in analysis.races {
-    events = events_down_the_page(drawn, Alternative.of(drawn, analysis.order.chains, race).chart)
+    events = events_down_the_page(drawn, Alternative.of(drawn, analysis.order, race).chart)
     var kept: List<(Int, Int)> = [(race.second, race.first)], turned = List<(Int, Int)>()
     for (a, b) in pairs_to_keep(drawn, race) {
       is_kept = events.first_where(event => event == 2 * a + 1 or event == 2 * b + 1) == 2 * a + 1

@@ -158,13 +158,16 @@ pub fn can_come_first(states: [State], event: Int, other: Int) -> Bool {
 
 // Whether there's a whole run in which each pair's first message arrives before its second.
 pub fn has_run_with(messages: [Message], pairs: [(Int, Int)]) -> Bool {
+  calls = waiting_calls(messages)
   var states = Set.of([State(0)])
   for _ in 0..2 * messages.size {
     var next = Set<State>()
     for state in states {
       for event in 0..2 * messages.size {
         is_early = pairs.any(((a, b)) => event == 2 * b + 1 and not has_arrived(state, a))
-        if can_happen(messages, state, event) and not is_early { next.add(state | (1 << event)) }
+        if is_allowed(messages, calls, state, event) and not is_early {
+          next.add(state | (1 << event))
+        }
       }
     }
 
@@ -239,9 +242,10 @@ pub fn circle_from(messages: [Message], state: State, start: Int) -> List<Int>? 
 
 // Whether these events, in this order, are a whole run.
 pub fn is_run(messages: [Message], events: [Int]) -> Bool {
+  calls = waiting_calls(messages)
   var state: State = 0
   for event in events {
-    if not can_happen(messages, state, event) { return false }
+    if not is_allowed(messages, calls, state, event) { return false }
     state |= 1 << event
   }
 

@@ -2,27 +2,59 @@
 //
 // The run is made of steps. Each event is one, except that a blocking send goes with its arrival,
 // so that its sender is free to take messages until then.
+import ./order { Order }
 import ./outline { Event, Link, arrival_of, is_send, message_of }
-import ./precedence { Precedence, leads_to }
-import ./rules { is_possible }
+import ./plan { Plan }
+import ./precedence { leads_to }
+import ./rules { is_possible, is_run }
+import ./waits { Intrusion, Wait }
 
 // Returns a time for each event, such that message `winner` arrives before `loser`. Other arrivals
 // keep their order on each line where they can, and the rest keeps close to the times in
 // `preferred`.
-pub fn reorder(order: Precedence, preferred: [Int], winner: Size, loser: Size) -> List<Int> {
-  require order.links[winner].to == order.links[loser].to and winner != loser
+pub fn reorder(order: Order, preferred: [Int], winner: Size, loser: Size) -> List<Int> {
+  require order.links()[winner].to == order.links()[loser].to and winner != loser
   require not order.must_precede(arrival_of(loser), arrival_of(winner))
 
   claim terminates
-  claim is_possible(order.links, result)
+  claim is_run(order.rules, order.links(), result)
   claim result[arrival_of(winner)] < result[arrival_of(loser)]
 
+  race = Race { winner: arrival_of(winner), loser: arrival_of(loser) }
+  plan = Plan.new(order.chains).with_order(race.winner, race.loser) else panic("they can swap")
+  keep_callers_waiting(plan, order.waits, preferred, race) else panic("some run swaps them")
+}
+
+// The two arrivals.
+data Race { winner: Event, loser: Event }
+
+// An arrival that lands during a call goes after the reply, where it's drawn, or failing that
+// before the call. Returns none if no run keeps to the plan.
+fn keep_callers_waiting(plan: Plan, waits: [Wait], preferred: [Int], race: Race) -> List<Int>? {
+  times = schedule(plan, preferred, race)
+  var intrusions = List<Intrusion>()
+  for wait in waits { wait.find_intrusions(times, edit intrusions) }
+  Intrusion { start, rival, end } = plan.most_urgent(intrusions) else return times
+  if plan.with_order(end, rival) is some(after)
+      and keep_callers_waiting(after, waits, preferred, race) is some(found) {
+    return found
+  }
+
+  keep_callers_waiting(try plan.with_order(rival, start), waits, preferred, race)
+}
+
+// Returns a run that keeps to the plan and the first five rules.
+fn schedule(plan: Plan, preferred: [Int], race: Race) -> List<Int> {
+  claim terminates
+  claim is_possible(plan.chains.links, result)
+
+  order = plan.chains
   count = 2 * order.links.size
   steps = List
     .filled_by(count, event => Event(event))
     .filter(event => step_of(order.links, event) == event)
     .sorted_by(event => preferred[event])
-  goal = Goal { order, winner: arrival_of(winner), loser: arrival_of(loser), steps }
+  goal = Goal { plan, race, steps }
   var run = Run { turns: List.filled(count, not_taken) }
   nothing_held = List.filled(count, false)
   for done, step in steps {
@@ -59,24 +91,15 @@ fn step_of(links: [Link], event: Event) -> Event {
   if links[message_of(event)].kind.blocks() { arrival_of(message_of(event)) } else { event }
 }
 
-// `winner` and `loser` are the race's arrivals, and `steps` has every step in the preferred order.
-type Goal { order: read Precedence, winner: Event, loser: Event, steps: List<Event> }
-  claim @winner < 2 * @order.links.size and @loser < 2 * @order.links.size
-  claim @winner != @loser and not @order.must_precede(@loser, @winner)
-  claim every step in @steps { step < 2 * @order.links.size }
-
-// Whether the rules put a before b, once the winner has to come before the loser.
-fn Goal.forces(self, a: Event, b: Event) -> Bool {
-  @order.must_precede(a, b)
-    or ((b == @loser or @order.must_precede(@loser, b))
-      and (a == @winner or @order.must_precede(a, @winner)))
-}
+// `steps` has every step in the preferred order.
+type Goal { plan: read Plan, race: Race, steps: List<Event> }
+  claim every step in @steps { step < 2 * @plan.chains.links.size }
 
 // Whether a and b are arrivals on one line, and a is above b once the winner has moved up to the
 // loser's place.
 fn Goal.prefers(self, a: Event, b: Event) -> Bool {
-  upper = @order.links[message_of(a)]
-  lower = @order.links[message_of(if b == @winner { @loser } else { b })]
+  upper = @plan.chains.links[message_of(a)]
+  lower = @plan.chains.links[message_of(if b == @race.winner { @race.loser } else { b })]
   not is_send(a)
     and not is_send(b)
     and upper.to == lower.to
@@ -101,8 +124,10 @@ fn Run.take_step(edit self, goal: Goal, step: Event, held: [Bool]) {
     if was != not_taken or held[event] { @turns[event] == was }
   }
 
-  now_held =
-    List.filled_by(held.size, other => held[other] or other == step or goal.forces(step, other))
+  now_held = List.filled_by(
+    held.size,
+    other => held[other] or other == step or goal.plan.forces(step, other),
+  )
   for done, earlier in goal.steps {
     invariant keeps_to(goal, self)
     invariant every event, was in old @turns {
@@ -110,12 +135,12 @@ fn Run.take_step(edit self, goal: Goal, step: Event, held: [Bool]) {
     }
 
     invariant every at in 0..done {
-      if goal.forces(goal.steps[at], step) { @turns[goal.steps[at]] != not_taken }
+      if goal.plan.forces(goal.steps[at], step) { @turns[goal.steps[at]] != not_taken }
     }
 
     if @turns[earlier] == not_taken
         and not now_held[earlier]
-        and (goal.forces(earlier, step) or goal.prefers(earlier, step)) {
+        and (goal.plan.forces(earlier, step) or goal.prefers(earlier, step)) {
       @take_step(goal, earlier, now_held)
     }
   }
@@ -126,23 +151,23 @@ fn Run.take_step(edit self, goal: Goal, step: Event, held: [Bool]) {
 
 // Whether the steps so far have turns of their own, each after all that's forced to come before it.
 spec fn keeps_to(goal: Goal, run: Run) -> Bool {
-  run.turns.size == 2 * goal.order.links.size
+  run.turns.size == 2 * goal.plan.chains.links.size
     and (every turn in run.turns { not_taken <= turn < run.now })
     and (every a, s in run.turns {
       every b, t in run.turns { a == b or s != t or s == not_taken }
     })
     and every a in goal.steps {
       every b, turn in run.turns {
-        if turn != not_taken and goal.forces(a, b) { not_taken < run.turns[a] < turn }
+        if turn != not_taken and goal.plan.forces(a, b) { not_taken < run.turns[a] < turn }
       }
     }
 }
 
 // Whether all that's forced to follow a held step is held too.
 spec fn is_closed(goal: Goal, held: [Bool]) -> Bool {
-  held.size == 2 * goal.order.links.size and every a in 0..held.size {
+  held.size == 2 * goal.plan.chains.links.size and every a in 0..held.size {
     every b in 0..held.size {
-      if held[a] and goal.forces(a, b) { held[b] }
+      if held[a] and goal.plan.forces(a, b) { held[b] }
     }
   }
 }

@@ -268,6 +268,7 @@ pub fn Sheet.swap(self, race: Pair) -> Swap {
   claim is_other_way(
     @picture.chart,
     @picture.chart.captions(),
+    @analysis.order.rules,
     Outline.of(@picture.chart).links,
     race,
     Alternative { chart: result.picture.chart, swapped: result.pair },
@@ -276,7 +277,7 @@ pub fn Sheet.swap(self, race: Pair) -> Swap {
   claim result.picture.marks.size == 2 * result.picture.chart.messages.size
   claim every event, mark in result.picture.marks { mark == race_mark_for([result.pair], event) }
 
-  other = Alternative.of(@picture.chart, @analysis.order.chains, race)
+  other = Alternative.of(@picture.chart, @analysis.order, race)
   var picture = Picture.of(other.chart)
   mark_races(edit picture.marks, [other.swapped])
   title = "{@caption(race.second)} reaches {@receiver(race.first)} before {@caption(race.first)}"

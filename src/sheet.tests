@@ -105,3 +105,9 @@ test "a server can't wait for more from its caller" {
     "Busy caller: A can't send more until c is answered",
   ]
 }
+
+test "two clients of a server that calls another have just one race" {
+  rows = "open A calls vfs; look1 vfs calls fs; got1 fs answers vfs; fd vfs answers A;"
+    + "stat B calls vfs; look2 vfs calls fs; got2 fs answers vfs; info vfs answers B"
+  expect described(rows) == ["Race 1 at vfs: stat from B could arrive before open from A"]
+}

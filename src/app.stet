@@ -24,7 +24,7 @@ pub type App {
   pub draft: Text = "",
   // What to tell the user, until the next key.
   pub notice: Text = "",
-  // New arrows are of the kind that was last chosen.
+  // New arrows are of the kind that was last chosen, not counting replies.
   next_kind: Kind = :queued,
   past: List<Version> = [],
   undone: List<Version> = [],
@@ -254,15 +254,17 @@ pub fn App.shift_column(edit self, by: Int) {
   @move_to(to, @cursor.row)
 }
 
-pub fn App.toggle_kind(edit self) {
-  if edit @mode is :dragging(drag, _) {
-    drag.kind = drag.kind.other()
-    @next_kind = drag.kind
+// Changes the kind of the arrow that's held, or else of the message on the cursor's row.
+pub fn App.switch_kind(edit self, switch: fn(Kind) -> Kind) {
+  if edit @mode is :dragging(drag, before) {
+    drag.kind = switch(drag.kind_at(before.chart.value, @cursor))
+    drag.is_kind_chosen = true
+    if drag.kind is not :reply { @next_kind = drag.kind }
     return @show_drag()
   }
 
   at = @chart().message_on(@cursor.row) else return @tell("There's no message on this row.")
-  kind = @chart().messages[at].kind.other()
+  kind = switch(@chart().messages[at].kind)
   @change((edit drawn) => drawn.set_kind(at, kind))
-  @next_kind = kind
+  if kind is not :reply { @next_kind = kind }
 }

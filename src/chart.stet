@@ -23,8 +23,12 @@ pub type Kind = queued | blocking | call | reply
 // Whether the sender waits for the message to be taken. A caller then waits for its reply too.
 pub fn Kind.blocks(self) -> Bool { self is :blocking | :call }
 
-pub fn Kind.other(self) -> Kind {
-  if self is :queued { :blocking } else { :queued }
+pub fn switch_blocking(kind: Kind) -> Kind {
+  if kind is :queued { :blocking } else { :queued }
+}
+
+pub fn switch_call(kind: Kind) -> Kind {
+  if kind is :call { :reply } else { :call }
 }
 
 pub data Message {

@@ -2,12 +2,14 @@
 // as it was when the drag began, so the way that the cursor went leaves no trace.
 import ./chart { Chart, Kind, Message, Name }
 import ./outline { Event, is_send, message_of }
+import ./replies
 import ./spot { Spot, header_row }
 
 pub type Grip = new_arrow(start: Spot, label: Name) | end(Event) | column(Size)
 
-// `kind` is for the arrow, if that's what is held.
-pub data Drag { grip: Grip, kind: Kind }
+// `kind` is for the arrow, if that's what is held. Until the user chooses one, a new arrow is a
+// reply wherever a call is waiting for it.
+pub data Drag { grip: Grip, kind: Kind, is_kind_chosen: Bool = false }
 
 // A column stays among the names, and an arrow stays below them.
 pub fn Drag.allowed_row(self, row: Int) -> Int {
@@ -18,15 +20,27 @@ pub fn Drag.apply(self, edit drawn: Chart, to: Spot) {
   match @grip {
     :column(from) => drawn.move_column(from, to.column)
     :end(event) => move_end(edit drawn, event, @kind, to)
-    :new_arrow(start, label) => drawn.add_message(Message {
-      label,
-      kind: @kind,
-      from: drawn.processes[start.column].id,
-      to: drawn.processes[to.column].id,
-      send_row: min(start.row, to.row),
-      arrival_row: to.row,
-    })
+    :new_arrow(start, label) => drawn.add_message(@new_arrow(drawn, start, label, to))
   }
+}
+
+// Returns the kind that the held arrow would have if it were dropped there.
+pub fn Drag.kind_at(self, drawn: Chart, to: Spot) -> Kind {
+  if @grip is :new_arrow(start, label) { @new_arrow(drawn, start, label, to).kind } else { @kind }
+}
+
+fn Drag.new_arrow(self, drawn: Chart, start: Spot, label: Name, to: Spot) -> Message {
+  var message = Message {
+    label,
+    kind: :reply,
+    from: drawn.processes[start.column].id,
+    to: drawn.processes[to.column].id,
+    send_row: min(start.row, to.row),
+    arrival_row: to.row,
+  }
+
+  if @is_kind_chosen or not replies.is_awaited(drawn.messages, message) { message.kind = @kind }
+  message
 }
 
 // An arrow can't point up, so an end that passes the other one takes it along.

@@ -1,3 +1,4 @@
+import ./model
 import ./outline { arrival_of, send_of }
 import ./sketches { Stroke, scribble, sketch, written }
 
@@ -42,6 +43,27 @@ test "an end lands under the cursor, and the other arrows keep their order" (
     and after.messages[message_of(landed)].label == held.label
   expect others_down_the_page(after, held.label) == others_down_the_page(before, held.label)
   if to == from { expect after == before }
+}
+
+test "a new arrow is a reply exactly if that leaves fewer calls unanswered" (
+  strokes: List<Stroke>,
+  row: u8,
+  drop: u8,
+) {
+  before = scribble(strokes, 14)
+  var after = copy before
+  start = Spot { column: each(0..4), row: row % 24 }
+  to = Spot { column: (start.column + each(1..4)) % 4, row: start.row + drop % 3 }
+  Drag { grip: :new_arrow(start, "new"), kind: :blocking }.apply(edit after, to)
+
+  at = after.message_on(to.row) else panic("nothing is under the cursor")
+  kind = after.messages[at].kind
+  after.set_kind(at, :reply)
+  expect kind == if unanswered(after) < unanswered(before) { :reply } else { :blocking }
+}
+
+fn unanswered(drawn: Chart) -> Int {
+  List.filled_by(drawn.messages.size, at => Int(model.is_unanswered(drawn.messages, at))).sum()
 }
 
 fn others_down_the_page(drawn: Chart, label: Str) -> List<Text> {

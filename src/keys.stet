@@ -1,6 +1,7 @@
 // What each key does.
 import extra/tui { Event, Key }
 import ./app { App }
+import ./chart { switch_blocking, switch_call }
 import ./screen { Screen }
 
 const page_rows = 10
@@ -11,6 +12,7 @@ pub const help = [
   ("space, enter", "start an arrow, or pick up an end or a name; again to drop"),
   ("mouse", "drag from line to line, or drag an end or a name"),
   ("b", "switch a message between queued and blocking"),
+  ("c", "make a message a call, or a call a reply"),
   ("r", "rename the process or the message"),
   ("x", "remove the process, the message or the blank row"),
   ("o", "add a blank row"),
@@ -80,7 +82,8 @@ fn browse(edit screen: Screen, key: Key) -> Bool {
     :char(' ') | :enter => app.grab()
     :char('p') => app.start_new_process()
     :char('r') => app.start_renaming()
-    :char('b') => app.toggle_kind()
+    :char('b') => app.switch_kind(switch_blocking)
+    :char('c') => app.switch_kind(switch_call)
     :char('x') | :delete => app.remove()
     :char('o') => app.add_space()
     :char('<') => app.shift_column(-1)
@@ -98,7 +101,8 @@ fn browse(edit screen: Screen, key: Key) -> Bool {
 fn drag(edit app: App, key: Key) -> Bool {
   match key {
     :char(' ') | :enter => app.drop()
-    :char('b') => app.toggle_kind()
+    :char('b') => app.switch_kind(switch_blocking)
+    :char('c') => app.switch_kind(switch_call)
     :escape => app.cancel()
     else => return false
   }

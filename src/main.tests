@@ -32,6 +32,12 @@ test "a chart is saved, and the next run carries on with it" {
   expect main() == 0 and saved_chart() == "m1 B => A"
 }
 
+test "a call and its reply are there when the chart is opened again" {
+  run_as_written()
+  Stdin.after(1s, "pA\rpS\rjh l cj h j l uq")
+  expect main() == 0 and saved_chart() == "m1 A calls S; m2 S answers A"
+}
+
 test "a change is saved without waiting for the end" {
   run_as_written()
   put_chart("x A -> B")

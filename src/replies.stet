@@ -38,6 +38,12 @@ pub fn reply_to(messages: [Message], call: Message) -> Size? {
   if has_nearer { none } else { at }
 }
 
+// Whether a reply that's yet to be drawn would answer a call that's so far unanswered.
+pub fn is_awaited(messages: [Message], reply: Message) -> Bool {
+  calls = messages.filter(call => could_answer(reply, call))
+  calls.max_by(call => call.arrival_row) is some(nearest) and reply_to(messages, nearest) is none
+}
+
 spec fn is_in_order_of_sends(messages: [Message]) -> Bool {
   every i, a in messages {
     every j, b in messages {

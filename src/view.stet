@@ -43,8 +43,9 @@ fn editor(edit screen: Screen) {
   status_line(screen.app, about_cursor(screen.app))
   match screen.app.mode {
     :browsing =>
-      hints("space drag  p process  b kind  tab finding  v swap  e export  ? help  q quit")
-    :dragging(_, _) => hints("arrows move  space drop  b blocking or queued  esc cancel")
+      hints("space drag  p process  b c kind  tab finding  v swap  e export  ? help  q quit")
+    :dragging(_, _) =>
+      hints("arrows move  space drop  b blocking or queued  c call or reply  esc cancel")
     :naming(subject) => name_prompt(edit screen.app, subject)
   }
 }

@@ -89,6 +89,46 @@ test "a new arrow is of the kind that was last chosen" {
   expect chart_after("x A -> B", "jbj l ") == "x A => B; m2 A => B"
 }
 
+test "c makes a call or a reply, and b makes either one queued, in a drag too" {
+  (was, key, now) = each(
+    ("->", "c", "calls"),
+    ("=>", "c", "calls"),
+    ("calls", "c", "answers"),
+    ("answers", "c", "calls"),
+    ("calls", "b", "->"),
+    ("answers", "b", "->"),
+  )
+  typed = each("j{key}", "j {key} ")
+  expect chart_after("x A {was} B", typed) == "x A {now} B"
+  expect chart_after("x A {was} B", "{typed}u") == "x A {was} B"
+}
+
+test "the arrow that answers a call is a reply, and the next is a call again" {
+  var desk = after("", "pA\rpS\rjh l c")
+  expect desk.shows("? Unanswered call: S never answers m1 from A")
+  desk.type(each("j h ", mouse_path([(18, 3), (2, 3)])))
+  expect desk.screen.app.sheet.finding_count() == 0
+  desk.type("j l ")
+  expect written(desk.screen.app.chart()) == "m1 A calls S; m2 S answers A; m3 A calls S"
+}
+
+test "a new arrow isn't a reply if it would be stray, or take another reply's call" {
+  expect chart_after("; x A calls S", "jl h ") == "m2 S -> A; x A calls S"
+  expect chart_after("x A calls S; y B -> S", "jjjl hll ").ends_with("m3 S -> B")
+  expect chart_after("x A calls S; ; ok S answers A", each("jjl h ", "jjjjl h "))
+    .contains("m3 S -> A")
+  expect chart_after("x A calls S; y A calls S; ok S answers A", "jjjjl h ").ends_with("m4 S -> A")
+}
+
+test "b and c switch a new arrow from the kind that's shown, and that choice stays" {
+  expect chart_after("x A calls S", "jjl hbj ") == "x A calls S; m2 S -> A; m2"
+  expect chart_after("x A -> S", "jcjl hc ") == "x A calls S; m2 S calls A"
+}
+
+test "choosing a reply doesn't make the next arrow one" {
+  expect chart_after("x A calls B", each("jcj l ", "j c j l ")) == "x A answers B; m2 A -> B"
+}
+
 test "a drag shows its result at once, and Escape or one undo takes it all back" {
   expect after("x A -> B; y C -> B", "jl jj").shows("╰─►")
   expect chart_after("x A -> B; y C -> B", "jl jjb{each(escape, " u")}") == "x A -> B; y C -> B"
@@ -300,6 +340,12 @@ test "? lists the keys, and any key closes that" {
   expect chart_after("x A -> B", "?xjb") == "x A => B"
 }
 
+test "all of the help fits 80 by 24" {
+  desk = after("x A calls B", "?")
+  for (names, meaning) in keys.help { expect desk.shows("{names.pad_end(14)}{meaning}") }
+  expect desk.shows(legend) and desk.shows(call_legend) and desk.shows("↓ must come after it")
+}
+
 // Returns what a terminal sends for a drag through these cells, or for a click on one.
 fn mouse_path(cells: [(Int, Int)]) -> Text {
   var sent = ""
@@ -335,8 +381,8 @@ test "the wheel scrolls the page, and a click selects a finding" {
 type Gesture = keys(u8) | mouse(List<(u8, u8)>) | resize(u8, u8)
 
 const vocabulary = [
-  "h", "j", "j", "k", "l", " ", " ", "b", "x", "o", "<", ">", "u", "U", "p\r", "r", "\t", "v", "?",
-  "\x1b", "\x1b[F", " lj ",
+  "h", "j", "j", "k", "l", " ", " ", "b", "c", "x", "o", "<", ">", "u", "U", "p\r", "r", "\t", "v",
+  "?", "\x1b", "\x1b[F", " lj ",
 ]
 
 test "nothing that a user does breaks the editor, and all of it can be undone" (

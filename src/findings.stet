@@ -5,6 +5,7 @@ import ./order { Order, is_exact, order_is_exact }
 import ./outline { Link, Outline, arrival_of }
 import ./precedence { Precedence }
 import ./rules { Rules, is_forced, is_run, keeps_order }
+import ./waits { callers_are_silent }
 import ./walkthrough { Circle, has_every_circle, has_no_repeats, is_one_at_a_time, walk_through }
 
 // Two messages to one process, by their positions. `first` is drawn arriving above `second`.
@@ -38,7 +39,9 @@ pub fn analyze(outline: Outline) -> Analysis {
   jumped = overtakes(outline.links)
   broken = find_broken_calls(outline)
   is_sound = walk.circles.is_empty() and jumped.is_empty() and broken.is_empty()
-  prove if is_sound { is_run(:six, outline.links, walk.times) } by {
+  prove if is_sound {
+    is_run(:six, outline.links, walk.times) and callers_are_silent(outline.links)
+  } by {
     whole_walk_is_possible(outline, walk.times)
   }
 
@@ -222,7 +225,7 @@ proof fn whole_walk_is_possible(outline: Outline, times: [Int]) {
   require every time in times { time != unreached }
   require is_one_at_a_time(times)
   require are_the_broken_calls(outline.links, [])
-  claim is_run(:six, outline.links, times)
+  claim is_run(:six, outline.links, times) and callers_are_silent(outline.links)
 
   spec links = outline.links
   prove every i in 0..links.size {

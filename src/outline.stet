@@ -1,7 +1,7 @@
 // What a chart says, without how it's laid out. An outline has the order of the events down each
 // process's own line, and has no rows or columns. All findings are worked out from one.
 import ./chart { Chart, Kind, Message, ProcessId, differ_only_in_layout }
-import ./replies { answers, reply_to }
+import ./replies { answers, answers_ignore_layout, reply_to }
 
 // A message. A place is the number of events above that end, on the same process's line.
 pub data Link {
@@ -129,6 +129,11 @@ pub fn Outline.place_of(self, event: Event) -> Size {
 pub proof fn layout_is_ignored(a: Chart, b: Chart) {
   require differ_only_in_layout(a, b)
   claim Outline.of(a) == Outline.of(b)
+
+  answers_ignore_layout(a, b)
+  prove every at, message in a.messages {
+    link_for(a.messages, message) == link_for(b.messages, b.messages[at])
+  }
 }
 
 proof fn links_agree(messages: [Message], a: Message, b: Message) {

@@ -4,10 +4,15 @@
 // so that its sender is free to take messages until then.
 import ./order { Order }
 import ./outline { Event, Link, arrival_of, is_send, message_of }
-import ./plan { Plan }
+import ./plan {
+  Plan, fewer_are_free, free_pairs, is_an_order, is_kept, plan_is_an_order, puts_first,
+}
 import ./precedence { leads_to }
 import ./rules { is_possible, is_run }
-import ./waits { Intrusion, Wait }
+import ./waits {
+  Intrusion, Wait, are_the_waits, find_intrusions, intrusion_is_ruled_out, is_undisturbed,
+  waits_are_exact,
+}
 
 // Returns a time for each event, such that message `winner` arrives before `loser`. Other arrivals
 // keep their order on each line where they can, and the rest keeps close to the times in
@@ -22,7 +27,12 @@ pub fn reorder(order: Order, preferred: [Int], winner: Size, loser: Size) -> Lis
 
   race = Race { winner: arrival_of(winner), loser: arrival_of(loser) }
   plan = Plan.new(order.chains).with_order(race.winner, race.loser) else panic("they can swap")
-  keep_callers_waiting(plan, order.waits, preferred, race) else panic("some run swaps them")
+  times = keep_callers_waiting(plan, order.waits, preferred, race) else panic("some run swaps them")
+  prove if order.rules is :six { is_run(:six, order.links(), times) } by {
+    waits_are_exact(order.chains, order.waits, times)
+  }
+
+  times
 }
 
 // The two arrivals.
@@ -31,29 +41,49 @@ data Race { winner: Event, loser: Event }
 // An arrival that lands during a call goes after the reply, where it's drawn, or failing that
 // before the call. Returns none if no run keeps to the plan.
 fn keep_callers_waiting(plan: Plan, waits: [Wait], preferred: [Int], race: Race) -> List<Int>? {
-  times = schedule(plan, preferred, race)
-  var intrusions = List<Intrusion>()
-  for wait in waits { wait.find_intrusions(times, edit intrusions) }
-  Intrusion { start, rival, end } = plan.most_urgent(intrusions) else return times
-  if plan.with_order(end, rival) is some(after)
-      and keep_callers_waiting(after, waits, preferred, race) is some(found) {
-    return found
+  proved require waits.is_empty() or are_the_waits(plan.chains, waits)
+  decreases free_pairs(plan, 0, 0)
+
+  claim terminates
+  claim if result is some(found) {
+    follows(plan, found) and every wait in waits { is_undisturbed(wait, found) }
   }
 
-  keep_callers_waiting(try plan.with_order(rival, start), waits, preferred, race)
+  claim every run: List<Int> {
+    if is_run(:six, plan.chains.links, run) and is_kept(plan, run) { result is not none }
+  }
+
+  times = schedule(plan, preferred, race)
+  intrusion = plan.most_urgent(find_intrusions(waits, times, _ => true)) else return times
+  proof intrusion_is_ruled_out(plan.chains, waits, times, intrusion)
+  Intrusion { start, rival, end } = intrusion
+  if plan.with_order(end, rival) is some(after) {
+    proof fewer_are_free(after, plan, end, rival, 0, 0)
+    if keep_callers_waiting(after, waits, preferred, race) is some(found) { return found }
+  }
+
+  before = try plan.with_order(rival, start)
+  proof fewer_are_free(before, plan, rival, start, 0, 0)
+  keep_callers_waiting(before, waits, preferred, race)
 }
 
-// Returns a run that keeps to the plan and the first five rules.
+// Whether these times keep the five rules, with each arrival before all that the plan has after it.
+spec fn follows(plan: Plan, times: [Int]) -> Bool {
+  is_possible(plan.chains.links, times) and every a in 0..times.size {
+    every b in 0..times.size {
+      if a % 2 == 1 and plan.forces(a, b) { times[a] < times[b] }
+    }
+  }
+}
+
 fn schedule(plan: Plan, preferred: [Int], race: Race) -> List<Int> {
   claim terminates
-  claim is_possible(plan.chains.links, result)
+  claim follows(plan, result)
 
   order = plan.chains
   count = 2 * order.links.size
-  steps = List
-    .filled_by(count, event => Event(event))
-    .filter(event => step_of(order.links, event) == event)
-    .sorted_by(event => preferred[event])
+  steps = steps_in_order(order.links, preferred)
+  proof plan_is_an_order(plan)
   goal = Goal { plan, race, steps }
   var run = Run { turns: List.filled(count, not_taken) }
   nothing_held = List.filled(count, false)
@@ -80,11 +110,38 @@ fn schedule(plan: Plan, preferred: [Int], race: Race) -> List<Int> {
 
   prove every a in 0..count {
     every b in 0..count {
+      (x, y) = (step_of(order.links, a), step_of(order.links, b))
+      if puts_first(plan, x, y) { times[a] < times[b] }
+    }
+  }
+
+  prove every a in 0..count {
+    every b in 0..count {
       if leads_to(order.links, a, b) { times[a] < times[b] }
     }
   }
 
+  prove every b in 0..count {
+    y = step_of(order.links, b)
+    y == b or (leads_to(order.links, b, y) and puts_first(plan, b, y))
+  }
+
   times
+}
+
+fn steps_in_order(links: [Link], preferred: [Int]) -> List<Event> {
+  claim every step in result { step < 2 * links.size }
+  claim every event in 0..2 * links.size {
+    if step_of(links, event) == event { result.has(event) }
+  }
+
+  events = List.filled_by(2 * links.size, event => Event(event))
+  steps = events.filter(event => step_of(links, event) == event)
+  prove every event in 0..events.size {
+    events[event] == event and if step_of(links, event) == event { steps.has(event) }
+  }
+
+  steps.sorted_by(event => preferred[event])
 }
 
 fn step_of(links: [Link], event: Event) -> Event {
@@ -93,6 +150,7 @@ fn step_of(links: [Link], event: Event) -> Event {
 
 // `steps` has every step in the preferred order.
 type Goal { plan: read Plan, race: Race, steps: List<Event> }
+  claim is_an_order(@plan)
   claim every step in @steps { step < 2 * @plan.chains.links.size }
 
 // Whether a and b are arrivals on one line, and a is above b once the winner has moved up to the
@@ -135,7 +193,7 @@ fn Run.take_step(edit self, goal: Goal, step: Event, held: [Bool]) {
     }
 
     invariant every at in 0..done {
-      if goal.plan.forces(goal.steps[at], step) { @turns[goal.steps[at]] != not_taken }
+      if puts_first(goal.plan, goal.steps[at], step) { @turns[goal.steps[at]] != not_taken }
     }
 
     if @turns[earlier] == not_taken
@@ -158,7 +216,7 @@ spec fn keeps_to(goal: Goal, run: Run) -> Bool {
     })
     and every a in goal.steps {
       every b, turn in run.turns {
-        if turn != not_taken and goal.plan.forces(a, b) { not_taken < run.turns[a] < turn }
+        if turn != not_taken and puts_first(goal.plan, a, b) { not_taken < run.turns[a] < turn }
       }
     }
 }
@@ -167,7 +225,7 @@ spec fn keeps_to(goal: Goal, run: Run) -> Bool {
 spec fn is_closed(goal: Goal, held: [Bool]) -> Bool {
   held.size == 2 * goal.plan.chains.links.size and every a in 0..held.size {
     every b in 0..held.size {
-      if held[a] and goal.plan.forces(a, b) { held[b] }
+      if held[a] and puts_first(goal.plan, a, b) { held[b] }
     }
   }
 }

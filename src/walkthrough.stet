@@ -27,6 +27,7 @@ pub fn walk_through(outline: Outline) -> Walkthrough {
   // It's a real run, and no other order of the processes' steps would get any further.
   claim follows_lines(outline.links, result.times) and goes_furthest(outline.links, result.times)
   claim is_one_at_a_time(result.times)
+  claim every time in result.times { time < result.times.size or time == unreached }
 
   // Each circle is one that this run ends in, and no run gets out of it.
   claim every circle in result.circles { is_stuck_in(outline.links, result.times, circle.stuck_at) }

@@ -9,13 +9,13 @@ pub spec fn answers(messages: [Message], reply: Message, call: Message) -> Bool 
   }
 }
 
-spec fn is_nearest_call(messages: [Message], reply: Message, call: Message) -> Bool {
+pub spec fn is_nearest_call(messages: [Message], reply: Message, call: Message) -> Bool {
   could_answer(reply, call) and every other in messages {
     if could_answer(reply, other) { other.arrival_row <= call.arrival_row }
   }
 }
 
-fn could_answer(reply: Message, call: Message) -> Bool {
+pub fn could_answer(reply: Message, call: Message) -> Bool {
   reply.kind is :reply
     and call.kind is :call
     and reply.from == call.to

@@ -3,11 +3,16 @@
 import ./as_drawn {
   follows_lines, has_got_to, is_above, is_circle, is_stuck_in, time_past, waits_for,
 }
+import ./broken_calls { BrokenCall, are_the_broken_calls, has_fault, is_in_the_way, is_unbroken }
 import ./chart { Chart, Message }
-import ./findings { Analysis, Pair, analyze, are_the_circles, is_analysis_of, is_race, jumps_queue }
-import ./outline { Event, Link, Outline }
+import ./findings {
+  Analysis, Pair, analyze, are_the_circles, are_the_overtakes, has_no_mistake, is_analysis_of,
+  is_race, jumps_queue,
+}
+import ./outline { Event, Link, Outline, replies_fit }
+import ./replies { answers, could_answer, is_nearest_call }
 import ./rules { Rules, callers_wait, is_forced, is_possible, is_run }
-import ./walkthrough { Circle, is_reported }
+import ./walkthrough { Circle, has_distinct_places, is_reported }
 
 // A chart lists its messages from the top of the page, so sliding a send can renumber them. Message
 // m of one chart is message `to[m]` of the other, and `back` leads the other way.
@@ -20,7 +25,7 @@ pub proof fn sliding_is_ignored(a: Chart, b: Chart, matching: Matching) {
   }
 
   if analyze(Outline.of(a)) returns before and analyze(Outline.of(b)) returns after {
-    prove have_same_shape(before.order.links(), after.order.links(), matching)
+    shape_follows_lines(a, b, matching, before.order.links(), after.order.links())
     findings_follow_shape(before, after, matching)
   }
 }
@@ -51,6 +56,9 @@ pub spec fn have_same_findings(a: Analysis, b: Analysis, matching: Matching) -> 
     })
     and have_same_pairs(a.races, b.races, matching.to)
     and have_same_pairs(a.overtakes, b.overtakes, matching.to)
+    and have_same_replies(a.order.links(), b.order.links(), matching.to)
+    and keeps_broken_calls(a.broken_calls, b.broken_calls, matching.to)
+    and keeps_broken_calls(b.broken_calls, a.broken_calls, matching.back)
     and keeps_circles(a.circles, b.circles, matching.to)
     and keeps_circles(b.circles, a.circles, matching.back)
 }
@@ -86,7 +94,38 @@ spec fn keeps_circles(a: [Circle], b: [Circle], to: [Size]) -> Bool {
   }
 }
 
+spec fn keeps_broken_calls(a: [BrokenCall], b: [BrokenCall], to: [Size]) -> Bool {
+  every broken in a {
+    any same in b { is_same_broken_call(broken, same, to) }
+  }
+}
+
+spec fn is_same_broken_call(a: BrokenCall, b: BrokenCall, to: [Size]) -> Bool {
+  a.message < to.size
+    and b.message == to[a.message]
+    and if a.fault is :busy(event) {
+      b.fault is :busy(same) and same == moved(to, event)
+    } else {
+      b.fault == a.fault
+    }
+}
+
+spec fn have_same_replies(a: [Link], b: [Link], to: [Size]) -> Bool {
+  to.size == a.size and every at, call in a {
+    to[at] < b.size
+      and if call.reply is some(reply) {
+        reply < a.size and b[to[at]].reply == to[reply]
+      } else {
+        b[to[at]].reply is none
+      }
+  }
+}
+
 spec fn have_same_shape(a: [Link], b: [Link], matching: Matching) -> Bool {
+  have_same_places(a, b, matching) and have_same_replies(a, b, matching.to)
+}
+
+spec fn have_same_places(a: [Link], b: [Link], matching: Matching) -> Bool {
   a.size == b.size and pairs_off(matching, a.size) and every i, p in a {
     every j, q in a {
       (x, y) = (b[matching.to[i]], b[matching.to[j]])
@@ -102,6 +141,8 @@ spec fn have_same_shape(a: [Link], b: [Link], matching: Matching) -> Bool {
   }
 }
 
+spec fn is_well_formed(links: [Link]) -> Bool { has_distinct_places(links) and replies_fit(links) }
+
 spec fn reversed(matching: Matching) -> Matching {
   Matching { to: matching.back, back: matching.to }
 }
@@ -111,14 +152,137 @@ spec fn renumbered(times: [Int], matching: Matching) -> [Int] {
   range_list(0, times.size).map(event => times.get(moved(matching.back, event)) else 0)
 }
 
+proof fn shape_follows_lines(a: Chart, b: Chart, matching: Matching, here: [Link], there: [Link]) {
+  require have_same_lines(a.messages, b.messages, matching)
+  require here == Outline.of(a).links, there == Outline.of(b).links
+  claim have_same_shape(here, there, matching)
+
+  prove have_same_places(here, there, matching)
+
+  answers_follow_lines(a, b, matching)
+  prove every i in 0..here.size {
+    every j in 0..here.size {
+      (here[i].reply == j) == (there[matching.to[i]].reply == matching.to[j])
+    }
+  }
+
+  replies_match(here, there, matching)
+}
+
+proof fn replies_match(a: [Link], b: [Link], matching: Matching) {
+  require a.size == b.size, pairs_off(matching, a.size), replies_fit(a), replies_fit(b)
+  require every i in 0..a.size {
+    every j in 0..a.size {
+      (a[i].reply == j) == (b[matching.to[i]].reply == matching.to[j])
+    }
+  }
+
+  claim have_same_replies(a, b, matching.to)
+
+  prove every at, call in a {
+    if b[matching.to[at]].reply is some(reply) { call.reply == matching.back[reply] }
+  }
+}
+
+proof fn answers_follow_lines(a: Chart, b: Chart, matching: Matching) {
+  require have_same_lines(a.messages, b.messages, matching)
+  claim every i, call in a.messages {
+    every j, reply in a.messages {
+      answers(a.messages, reply, call)
+        == answers(b.messages, b.messages[matching.to[j]], b.messages[matching.to[i]])
+    }
+  }
+
+  prove every at, message in b.messages {
+    identical(message, b.messages[matching.to[matching.back[at]]])
+      and message.kind == a.messages[matching.back[at]].kind
+  }
+
+  prove every i, p in a.messages {
+    every j, q in a.messages {
+      (x, y) = (b.messages[matching.to[i]], b.messages[matching.to[j]])
+      could_answer(p, q) == could_answer(x, y)
+        and (p.to != q.to or (p.arrival_row < q.arrival_row) == (x.arrival_row < y.arrival_row))
+        and (p.from != q.from or (p.send_row < q.send_row) == (x.send_row < y.send_row))
+    }
+  }
+
+  prove every i, p in a.messages {
+    every j, q in a.messages {
+      (x, y) = (b.messages[matching.to[i]], b.messages[matching.to[j]])
+      is_nearest_call(a.messages, p, q) == is_nearest_call(b.messages, x, y)
+    }
+  }
+}
+
+proof fn shape_is_mutual(a: [Link], b: [Link], matching: Matching) {
+  require have_same_shape(a, b, matching)
+  claim have_same_shape(b, a, reversed(matching))
+}
+
+proof fn broken_calls_carry_over(
+  a: [Link],
+  b: [Link],
+  matching: Matching,
+  here: [BrokenCall],
+  there: [BrokenCall],
+) {
+  require have_same_shape(a, b, matching), is_well_formed(b)
+  require are_the_broken_calls(a, here), are_the_broken_calls(b, there)
+  claim keeps_broken_calls(here, there, matching.to)
+
+  prove every broken in here {
+    any same in there { is_same_broken_call(broken, same, matching.to) }
+  } by {
+    fault_carries_over(a, b, matching, broken)
+  }
+}
+
+proof fn fault_carries_over(a: [Link], b: [Link], matching: Matching, broken: BrokenCall) {
+  require have_same_shape(a, b, matching), is_well_formed(b)
+  require has_fault(a, broken.message, broken.fault)
+  claim not is_unbroken(b, matching.to[broken.message])
+  claim every other: BrokenCall {
+    if other.message == matching.to[broken.message] and has_fault(b, other.message, other.fault) {
+      is_same_broken_call(broken, other, matching.to)
+    }
+  }
+
+  shape_is_mutual(a, b, matching)
+  events_match(a, b, matching)
+  events_match(b, a, reversed(matching))
+  spec call = matching.to[broken.message]
+  prove every event in 0..2 * a.size {
+    is_in_the_way(a, broken.message, event) == is_in_the_way(b, call, moved(matching.to, event))
+  }
+
+  prove every event in 0..2 * a.size {
+    is_in_the_way(b, call, event) == is_in_the_way(a, broken.message, moved(matching.back, event))
+  }
+}
+
 proof fn findings_follow_shape(a: Analysis, b: Analysis, matching: Matching) {
   require have_same_shape(a.order.links(), b.order.links(), matching)
   require is_analysis_of(a.order.links(), a), is_analysis_of(b.order.links(), b)
+  require is_well_formed(a.order.links()), is_well_formed(b.order.links())
   claim have_same_findings(a, b, matching)
 
   spec rules = a.order.rules
   spec here = a.order.links()
   spec there = b.order.links()
+  shape_is_mutual(here, there, matching)
+  circles_carry_over(here, there, matching, a.circles, b.circles)
+  circles_carry_over(there, here, reversed(matching), b.circles, a.circles)
+  broken_calls_carry_over(here, there, matching, a.broken_calls, b.broken_calls)
+  broken_calls_carry_over(there, here, reversed(matching), b.broken_calls, a.broken_calls)
+  overtakes_carry_over(here, there, matching, a.overtakes, b.overtakes)
+  overtakes_carry_over(there, here, reversed(matching), b.overtakes, a.overtakes)
+
+  // With the same mistakes, both charts go by the same rules.
+  prove has_no_mistake(a) == has_no_mistake(b)
+  prove every at, link in here { link.kind == there[matching.to[at]].kind }
+  prove every at, link in there { link.kind == here[matching.back[at]].kind }
+  prove b.order.rules == rules
   forced_carries_back(rules, here, there, matching)
   forced_carries_back(rules, there, here, reversed(matching))
   prove every x in 0..2 * here.size {
@@ -134,9 +298,19 @@ proof fn findings_follow_shape(a: Analysis, b: Analysis, matching: Matching) {
         and jumps_queue(here, i, j) == jumps_queue(there, matching.to[i], matching.to[j])
     }
   }
+}
 
-  circles_carry_over(here, there, matching, a.circles, b.circles)
-  circles_carry_over(there, here, reversed(matching), b.circles, a.circles)
+proof fn overtakes_carry_over(
+  a: [Link],
+  b: [Link],
+  matching: Matching,
+  here: [Pair],
+  there: [Pair],
+) {
+  require have_same_shape(a, b, matching), are_the_overtakes(a, here), are_the_overtakes(b, there)
+  claim every pair in here {
+    there.has(Pair { first: matching.to[pair.first], second: matching.to[pair.second] })
+  }
 }
 
 proof fn forced_carries_back(rules: Rules, a: [Link], b: [Link], matching: Matching) {

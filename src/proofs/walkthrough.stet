@@ -130,7 +130,7 @@ proof fn loops_that_meet(links: [Link], is_past: [Bool], a: [Event], b: [Event],
   }
 }
 
-spec fn has_distinct_places(links: [Link]) -> Bool {
+pub spec fn has_distinct_places(links: [Link]) -> Bool {
   every a in 0..2 * links.size {
     every b in 0..2 * links.size {
       a == b or line_of(links, a) != line_of(links, b) or place_of(links, a) != place_of(links, b)

@@ -1,9 +1,13 @@
 // Draws a chart again, with one race going the other way.
+part proofs/alternative
+
+import ./broken_calls { are_the_broken_calls, is_unbroken }
 import ./chart { Chart, Message, Name, Row }
 import ./findings { Pair }
 import ./order { Order }
-import ./outline { Event, Link, Outline, arrival_of, message_of, send_of }
+import ./outline { Event, Link, Outline, arrival_of, message_of, replies_fit, send_of }
 import ./reorder { reorder }
+import ./replies { answers, could_answer }
 import ./rules { Rules, is_run }
 import ./walkthrough { walk_through }
 
@@ -34,6 +38,11 @@ pub fn Alternative.of(drawn: Chart, order: Order, race: Pair) -> Alternative {
   prove every at in 0..moved.size { times[2 * at] < times[2 * at + 1] }
   prove have_own_rows(moved)
   proof page_keeps_run(order.rules, order.links(), times, rows, moved)
+  prove if order.rules is :six and are_the_broken_calls(order.links(), []) {
+    keeps_answers(order.links(), moved)
+  } by {
+    run_keeps_answers(order.links(), moved)
+  }
 
   redrawn = with_messages(drawn, moved)
   swapped = Pair {
@@ -54,7 +63,7 @@ pub fn Alternative.of(drawn: Chart, order: Order, race: Pair) -> Alternative {
 }
 
 // Whether `other` shows the same processes and messages, in an order that could really happen, with
-// the race's second arrival above its first.
+// the race's second arrival above its first. Under six rules, each reply answers the same call.
 pub spec fn is_other_way(
   drawn: Chart,
   captions: [Name],
@@ -90,6 +99,7 @@ spec fn is_redrawn_as(
         and now.to == was.to
     })
     and is_run(rules, links, down_the_page(moved))
+    and (if rules is :six and are_the_broken_calls(links, []) { keeps_answers(links, moved) })
     and moved.get(race.second) is some(winner)
     and moved.get(race.first) is some(loser)
     and winner.arrival_row < loser.arrival_row

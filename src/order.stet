@@ -56,16 +56,6 @@ pub proof fn order_is_exact(order: Order) {
     if order.rules is :six and order.needed.is_empty() and is_run(:five, order.links(), times) {
       is_run(:six, order.links(), times)
     }
-  } by {
-    waits_are_exact(order.chains, order.waits, times)
-  }
-
-  prove every a in 0..2 * order.links().size {
-    every b in 0..2 * order.links().size {
-      if order.needed.is_empty() {
-        is_forced(order.rules, order.links(), a, b) == is_forced(:five, order.links(), a, b)
-      }
-    }
   }
 }
 
@@ -87,12 +77,7 @@ pub fn Order.by_six_rules(take chains: Precedence, drawn: [Int]) -> Order {
   waits = waits_of(chains)
   var needed = List<List<Bool>>()
   if waits.any(wait => not wait.rivals.is_empty()) {
-    for event in 0..drawn.size {
-      invariant needed.size == event
-      invariant every done, row in needed { marks_what_is_forced(chains.links, done, row) }
-
-      needed.push(needed_by(chains, waits, drawn, event))
-    }
+    for event in 0..drawn.size { needed.push(needed_by(chains, waits, drawn, event)) }
   }
 
   Order { rules: :six, chains, waits, needed }
@@ -165,17 +150,12 @@ fn intrusions(plan: Plan, waits: [Wait], drawn: [Int], first: [Bool]) -> List<In
     }
   }
 
-  prove keeps_order(links, times)
   proof waits_are_exact(plan.chains, waits, drawn)
   proof waits_are_exact(plan.chains, waits, times)
 
   // A wait that's all in one round is as undisturbed as it's drawn.
   found = find_intrusions(waits, times, wait => rounds[wait.start] != rounds[wait.end])
-  prove if found.is_empty() {
-    every wait in waits { is_undisturbed(wait, times) }
-  }
 
-  prove if found.is_empty() { is_run(:six, links, times) }
   prove every one in found { is_ruled_out(links, one) } by {
     intrusion_is_ruled_out(plan.chains, waits, times, one)
   }

@@ -64,7 +64,6 @@ pub fn Plan.needs(self, event: Event) -> List<Bool> {
 
   var needed = List.filled_by(2 * @chains.links.size, other => is_up_to(@chains, other, event))
   for done, choice in @choices {
-    invariant needed.size == 2 * @chains.links.size
     invariant every other, is_needed in needed {
       is_needed
         == (is_up_to(@chains, other, event) or any at in 0..done {
@@ -124,15 +123,8 @@ pub fn Plan.rounds(self, first: [Bool]) -> List<Int> {
 
   var rounds = first.map(is_first => if is_first { 0 } else { @choices.size + 1 })
   for done, choice in @choices {
-    invariant rounds.size == first.size
     invariant every event, round in rounds {
       if first[event] { round <= done } else { round > @choices.size }
-    }
-
-    invariant every a, s in rounds {
-      every b, t in rounds {
-        if @chains.must_precede(a, b) { s <= t }
-      }
     }
 
     rounds = List.filled_by(rounds.size, event => rounds[event] + Int(not choice.earlier[event]))

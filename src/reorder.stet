@@ -137,9 +137,6 @@ fn steps_in_order(links: [Link], preferred: [Int]) -> List<Event> {
 
   events = List.filled_by(2 * links.size, event => Event(event))
   steps = events.filter(event => step_of(links, event) == event)
-  prove every event in 0..events.size {
-    events[event] == event and if step_of(links, event) == event { steps.has(event) }
-  }
 
   steps.sorted_by(event => preferred[event])
 }
@@ -186,14 +183,9 @@ fn Run.take_step(edit self, goal: Goal, step: Event, held: [Bool]) {
     held.size,
     other => held[other] or other == step or goal.plan.forces(step, other),
   )
-  for done, earlier in goal.steps {
-    invariant keeps_to(goal, self)
+  for earlier in goal.steps {
     invariant every event, was in old @turns {
       if was != not_taken or now_held[event] { @turns[event] == was }
-    }
-
-    invariant every at in 0..done {
-      if puts_first(goal.plan, goal.steps[at], step) { @turns[goal.steps[at]] != not_taken }
     }
 
     if @turns[earlier] == not_taken

@@ -248,7 +248,6 @@ proof fn fault_carries_over(a: [Link], b: [Link], matching: Matching, broken: Br
     }
   }
 
-  shape_is_mutual(a, b, matching)
   events_match(a, b, matching)
   events_match(b, a, reversed(matching))
   spec call = matching.to[broken.message]

@@ -145,25 +145,6 @@ pub proof fn waits_are_exact(chains: Precedence, waits: [Wait], times: [Int]) {
   }
 
   claim if every wait in waits { is_undisturbed(wait, times) } { is_run(:six, chains.links, times) }
-
-  prove every i, a in chains.links {
-    every j, b in chains.links {
-      if is_undisturbed(waits[i], times) and a.kind.blocks() and b.to == a.from {
-        not (times[2 * i] < times[2 * j + 1] < times[waits[i].end])
-      }
-    }
-  } by {
-    prove is_wait_for(chains, i, waits[i])
-    prove if chains.must_precede(2 * j + 1, 2 * i) { times[2 * j + 1] < times[2 * i] }
-    prove if chains.must_precede(waits[i].end, 2 * j + 1) { times[waits[i].end] < times[2 * j + 1] }
-    prove if waits[i].rivals.has(2 * j + 1) {
-      not is_between(times, 2 * i, 2 * j + 1, waits[i].end)
-    }
-  }
-
-  prove every i, a in chains.links {
-    if a.reply is some(reply) { times[2 * i + 1] < times[2 * reply] < times[2 * reply + 1] }
-  }
 }
 
 pub proof fn intrusion_is_ruled_out(

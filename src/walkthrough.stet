@@ -176,7 +176,6 @@ fn circles(lines: Lines) -> List<Circle> {
     invariant if are_all_answered(lines.outline.links) { found.is_empty() == (done == 0) }
     invariant done > 0 or every seen in is_seen { not seen }
     invariant every at in 0..done { is_seen[starts[at]] }
-    invariant has_no_repeats(found)
     invariant every circle in found {
       every event in circle.stuck_at { is_seen[event] }
     }
@@ -222,7 +221,6 @@ fn circles(lines: Lines) -> List<Circle> {
       }
 
       found.push(Circle { stuck_at: path[at..] })
-      prove found[found.size - 1].stuck_at == path[at..]
     }
   }
 

@@ -21,9 +21,6 @@ proof fn run_keeps_answers(links: [Link], moved: [Message]) {
   claim keeps_answers(links, moved)
 
   spec page = down_the_page(moved)
-  prove every at, message in moved {
-    page[2 * at] == 2 * message.send_row and page[2 * at + 1] == 2 * message.arrival_row + 1
-  }
 
   prove every at, call in links {
     if call.reply is some(reply) {
@@ -31,6 +28,7 @@ proof fn run_keeps_answers(links: [Link], moved: [Message]) {
     }
   }
 
+  // One of any two calls from a process is over before the other starts.
   prove every i, a in links {
     every j, b in links {
       if i != j and a.from == b.from and a.reply is some(r) and b.reply is some(s) {

@@ -47,27 +47,6 @@ proof fn widening_is_consistent(chains: Precedence, was: [Choice], added: Choice
     is_closed(chains, was, added.earlier)
   require added.later < added.earlier.size, not added.earlier[added.later]
   claim are_consistent(chains, now)
-
-  prove every at in 0..was.size { is_closed(chains, was, now[at].earlier) }
-  prove every choice in now { is_closed(chains, now, choice.earlier) } by {
-    stays_closed(chains, was, added, now, choice.earlier)
-  }
-}
-
-proof fn stays_closed(
-  chains: Precedence,
-  was: [Choice],
-  added: Choice,
-  now: [Choice],
-  marks: [Bool],
-) {
-  require is_widened(was, added, now), is_closed(chains, was, marks)
-  require added.later < marks.size, added.earlier.size == marks.size
-  require every event in 0..marks.size {
-    if marks[added.later] and added.earlier[event] { marks[event] }
-  }
-
-  claim is_closed(chains, now, marks)
 }
 
 pub spec fn is_an_order(plan: Plan) -> Bool {

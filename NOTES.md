@@ -57,7 +57,8 @@
 - A process that's only waiting behind a circle isn't listed as part of it.
 - An alternative keeps each process's sends in their drawn order, and drops the blank rows. The arrival
   that wins moves up past the one that loses. Any other two on a line change places only if no run
-  could keep them as well as those that are kept. A circle or a jumped queue is drawn as it could run.
+  could keep them as well as those that are kept. A chart with a mistake is drawn as it could run by
+  the first five rules, so its calls may still be broken or in a circle.
 - Process names are unique. Labels needn't be, and repeated ones are shown as ok#1, ok#2 and so on.
   A number is skipped if it would give another message's label.
 - A name or a label that's typed loses any kind of space at its ends.

@@ -29,7 +29,8 @@ again. Drop the head lower down for a message that arrives later. The mouse can 
 | arrows, `hjkl` | Move the cursor. On an event, ↑ marks what must come before it, and ↓ what must come after |
 | `p` | Add a process |
 | space, enter | Start an arrow, or pick up an end or a process's name. Again to drop, or Esc to cancel |
-| `b` | Switch a message between queued `──►` and blocking `══►` |
+| `b` | Switch a message between queued `──►` and blocking `══►`. A call or a reply becomes queued |
+| `c` | Make a message a call `━━►`, or a call a reply `┄┄►` |
 | `r`, `x` | Rename, remove |
 | `o`, `<`, `>` | Add a blank row, move a column |
 | `u`, `U` | Undo, redo |
@@ -37,6 +38,11 @@ again. Drop the head lower down for a message that arrives later. The mouse can 
 | `v` | View the selected race the other way, or all of the selected circle's waits. The arrows scroll |
 | `e` | Export to sketch-1.txt, sketch-2.txt and so on, with the selected race the other way |
 | `?`, `q` | Help, quit |
+
+## Calls
+A call is a blocking message whose sender goes on waiting until its reply arrives. A reply never blocks,
+and is in no queue. It answers the nearest call that arrived above it from the process that it goes to,
+unless a higher reply answers that one. A new arrow that would answer a waiting call starts as a reply.
 
 ## Saving
 The chart is saved as you draw, but never over a file that another program has changed. When the
@@ -50,51 +56,65 @@ and failing that the chart is printed. Standard error says why the save failed a
 The exit status is 1, unless a signal ended the program.
 
 ## Findings
-- `◆` **A race:** two arrivals at one process, neither of which is forced to come first.
-- `×` **A circle** of blocked senders, each waiting for the next. If one of them is instead waiting for
-  a message that can't be sent yet, it's called a circle of waits. A circle that's behind another isn't
-  listed, since the processes never get to it. It shows up once the first is mended. If the panel is too
-  small for a circle, `v` shows the rest.
+- `◆` **A race:** two arrivals at one process, neither of which is a reply or forced to come first.
+- `×` **A circle** of blocked senders, each waiting for the next. A caller is one until its reply is
+  sent. If one of them is instead waiting for a message that can't be sent yet, it's called a circle of
+  waits. A circle that's behind another isn't listed, since the processes never get to it. It shows up
+  once the first is mended. If the panel is too small for a circle, `v` shows the rest.
 - `!` **A jumped queue:** a queued message is drawn arriving before an earlier one from its sender.
+- `?` **A broken call:** a call that's never answered, a stray reply that answers no call, or a busy
+  caller, which is drawn sending or taking something before its reply arrives.
 
-The five rules that force an order are in [NOTES.md](NOTES.md). Check that they fit your kernel.
+The six rules that force an order are in [NOTES.md](NOTES.md). Check that they fit your kernel.
 A chart of 2,000 messages is analyzed in under 0.2 s, and time and memory grow with the
-square of that number.
+square of that number. Blocking messages to processes that also make calls need a search. With many of
+those, 2,000 random messages took 0.2 s among 10 processes, 1 s among 30 and 9 s among 100. The worst case
+is exponential: a chart that was built to be hard took 9 s with 68 processes and 113 messages.
 
 ## What's proved
-A *run* is an order of the events that keeps the five rules, which never compare heights on different
-lines. A run *as drawn* is one in which each process follows its own line from the top. It doesn't look
+A *run* is an order of the events that keeps the six rules, which never compare heights on different
+lines. In a chart with a circle, a jumped queue or a broken call, it need only keep the first five.
+A run *as drawn* is one in which each process follows its own line from the top. It doesn't look
 at the order of a queue, since a jumped queue is a finding of its own.
 
 - **Order.** One event is said to have to precede another exactly when it does in every run.
-- **Races** are exactly the pairs of arrivals at one process that have a run each way.
+- **Races** are exactly the pairs of arrivals at one process that have a run each way, replies aside.
 - **Jumped queues** are exactly the pairs of messages in one queue that are drawn arriving out of turn.
   No run has them in that order.
-- **Circles.** A run as drawn gets to each circle that's reported, and in no such run does a message
-  that it waits at ever arrive. Every circle that such a run gets to is reported. A chart has no circle
-  exactly when it runs to its end. The search for circles always ends, and never panics.
-- No finding is listed twice. A chart with no circle and no jumped queue can happen just as it's drawn.
+- **Calls.** A reply answers just the call that's described above. The broken calls are exactly the
+  unanswered calls, the stray replies and the first event in each call's way, in the order of their sends.
+- **Circles.** A run as drawn gets to each circle that's reported, and in no such run does one of its
+  processes get any further. Every circle that such a run gets to is reported. A chart with no
+  unanswered call has no circle exactly when it runs to its end. The search for circles always ends, and
+  never panics.
+- No finding is listed twice. A chart with no finding but races can happen just as it's drawn, with every
+  call answered and each caller doing nothing meanwhile.
 - **Layout.** Two charts with the same messages, and their ends in the same order down each line, have
-  the same order, races, jumped queues and circles. That covers sliding one process's send above
+  the same order, races, jumped queues, broken calls and circles, and their replies answer the same calls.
+  That covers sliding one process's send above
   another's. Adding or removing space, or moving a column, doesn't change the analysis's input at all,
   nor any name or label. That the editor does no more than that is proved for adding a row and shifting
   a column, and only tested for removing a row and dragging.
 - **The alternative** that's handed to the screen and the export has the same processes and messages.
-  Read down the page it's a run, with the two arrivals swapped and only those two marked. The search
-  for that run always ends.
+  Read down the page it's a run, with the two arrivals swapped and only those two marked. If the chart
+  has no finding but races, each reply answers the same call as before. The search for that run always
+  ends.
 - **The sheet.** The findings that go with a chart are always that chart's. The list has each of them
   once, and each event has the mark of the most serious finding that it's in.
 - Every edit leaves each arrow between two different processes of the chart, not pointing up, and on
   rows of its own.
 - Files are written only by saving, rescuing and exporting, and a rescue or an export never replaces one.
+  The editor is given the file that the chart was opened from, and each save replaces only the file that
+  it's given. That the editor hands that same file to its saves is only tested.
   A chart isn't saved in its own file if its numbers are too large for it to be opened again.
 - **The last save.** It succeeds for an edited chart only if that chart has just been read from its file
   or saved there. If that save fails, one rescue of the same chart is tried, and the chart is printed only
   if that fails too. It writes nothing for a chart that wasn't edited.
 
 The proofs about findings end at the chart, its marks and its list of findings. They take
-src/rules.stet and src/as_drawn.stet as the meaning of the rules, so those two are worth reading. Except
-where it's said above, the proofs say nothing of a call that panics or never ends.
+src/rules.stet, src/as_drawn.stet and the spec functions of src/replies.stet and src/broken_calls.stet as
+the meaning of the rules, so those are worth reading. They share `Kind.blocks` and `could_answer` with the
+code. Except where it's said above, the proofs say nothing of a call that panics or never ends.
 
 ## What's checked at run time
 A file is checked for the rules about arrows when it's opened. Two arrivals are checked to be free to
@@ -103,13 +123,16 @@ swap before an alternative is drawn. A panic in the editor takes back that one k
 ## What's only tested
 - Turning findings into words, numbering repeated labels, and painting the chart and its marks, on the
   screen and in an export. That includes showing the race that was selected.
-- That an edit or a drag does what was asked, and the keys, the mouse and undo.
-- That an alternative keeps the other arrivals in their drawn order where it can, and has no circle or
-  jumped queue of its own.
+- That an edit or a drag does what was asked, and the keys, the mouse and undo. That includes
+  when a new arrow is a reply.
+- That an alternative keeps the other arrivals in their drawn order where it can, and has no jumped
+  queue of its own. It has no circle or broken call either, if the chart had no calls or replies, or no
+  finding but races.
+- That the search for the order by the sixth rule ends.
 - That a saved chart reads back, survives a crash or a power cut, and doesn't overwrite another
   program's file.
 - That each way of ending gets to the last save, what counts as an edit, and a rescue's name and folder.
 - That every wait of a circle can be read on the screen.
 
-Order, races, jumped queues, circles and alternatives are also compared with a slow model that runs
-small charts, and shares nothing with the proofs.
+Order, races, jumped queues, broken calls, circles and alternatives are also compared with a slow model
+that runs small charts, and shares nothing with the proofs.

@@ -20,6 +20,7 @@ pub fn Drag.apply(self, edit drawn: Chart, to: Spot) {
   match @grip {
     :column(from) => drawn.move_column(from, to.column)
     :end(event) => move_end(edit drawn, event, @kind, to)
+    // allow(slow-guard): it only looks through the processes.
     :new_arrow(start, label) => drawn.add_message(@new_arrow(drawn, start, label, to))
   }
 }

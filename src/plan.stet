@@ -10,6 +10,7 @@ import ./waits { Intrusion }
 data Choice { earlier: List<Bool>, later: Event }
 
 pub type Plan { pub readonly chains: read Precedence, choices: List<Choice> = [] }
+  // A choice's earlier events include all their causes, and never its later one.
   claim are_consistent(@chains, @choices)
 
 pub fn Plan.new(chains: Precedence) -> Plan { Plan { chains } }

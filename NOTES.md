@@ -1,16 +1,15 @@
 # Notes
 
 ## Open questions about the spec
-- **Is it a race if only the sixth rule stops the swap?** The ticket on calls says that arrivals race as if
-  calls were merely blocking, and also that each alternative keeps its callers waiting. Both can't hold
-  here: A calls S; S sends T `go`; T sends A a blocking `n`, which arrives below the reply; S takes `x`
-  from B and replies to A; T sends S `y`. A can't take `n` during its call, so `y` can't beat `x`. Rules 2
-  and 4 below are kept, and such a pair isn't listed. It takes a blocking message to a process that calls.
+- **Which arrows can `z` straighten?** The ticket says "the arrows that it can". Bringing a head up past
+  another end on its own line would change what the chart says: two crossed blocking messages would
+  lose their circle. Rules 3 and 10 below are kept, so such an arrow stays bent, even where the findings
+  would happen to be the same. Its head isn't brought part of the way up.
 
 ## Rules that must always hold
 1. Being higher on the page never by itself orders events in different processes.
 2. Two arrivals at a process are flagged as racing exactly when neither is forced to come first, and
-   neither is a reply.
+   neither is a reply. Two that only the sixth rule keeps in order aren't a race.
 3. Adding space or rearranging the columns never changes the findings.
 4. The alternative for a race has the same messages, swaps the two arrivals, and could really happen.
 5. A circle is reported exactly when the processes get stuck by following their lines as drawn, each
@@ -25,6 +24,10 @@
 10. Height across lines, space and the order of columns never change which call a reply answers, or the
     set of findings.
 11. Calls and replies change nothing about a chart that has none: its findings, export or saved form.
+12. Closing up keeps every process and its column, and every message with its label, kind, sender and
+    receiver. The tails keep their order down the page, and the ends their order down each line.
+13. One `u` after closing up brings back exactly the chart that I had.
+14. A second `z` straight after the first changes nothing.
 
 ## Other rules
 - Only these six rules force an order:
@@ -70,6 +73,8 @@
   list is now too short. Esc and undo bring back the finding that was selected.
 - While `v` shows a race or a circle, Tab shows the next one. At a jumped queue or a broken call it
   goes back to the chart.
+- After `z`, the page is scrolled as near to its top as leaves the cursor in view. A `z` that has nothing
+  to close up moves neither the cursor nor the page.
 - An export cuts a run of blank rows to three.
 - A file that isn't a valid chart, or has a row or an id over a billion, is refused and left alone.
   A chart that's edited past a billion can't be saved.

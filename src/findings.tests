@@ -58,7 +58,7 @@ test "a call blocks, and a reply is in no race and no queue" {
   expect found("x A calls S; y S -> A; ok S answers A; y") == ""
 }
 
-// This is the open question in NOTES.md.
+// Only the sixth rule keeps x before y, since A can't take n during its call.
 test "two arrivals don't race if only a caller taking a message could swap them" {
   rows = "c A calls S; go S -> T; x B -> S; ok S answers A; n T => A; y T -> S"
   expect found(rows) == "race c x"

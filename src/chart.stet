@@ -47,6 +47,11 @@ pub fn Message.has_end_above(self, process: ProcessId, row: Int) -> Bool {
   (@from == process and @send_row < row) or (@to == process and @arrival_row < row)
 }
 
+fn Message.has_end_between(self, process: ProcessId, top: Row, bottom: Row) -> Bool {
+  (@from == process and top < @send_row < bottom)
+    or (@to == process and top < @arrival_row < bottom)
+}
+
 // Why an edit wasn't made.
 pub table Refusal | message: Str {
   name_taken      | "Another process has that name."
@@ -101,6 +106,13 @@ pub fn Chart.message_on(self, row: Int) -> Size? {
 // Returns the number of rows down to the last arrival.
 pub fn Chart.height(self) -> Int {
   @messages.map(message => message.arrival_row + 1).max() else 0
+}
+
+// Returns the rows that aren't blank, from the top.
+pub fn Chart.used_rows(self) -> List<Row> {
+  var rows = @messages.flat_map(message => [message.send_row, message.arrival_row]).sorted()
+  rows.dedup()
+  rows
 }
 
 pub fn Chart.has_calls_or_replies(self) -> Bool {
@@ -211,6 +223,31 @@ pub fn Chart.remove_space(edit self, row: Row) {
   for edit message in @messages {
     if message.send_row > row { message.send_row -= 1 }
     if message.arrival_row > row { message.arrival_row -= 1 }
+  }
+}
+
+// Takes out all the space that says nothing.
+pub fn Chart.close_up(edit self) {
+  @straighten()
+  @remove_blank_rows()
+}
+
+// A head never passes another end on its line, since that would change what the chart says. Only an
+// earlier message's head can move out of its way, so one pass in the order of the sends is enough.
+fn Chart.straighten(edit self) {
+  for at in 0..@messages.size {
+    Message { to, send_row, arrival_row, .. } = @messages[at]
+    if not @messages.any(other => other.has_end_between(to, send_row, arrival_row)) {
+      @messages[at].arrival_row = send_row
+    }
+  }
+}
+
+fn Chart.remove_blank_rows(edit self) {
+  rows = @used_rows()
+  for edit message in @messages {
+    message.send_row = rows.partition_point(row => row < message.send_row)
+    message.arrival_row = rows.partition_point(row => row < message.arrival_row)
   }
 }
 

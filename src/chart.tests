@@ -1,4 +1,5 @@
-import ./sketches { Stroke, scribble, sketch, written }
+import ./outline { Outline }
+import ./sketches { Stroke, Traffic, generated, scribble, sketch, written }
 
 test "a process goes into the chosen column, with an id of its own" {
   var chart = Chart.new()
@@ -71,4 +72,61 @@ test "no two messages ever have the same caption" {
   labels = ["a", "a#1", "a#2", "a#1#1"]
   rows = List.filled_by(5, _ => "{labels[each(0..4)]} A -> B")
   expect Set.of(sketch(rows.join("; ")).captions()).size == 5
+}
+
+fn closed_up(rows: Str) -> Text {
+  var chart = sketch(rows)
+  chart.close_up()
+  written(chart)
+}
+
+test "closing up straightens arrows past the ends on other lines, and leaves no blank row" {
+  expect closed_up("") == ""
+  expect closed_up("; ; x A -> B; ; ; ; y B -> C") == "x A -> B; y B -> C"
+  expect closed_up("x A => B; y C -> D; x") == "x A => B; y C -> D"
+  expect closed_up("x A => B; y A -> C; ; x") == "x A => B; y A -> C"
+}
+
+test "a head that's straightened clears the way for the next" {
+  expect closed_up("x A -> S; y B -> S; z C -> S; x; y; z") == "x A -> S; y B -> S; z C -> S"
+}
+
+test "an arrow stays bent if its head would pass another end on its line" {
+  rows = each(
+    "x A => B; y B => A; x",                           // a circle
+    "x A -> S; y A -> S; x",                           // a jumped queue
+    "x A -> S; y B -> S; x",                           // a race that y wins
+    "c A calls S; note S -> A; ok S answers A; note",  // a caller that isn't busy
+    "x A -> S; go S -> B; y B -> S; x; y",             // y is behind a head that has to stay
+  )
+  expect closed_up(rows.replace(";", "; ;")) == rows
+}
+
+// Closes up as a person would, one head or one blank row at a time, until there's nothing to do.
+fn Chart.close_up_by_hand(edit self) {
+  loop {
+    before = copy self
+    for row in reverse 0..@height() {
+      if @message_on(row) is some(at) { @raise_head(at) } else { @remove_space(row) }
+    }
+
+    if self == before { return }
+  }
+}
+
+// Makes the arrow level, unless the analysis could tell.
+fn Chart.raise_head(edit self, at: Size) {
+  var raised = copy self
+  message = raised.remove_message(at)
+  raised.add_message(Message { ..message, arrival_row: message.send_row })
+  if Outline.of(raised).links == Outline.of(self).links { self = raised }
+}
+
+test "closing up does what could be done by hand, and all of it at once" (strokes: List<Stroke>) {
+  var chart = generated(each(Traffic.all), strokes, 12), by_hand = copy chart
+  by_hand.close_up_by_hand()
+  for _ in 0..2 {
+    chart.close_up()
+    expect chart == by_hand
+  }
 }

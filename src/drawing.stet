@@ -148,9 +148,7 @@ pub fn Picture.text(self) -> Text {
   var header = Frame.new((@layout.width, header_height))
   @paint_header(edit header, 0)
   var lines: List<Text> = [header.text()], next_row = 0
-  used_rows = @chart.messages.flat_map(message => [message.send_row, message.arrival_row]).sorted()
-  for row in used_rows {
-    if row < next_row { continue }
+  for row in @chart.used_rows() {
     first = max(next_row, row - max_blank_rows)
     var strip = Frame.new((@layout.width, row + 1 - first))
     @paint_rows(edit strip, Corner { row: first }, Highlight {})

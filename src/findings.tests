@@ -126,6 +126,13 @@ test "space and the order of the columns change nothing" (strokes: List<Stroke>,
   }
 }
 
+test "closing up changes no finding, and no reply's call" (strokes: List<Stroke>) {
+  var drawn = generated(each(Traffic.all), strokes, 12)
+  (before, answers) = (found_in(drawn), answers_in(drawn))
+  drawn.close_up()
+  expect found_in(drawn) == before and answers_in(drawn) == answers
+}
+
 test "sliding an event past those of other processes changes nothing" (
   strokes: List<Stroke>,
   rows: List<u8>,

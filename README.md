@@ -33,11 +33,16 @@ again. Drop the head lower down for a message that arrives later. The mouse can 
 | `c` | Make a message a call `━━►`, or a call a reply `┄┄►` |
 | `r`, `x` | Rename, remove |
 | `o`, `<`, `>` | Add a blank row, move a column |
+| `z` | Close up the whole chart: straighten the arrows that it can, and remove every blank row |
 | `u`, `U` | Undo, redo |
 | tab or `n`, `N` | Select the next finding, or the previous one |
 | `v` | View the selected race the other way, or all of the selected circle's waits. The arrows scroll |
 | `e` | Export to sketch-1.txt, sketch-2.txt and so on, with the selected race the other way |
 | `?`, `q` | Help, quit |
+
+Closing up brings each head up to its tail's row, unless it would pass another end on its own line, so
+the findings stay the same. The tails keep their order. The cursor follows the nearest end that was on or
+above its row, and one `u` takes it all back.
 
 ## Calls
 A call is a blocking message whose sender goes on waiting until its reply arrives. A reply never blocks,

@@ -242,6 +242,21 @@ pub fn App.add_space(edit self) {
   @change((edit drawn) => drawn.add_space(row))
 }
 
+// Returns false if there was nothing to close up.
+pub fn App.close_up(edit self) -> Bool {
+  before = @version()
+  @change((edit drawn) => drawn.close_up())
+  if @chart() == before.chart.value {
+    @tell("There's nothing to close up.")
+    return false
+  }
+
+  @cursor = before.cursor.carried(before.chart.value, @chart())
+  saved = before.chart.height() - @chart().height()
+  @tell("The chart is {saved.with_noun("row", "rows")} shorter.")
+  true
+}
+
 pub fn App.shift_column(edit self, by: Int) {
   require @mode is :browsing
 

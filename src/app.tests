@@ -1,6 +1,6 @@
 import ./sketches { Stroke, scribble }
 
-// All that a drag can change of what the user sees.
+// All that an edit can change of what the user sees.
 fn App.seen(self) -> (Chart, Spot, Finding?) { (@chart(), @cursor, @finding()) }
 
 test "a drag depends only on where it ends, and leaves no trace if it's taken back" (
@@ -24,6 +24,28 @@ test "a drag depends only on where it ends, and leaves no trace if it's taken ba
   expect canceled.seen() == before.seen()
 
   app.let_go()
+  app.undo()
+  expect app.seen() == before.seen()
+}
+
+test "closing up keeps the selected finding, does nothing the second time, and takes one undo" (
+  strokes: List<Stroke>,
+  finding: u8,
+  column: u8,
+  row: u8,
+) {
+  var app = App.new(scribble(strokes, 8))
+  app.select(finding)
+  app.move_to(column % 4, Int(row % 24) - 1)
+  before = copy app
+  is_changed = app.close_up()
+  expect is_changed == (app.chart().height() < before.chart().height())
+  expect app.finding() == before.finding()
+
+  closed = copy app
+  expect not app.close_up()
+  expect app.seen() == closed.seen()
+
   app.undo()
   expect app.seen() == before.seen()
 }

@@ -16,6 +16,7 @@ pub const help = [
   ("r", "rename the process or the message"),
   ("x", "remove the process, the message or the blank row"),
   ("o", "add a blank row"),
+  ("z", "close up the chart: straighten arrows, remove blank rows"),
   ("<  >", "move the column"),
   ("u  U", "undo, redo"),
   ("tab, n  N", "select the next finding, or the previous one"),
@@ -86,6 +87,7 @@ fn browse(edit screen: Screen, key: Key) -> Bool {
     :char('c') => app.switch_kind(switch_call)
     :char('x') | :delete => app.remove()
     :char('o') => app.add_space()
+    :char('z') => screen.close_up()
     :char('<') => app.shift_column(-1)
     :char('>') => app.shift_column(1)
     :char('u') => app.undo()

@@ -38,6 +38,33 @@ test "a call and its reply are there when the chart is opened again" {
   expect main() == 0 and saved_chart() == "m1 A calls S; m2 S answers A"
 }
 
+test "a chart that's closed up is saved, and has nothing to close up when it's opened again" {
+  run_as_written()
+  put_chart("x A -> S; x; ; y B -> S; y")
+  Stdin.after(1s, "zq")
+  expect main() == 0 and saved_chart() == "x A -> S; y B -> S"
+
+  (typed, said) = each(("z", "There's nothing to close up."), ("zu", "There's nothing to undo."))
+  Stdout.out.clear()
+  Stdin.after(1s, typed)
+  Stdin.after(2s, "q")
+  expect main() == 0 and Stdout.out.contains(said)
+}
+
+test "opening, exporting and printing don't close a chart up" {
+  run_as_written()
+  rows = "x A -> S; x; ; y B -> S; y"
+  put_chart(rows)
+  Stdin.after(1s, "e")
+  Stdin.after(2s, "q")
+  expect main() == 0 and last_screen().contains("╰─►")
+  expect io.read_text("sketch-1.txt").contains("╰─►")
+
+  Stdout.out.clear()
+  Env.arguments = ["--print"]
+  expect main() == 0 and Stdout.out.contains("╰─►") and saved_chart() == rows
+}
+
 test "a change is saved without waiting for the end" {
   run_as_written()
   put_chart("x A -> B")

@@ -25,3 +25,8 @@ pub fn Screen.view_finding(edit self) {
     }
   }
 }
+
+// The page may now be scrolled past the whole chart, so it looks for the cursor from the top.
+pub fn Screen.close_up(edit self) {
+  if @app.close_up() { @corner.row = 0 }
+}

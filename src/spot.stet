@@ -28,3 +28,14 @@ pub fn Spot.event(self, drawn: Chart) -> Event? {
     event => Spot.of_event(drawn, event) == self
   )
 }
+
+// Returns where the spot goes when the same messages are put on other rows. It follows the nearest
+// end that was on or above its row, on any line.
+pub fn Spot.carried(self, before: Chart, after: Chart) -> Spot {
+  if @row == header_row { return self }
+  end_row = before.used_rows().last_where(row => row <= @row) else return Spot { ..self, row: 0 }
+  at = before.message_on(end_row) else panic("the row is used")
+  moved = after.messages[at]
+  is_tail = end_row == before.messages[at].send_row
+  Spot { ..self, row: if is_tail { moved.send_row } else { moved.arrival_row } }
+}

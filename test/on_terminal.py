@@ -1,0 +1,32 @@
+# Runs the built program on a real terminal, for the scripts beside this file.
+import atexit
+import fcntl
+import os
+import pty
+import select
+import struct
+import subprocess
+import termios
+
+PROGRAM = os.environ["PROGRAM"]
+
+
+def start(path, folder):
+    terminal, its_side = pty.openpty()
+    fcntl.ioctl(terminal, termios.TIOCSWINSZ, struct.pack("4H", 24, 80, 0, 0))
+    editor = subprocess.Popen(
+        [PROGRAM, path], cwd=folder, stdin=its_side, stdout=its_side, stderr=subprocess.PIPE,
+        env={**os.environ, "TERM": "xterm"}, start_new_session=True,
+        preexec_fn=lambda: fcntl.ioctl(0, termios.TIOCSCTTY, 0),
+    )
+    atexit.register(editor.kill)
+    os.close(its_side)
+    wait_for(terminal, b"q quit")
+    return editor, terminal
+
+
+def wait_for(terminal, text):
+    shown = b""
+    while text not in shown:
+        assert select.select([terminal], [], [], 20)[0], f"it didn't show {text}, but {shown}"
+        shown += os.read(terminal, 65536)

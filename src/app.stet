@@ -1,6 +1,6 @@
 // The state of the editor, and what the user can do to it. This module knows nothing about keys.
 import unicode
-import ./chart { Chart, Kind, Name, Refusal, differ_only_in_layout, have_same_names }
+import ./chart { Chart, Kind, Name, Refusal, differ_only_in_layout, have_same_names, is_closed_up }
 import ./drag { Drag, Grip }
 import ./outline { message_of }
 import ./sheet { Finding, Sheet }
@@ -244,6 +244,11 @@ pub fn App.add_space(edit self) {
 
 // Returns false if there was nothing to close up.
 pub fn App.close_up(edit self) -> Bool {
+  claim differ_only_in_layout(old @chart(), @chart()) and have_same_names(old @chart(), @chart())
+  claim @chart().processes == (old @chart()).processes
+  claim is_closed_up(@chart())
+  claim result == not is_closed_up(old @chart())
+
   before = @version()
   @change((edit drawn) => drawn.close_up())
   if @chart() == before.chart.value {

@@ -1,5 +1,7 @@
 // A sequence chart as it's drawn: a column for each process, and an arrow for each message. This
 // module knows nothing about the screen, or about what the drawing means.
+part proofs/chart
+
 import json { Json }
 
 // A process keeps its id when it's renamed or its column moves.
@@ -110,9 +112,19 @@ pub fn Chart.height(self) -> Int {
 
 // Returns the rows that aren't blank, from the top.
 pub fn Chart.used_rows(self) -> List<Row> {
+  claim are_used_rows(@messages, result)
+
   var rows = @messages.flat_map(message => [message.send_row, message.arrival_row]).sorted()
   rows.dedup()
   rows
+}
+
+spec fn are_used_rows(messages: [Message], rows: [Row]) -> Bool {
+  (every row in rows { is_used(messages, row) })
+    and (every message in messages { rows.has(message.send_row) and rows.has(message.arrival_row) })
+    and every i, a in rows {
+      every j, b in rows { (i < j) == (a < b) }
+    }
 }
 
 pub fn Chart.has_calls_or_replies(self) -> Bool {
@@ -226,8 +238,41 @@ pub fn Chart.remove_space(edit self, row: Row) {
   }
 }
 
+// Whether another end on the receiver's line is between this arrow's tail and its head.
+spec fn has_to_bend(messages: [Message], arrow: Message) -> Bool {
+  any other in messages {
+    (other.from == arrow.to and arrow.send_row < other.send_row < arrow.arrival_row)
+      or (other.to == arrow.to and arrow.send_row < other.arrival_row < arrow.arrival_row)
+  }
+}
+
+spec fn has_no_spare_bend(messages: [Message]) -> Bool {
+  every arrow in messages {
+    arrow.send_row == arrow.arrival_row or has_to_bend(messages, arrow)
+  }
+}
+
+spec fn is_used(messages: [Message], row: Int) -> Bool {
+  any message in messages { message.send_row == row or message.arrival_row == row }
+}
+
+spec fn has_no_blank_row(messages: [Message]) -> Bool {
+  every message in messages {
+    every row in 0..message.arrival_row { is_used(messages, row) }
+  }
+}
+
+pub spec fn is_closed_up(drawn: Chart) -> Bool {
+  has_no_spare_bend(drawn.messages) and has_no_blank_row(drawn.messages)
+}
+
 // Takes out all the space that says nothing.
 pub fn Chart.close_up(edit self) {
+  claim differ_only_in_layout(old self, self) and have_same_names(old self, self)
+  claim @processes == old @processes
+  claim is_closed_up(self)
+  claim if is_closed_up(old self) { self == old self }
+
   @straighten()
   @remove_blank_rows()
 }
@@ -235,7 +280,18 @@ pub fn Chart.close_up(edit self) {
 // A head never passes another end on its line, since that would change what the chart says. Only an
 // earlier message's head can move out of its way, so one pass in the order of the sends is enough.
 fn Chart.straighten(edit self) {
+  claim differ_only_in_layout(old self, self) and have_same_names(old self, self)
+  claim has_no_spare_bend(@messages)
+  claim if has_no_spare_bend(old @messages) { self == old self }
+
   for at in 0..@messages.size {
+    invariant differ_only_in_layout(old self, self)
+    invariant every arrow in @messages[..at] {
+      arrow.send_row == arrow.arrival_row or has_to_bend(@messages, arrow)
+    }
+
+    invariant if has_no_spare_bend(old @messages) { self == old self }
+
     Message { to, send_row, arrival_row, .. } = @messages[at]
     if not @messages.any(other => other.has_end_between(to, send_row, arrival_row)) {
       @messages[at].arrival_row = send_row
@@ -244,10 +300,24 @@ fn Chart.straighten(edit self) {
 }
 
 fn Chart.remove_blank_rows(edit self) {
+  claim differ_only_in_layout(old self, self) and have_same_names(old self, self)
+  claim has_no_blank_row(@messages)
+  claim if has_no_spare_bend(old @messages) { has_no_spare_bend(@messages) }
+  claim if has_no_blank_row(old @messages) { self == old self }
+
   rows = @used_rows()
   for edit message in @messages {
     message.send_row = rows.partition_point(row => row < message.send_row)
     message.arrival_row = rows.partition_point(row => row < message.arrival_row)
+  }
+
+  prove is_renumbered(old @messages, @messages, rows)
+  proof renumbering_leaves_no_blank(old @messages, @messages, rows)
+  proof renumbering_keeps_bends(old @messages, @messages, rows)
+  prove if has_no_blank_row(old @messages) {
+    every at, row in rows { row == at }
+  } by {
+    full_rows_stay(old @messages, rows, rows.size)
   }
 }
 

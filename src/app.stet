@@ -262,6 +262,19 @@ pub fn App.close_up(edit self) -> Bool {
   true
 }
 
+// Nothing calls this. It states that a second closing up changes nothing, and that one undo then
+// brings back the chart from before the first.
+pub fn closing_up_is_one_edit(take app: App, is_repeated: Bool) -> Bool {
+  claim result
+
+  before = app.version()
+  if not app.close_up() { return app.chart() == before.chart.value }
+  closed = app.version()
+  if is_repeated and (app.close_up() or app.chart() != closed.chart.value) { return false }
+  app.undo()
+  app.chart() == before.chart.value
+}
+
 pub fn App.shift_column(edit self, by: Int) {
   require @mode is :browsing
 

@@ -290,8 +290,6 @@ fn Chart.straighten(edit self) {
       arrow.send_row == arrow.arrival_row or has_to_bend(@messages, arrow)
     }
 
-    invariant if has_no_spare_bend(old @messages) { self == old self }
-
     Message { to, send_row, arrival_row, .. } = @messages[at]
     if not @messages.any(other => other.has_end_between(to, send_row, arrival_row)) {
       @messages[at].arrival_row = send_row

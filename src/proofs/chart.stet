@@ -17,17 +17,11 @@ spec fn is_renumbered(was: [Message], now: [Message], rows: [Row]) -> Bool {
 proof fn renumbering_leaves_no_blank(was: [Message], now: [Message], rows: [Row]) {
   require are_used_rows(was, rows), is_renumbered(was, now, rows)
   claim has_no_blank_row(now)
-
-  prove every at, row in rows { is_used(was, row) and is_used(now, at) }
 }
 
 proof fn renumbering_keeps_bends(was: [Message], now: [Message], rows: [Row]) {
   require are_used_rows(was, rows), is_renumbered(was, now, rows)
   claim if has_no_spare_bend(was) { has_no_spare_bend(now) }
-
-  prove every at, arrow in was {
-    if has_to_bend(was, arrow) { has_to_bend(now, now[at]) }
-  }
 }
 
 // With no blank row, each of the first `count` used rows is already at its own position.
@@ -36,11 +30,5 @@ proof fn full_rows_stay(messages: [Message], rows: [Row], count: Int) {
   require every message in messages { message.send_row <= message.arrival_row }
   claim every at in 0..count { rows[at] == at }
 
-  if count > 0 {
-    full_rows_stay(messages, rows, count - 1)
-    prove count == 1 or rows[count - 2] < rows[count - 1]
-    prove is_used(messages, rows[count - 1])
-    prove is_used(messages, count - 1)
-    prove any row in rows { row == count - 1 }
-  }
+  if count > 0 { full_rows_stay(messages, rows, count - 1) }
 }

@@ -71,10 +71,13 @@ The exit status is 1, unless a signal ended the program.
   caller, which is drawn sending or taking something before its reply arrives.
 
 The six rules that force an order are in [NOTES.md](NOTES.md). Check that they fit your kernel.
+
+## Limits
 A chart of 2,000 messages is analyzed in under 0.2 s, and time and memory grow with the
 square of that number. Blocking messages to processes that also make calls need a search. With many of
 those, 2,000 random messages took 0.2 s among 10 processes, 1 s among 30 and 9 s among 100. The worst case
 is exponential: a chart that was built to be hard took 9 s with 68 processes and 113 messages.
+The editor waits for the analysis at each edit, so it's slow on charts that large or that contrived.
 
 ## What's proved
 A *run* is an order of the events that keeps the six rules, which never compare heights on different
@@ -100,6 +103,11 @@ at the order of a queue, since a jumped queue is a finding of its own.
   another's. Adding or removing space, or moving a column, doesn't change the analysis's input at all,
   nor any name or label. That the editor does no more than that is proved for adding a row and shifting
   a column, and only tested for removing a row and dragging.
+- **Closing up** keeps every process and its column, and every message with its label, kind, sender and
+  receiver. The tails keep their order down the page and the ends their order down each line, so the
+  analysis's input is the same. It leaves no blank row, and no bent arrow unless another end on the
+  receiver's line is between its tail and its head. A chart that's already like that isn't changed, so a
+  second closing up changes nothing in it. One undo brings back exactly the chart from before.
 - **The alternative** that's handed to the screen and the export has the same processes and messages.
   Read down the page it's a run, with the two arrivals swapped and only those two marked. If the chart
   has no finding but races, each reply answers the same call as before. The search for that run always
@@ -117,9 +125,10 @@ at the order of a queue, since a jumped queue is a finding of its own.
   if that fails too. It writes nothing for a chart that wasn't edited.
 
 The proofs about findings end at the chart, its marks and its list of findings. They take
-src/rules.stet, src/as_drawn.stet and the spec functions of src/replies.stet and src/broken_calls.stet as
-the meaning of the rules, so those are worth reading. They share `Kind.blocks` and `could_answer` with the
-code. Except where it's said above, the proofs say nothing of a call that panics or never ends.
+src/rules.stet, src/as_drawn.stet and the spec functions of src/chart.stet, src/replies.stet and
+src/broken_calls.stet as the meaning of the rules, so those are worth reading. They share `Kind.blocks` and
+`could_answer` with the code. Except where it's said above, the proofs say nothing of a call that panics
+or never ends.
 
 ## What's checked at run time
 A file is checked for the rules about arrows when it's opened. Two arrivals are checked to be free to
@@ -130,6 +139,8 @@ swap before an alternative is drawn. A panic in the editor takes back that one k
   screen and in an export. That includes showing the race that was selected.
 - That an edit or a drag does what was asked, and the keys, the mouse and undo. That includes
   when a new arrow is a reply.
+- What `z` says, where it leaves the cursor and the page, and where a head that stays bent lands among
+  the ends on other lines.
 - That an alternative keeps the other arrivals in their drawn order where it can, and has no jumped
   queue of its own. It has no circle or broken call either, if the chart had no calls or replies, or no
   finding but races.

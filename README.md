@@ -81,48 +81,52 @@ The editor waits for the analysis at each edit, so it's slow on charts that larg
 
 ## What's proved
 A *run* is an order of the events that keeps the six rules, which never compare heights on different
-lines. In a chart with a circle, a jumped queue or a broken call, it need only keep the first five.
-A run *as drawn* is one in which each process follows its own line from the top. It doesn't look
+lines. A run *as drawn* is one in which each process follows its own line from the top. It doesn't look
 at the order of a queue, since a jumped queue is a finding of its own.
 
-- **Order.** One event is said to have to precede another exactly when it does in every run.
-- **Races** are exactly the pairs of arrivals at one process that have a run each way, replies aside.
+One circle, jumped queue or broken call, anywhere in a chart, turns off the sixth rule for all of it. So
+until that's mended, a race or its alternative may need a caller to act in the middle of its call.
+
+- **Order.** One event must come before another exactly when it does so in every run.
+- **Races** are exactly the pairs of arrivals at one process where either can come first in some run,
+  and neither is a reply.
 - **Jumped queues** are exactly the pairs of messages in one queue that are drawn arriving out of turn.
   No run has them in that order.
-- **Calls.** A reply answers just the call that's described above. The broken calls are exactly the
-  unanswered calls, the stray replies and the first event in each call's way, in the order of their sends.
-- **Circles.** A run as drawn gets to each circle that's reported, and in no such run does one of its
-  processes get any further. Every circle that such a run gets to is reported. A chart with no
-  unanswered call has no circle exactly when it runs to its end. The search for circles always ends, and
-  never panics.
+- **Calls.** Replies are matched to calls just as "Calls" says above. The broken calls are exactly the
+  unanswered calls, the stray replies and the busy callers, each with the first event that's in its way.
+  They're listed in the order of their sends.
+- **Circles.** A circle is reported exactly when a run as drawn gets stuck in it. No run as drawn
+  ever gets past it. If every call is answered, a chart runs to its end exactly when it has no circle. The
+  search for circles always ends, and never panics.
 - No finding is listed twice. A chart with no finding but races can happen just as it's drawn, with every
   call answered and each caller doing nothing meanwhile.
 - **Layout.** Two charts with the same messages, and their ends in the same order down each line, have
   the same order, races, jumped queues, broken calls and circles, and their replies answer the same calls.
-  That covers sliding one process's send above
-  another's. Adding or removing space, or moving a column, doesn't change the analysis's input at all,
-  nor any name or label. That the editor does no more than that is proved for adding a row and shifting
-  a column, and only tested for removing a row and dragging.
+  So sliding one process's send above another's changes no finding. Adding a row or shifting a column
+  in the editor changes no finding, name or label. For removing a row or dragging a column, that's only
+  tested.
 - **Closing up** keeps every process and its column, and every message with its label, kind, sender and
   receiver. The tails keep their order down the page and the ends their order down each line, so the
-  analysis's input is the same. It leaves no blank row, and no bent arrow unless another end on the
+  findings are the same. It leaves no blank row, and no bent arrow unless another end on the
   receiver's line is between its tail and its head. A chart that's already like that isn't changed, so a
   second closing up changes nothing in it. One undo brings back exactly the chart from before.
 - **The alternative** that's handed to the screen and the export has the same processes and messages.
   Read down the page it's a run, with the two arrivals swapped and only those two marked. If the chart
   has no finding but races, each reply answers the same call as before. The search for that run always
   ends.
-- **The sheet.** The findings that go with a chart are always that chart's. The list has each of them
-  once, and each event has the mark of the most serious finding that it's in.
+- **The list and the marks** always belong to the current chart, and the list has each finding once.
+  A race marks both arrivals, and a circle marks each wait. A jumped queue marks only the arrival that
+  jumps, and a broken call marks one event. An event with two marks gets the one that's listed first.
 - Every edit leaves each arrow between two different processes of the chart, not pointing up, and on
   rows of its own.
 - Files are written only by saving, rescuing and exporting, and a rescue or an export never replaces one.
   The editor is given the file that the chart was opened from, and each save replaces only the file that
   it's given. That the editor hands that same file to its saves is only tested.
   A chart isn't saved in its own file if its numbers are too large for it to be opened again.
-- **The last save.** It succeeds for an edited chart only if that chart has just been read from its file
-  or saved there. If that save fails, one rescue of the same chart is tried, and the chart is printed only
-  if that fails too. It writes nothing for a chart that wasn't edited.
+- **The last save.** An edited chart counts as safe only if it has just been found in its file, or a save
+  to that file has just reported success. If the save fails, one rescue of the same chart is tried, and
+  the chart is printed only if that fails too. Nothing is written for a chart that wasn't edited.
+  It isn't proved that a save writes the chart, or that the program gets as far as the last save.
 
 The proofs about findings end at the chart, its marks and its list of findings. They take
 src/rules.stet, src/as_drawn.stet and the spec functions of src/chart.stet, src/replies.stet and
@@ -145,9 +149,11 @@ swap before an alternative is drawn. A panic in the editor takes back that one k
   queue of its own. It has no circle or broken call either, if the chart had no calls or replies, or no
   finding but races.
 - That the search for the order by the sixth rule ends.
-- That a saved chart reads back, survives a crash or a power cut, and doesn't overwrite another
-  program's file.
+- That a save writes the chart, which then reads back and survives a crash or a power cut, and that it
+  doesn't overwrite another program's file.
 - That each way of ending gets to the last save, what counts as an edit, and a rescue's name and folder.
+  SIGTERM or a closed terminal doesn't get there if the editor stays busy for 5 s more, and what's
+  unsaved is then lost. See [REVIEWS.md](REVIEWS.md).
 - That every wait of a circle can be read on the screen.
 
 Order, races, jumped queues, broken calls, circles and alternatives are also compared with a slow model

@@ -77,3 +77,49 @@ That's about the fourth power of the size. The editor freezes as long at an edit
   or a pipe. SIGTERM, SIGHUP, SIGINT and SIGQUIT during a drag. Invalid files, and a chart from a pipe.
 - Wide, combining and invisible names, pasted text, a screen of 1 by 1, dragging off the chart, repeated
   exports, 400 processes, rows past a billion, and `z` and `e` on 2,000 messages.
+
+## 2027-01-08, second review, of 7083598
+
+The code is the same as in the review above, so its two bugs are still open. This one looked elsewhere.
+
+### Bug 3: a mouse drag straight down a line at the screen's edge gives the message another receiver
+**Input.** A terminal of 100 by 24, and a new chart. Screen cells are counted from 1.
+1. Press `p` and Enter twelve times, for P1 to P12, and `h` eleven times to get back to P1.
+2. Type `jlllll l jhh ll hhhhhh`, with its spaces. That draws m1 from P6 and m2 from P5, both to P7,
+   where they race. P7's line is in the screen's last column.
+3. Press the mouse on m1's head, at column 100 of row 3. Drag it straight down three rows, and let go.
+
+**Right answer.** m1 still goes to P7, and arrives three rows lower, so there's still one race. The pointer
+never moved sideways, and README.md says "Drop the head lower down for a message that arrives later. The
+mouse can drag too." The same drag does just that on a line that's further from the edge.
+
+**What it did.** The page ran to the right, and the head jumped a process for each row. The saved chart has
+m1 going from P6 to **P10**, and "0 races". A click on the head that slips one cell left and back is enough
+too: it leaves m1 going to P9. The new arrow is on the screen and `u` takes it back, so no work is lost.
+
+It takes a chart that's wider than the screen, and a line in the last two columns. A line in column 2 or 3
+of a page that's scrolled does the same to the left. At 80 by 24 I saw it with the processes app, pager,
+disk, fs, net, log and init, and "page fault at 0x1000" from app to pager. A head that was dragged
+straight down net's line ended on init's.
+
+### For the owner to decide
+- **Should a rescue be as private as its chart?** A save keeps a chart's mode of 600, but its rescue is
+  written with 644, so other users can read it. So is the chart's own file, if it was removed and is
+  written again.
+
+### Tried, with nothing wrong
+- 6,000 random charts of 3 to 24 messages with bent arrows, which could have circles, jumped queues and
+  broken calls. I read the printed arrows back, and compared the races and 17,800 alternatives with a
+  fresh model of the first five rules. No alternative broke a rule, or swapped other arrivals needlessly.
+- The time for an alternative, above all of arrivals that are drawn far apart, on 1,400 random or repeating
+  charts of up to 2,000 messages. None took over 0.5 s. I left out charts as slow as those of bug 2.
+- 2,000 messages in flight at once, a circle of 2,000, and 1,000 nested calls. Each prints in under 1 s.
+- Ctrl-Z, and then `fg`, `bg`, `kill`, `exit` or a closed terminal, with and without a replaced file. The
+  chart was always saved or rescued.
+- 200 random runs of keys and pastes on a real terminal, sent all at once, one at a time, and with
+  resizes in between. All three gave the same files and exports.
+- The mouse under the help and while a name is typed. Rescues of file names with spaces, quotes, a line
+  break or bytes that aren't UTF-8. A file or its folder that's renamed during editing, a hard link, another
+  program's JSON, and `--race` out of range.
+
+I couldn't try a file or a folder that the user may not write, since I ran as root.

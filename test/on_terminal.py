@@ -7,6 +7,7 @@ import select
 import struct
 import subprocess
 import termios
+import time
 
 PROGRAM = os.environ["PROGRAM"]
 
@@ -30,3 +31,14 @@ def wait_for(terminal, text):
     while text not in shown:
         assert select.select([terminal], [], [], 20)[0], f"it didn't show {text}, but {shown}"
         shown += os.read(terminal, 65536)
+
+
+# Takes what the program draws, as a terminal would, for this long or until it ends.
+def watch(terminal, seconds):
+    deadline = time.monotonic() + seconds
+    while select.select([terminal], [], [], max(deadline - time.monotonic(), 0))[0]:
+        try:
+            if not os.read(terminal, 65536) or time.monotonic() > deadline:
+                return
+        except OSError:  # Nothing has the terminal open.
+            return

@@ -14,8 +14,8 @@
 4. The alternative for a race has the same messages, swaps the two arrivals, and could really happen.
 5. A circle is reported exactly when the processes get stuck by following their lines as drawn, each
    waiting for the next. Waiting for a process that has finished makes no circle.
-6. My chart isn't lost. After `q`, Ctrl-C, SIGTERM or a closed terminal, a chart that I edited is in its
-   own file or in a rescue file, if either could be written.
+6. My chart isn't lost. After `q`, Ctrl-C, SIGTERM or a closed terminal, however busy the editor was,
+   every edit that I saw is in the chart's own file or in a rescue file, if either could be written.
 7. A file that isn't mine is never changed, and that includes an earlier rescue. Only the chart's own
    file is ever replaced.
 8. Every wait of a listed circle can be read on the screen.

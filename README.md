@@ -60,6 +60,9 @@ unless its rows or ids are past a billion. If it can't be written there it goes 
 and failing that the chart is printed. Standard error says why the save failed and where the chart is.
 The exit status is 1, unless a signal ended the program.
 
+SIGTERM or a closed terminal ends the program within 5 s, however busy it is. The edit in progress and
+any keys that are waiting are then left out, but none is half made. `q` and Ctrl-C wait their turn.
+
 ## Findings
 - `◆` **A race:** two arrivals at one process, neither of which is a reply or forced to come first.
 - `×` **A circle** of blocked senders, each waiting for the next. A caller is one until its reply is
@@ -151,9 +154,8 @@ swap before an alternative is drawn. A panic in the editor takes back that one k
 - That the search for the order by the sixth rule ends.
 - That a save writes the chart, which then reads back and survives a crash or a power cut, and that it
   doesn't overwrite another program's file.
-- That each way of ending gets to the last save, what counts as an edit, and a rescue's name and folder.
-  SIGTERM or a closed terminal doesn't get there if the editor stays busy for 5 s more, and what's
-  unsaved is then lost. See [REVIEWS.md](REVIEWS.md).
+- That each way of ending gets to the last save, even while the editor is busy, what counts as an edit,
+  and a rescue's name and folder.
 - That every wait of a circle can be read on the screen.
 
 Order, races, jumped queues, broken calls, circles and alternatives are also compared with a slow model

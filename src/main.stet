@@ -2,9 +2,11 @@
 //
 // Edits a sequence chart on the terminal, and saves it in FILE as it changes.
 import cli
+import cores
 import io
 import screen_io { ScreenIo }
 import sockets
+import tasks
 import terminal
 import extra/term_ui as ui
 import ./app { App }
@@ -36,6 +38,8 @@ const last_save_wait = 2s
 
 const save_delay = 250ms
 
+const terminal_check_period = 1s
+
 type Failure { message: LogLine }
 type State { screen: Screen, storage: Storage }
 
@@ -56,12 +60,30 @@ fn autosave(path: Path, edit state: State) {
 
 fn export_on_request(edit app: App) {
   if app.mode is :browsing and ui.is_pressed(:char('e')) {
-    name = export.save(export.page(app.sheet, app.finding())) catch e {
-      return app.tell("Not exported: {e}")
-    }
-
+    page = cores.compute(() => export.page(app.sheet, app.finding())) else return
+    name = export.save(page) catch e { return app.tell("Not exported: {e}") }
     app.tell("Exported to {name}")
   }
+}
+
+fn shown(take screen: Screen, take provider: ui.ViewProvider) -> (Screen, ui.ViewProvider) {
+  with ui.View = edit provider { view.show(edit screen) }
+  (screen, provider)
+}
+
+// A key can take minutes, so the view works on a copy, where a signal can interrupt it. That drops
+// the whole key and every later one, and leaves the state for the last save.
+fn run_pass(path: Path, edit state: State, edit provider: ui.ViewProvider) {
+  (state.screen, provider) = cores.compute(() => shown(state.screen, provider)) else return
+  with ui.View = edit provider {
+    autosave(path, edit state)
+    export_on_request(edit state.screen.app)
+  }
+}
+
+// Closing the terminal doesn't always send a signal, and a busy editor isn't reading from it.
+fn wait_for_terminal_to_close() {
+  while tasks.sleep(terminal_check_period) is :woke and Terminal.is_terminal(:output) {}
 }
 
 fn edit_chart(path: Path, take storage: Storage) -> ui.Ending {
@@ -69,14 +91,13 @@ fn edit_chart(path: Path, take storage: Storage) -> ui.Ending {
 
   var state = State { screen: Screen { app: App.new(storage.chart()) }, storage }
   outcome = terminal.full_screen(time_to_stop, display => with ScreenIo = display.io() {
-    ui.run(
-      edit state,
-      ui.Options { uses_alt: false },
-      (edit draft, edit provider) => with ui.View = edit provider {
-        view.show(edit draft.screen)
-        autosave(path, edit draft)
-        export_on_request(edit draft.screen.app)
-      },
+    tasks.cancel_when(
+      () => ui.run(
+        edit state,
+        ui.Options { uses_alt: false },
+        (edit draft, edit provider) => run_pass(path, edit draft, edit provider),
+      ),
+      wait_for_terminal_to_close,
     )
   }) catch e {
     save_at_end(path, edit state)

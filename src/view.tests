@@ -373,6 +373,43 @@ test "a click only moves the cursor, and so does a drag that reaches no other li
   expect chart_after("x A -> B", mouse_path([(17, 6), (17, 9)]) + "u") == "x A -> B"
 }
 
+// m1 and m2 race to P7, whose line is in the screen's last column.
+fn race_at_the_edge() -> Desk {
+  var desk = Desk.new("", (100, 24))
+  desk.type("{"p\r".repeat(12)}{"h".repeat(11)}jlllll l jhh ll hhhhhh")
+  expect desk.screen.app.sheet.picture.layout.line_xs[6] - desk.screen.corner.x == 99
+  desk
+}
+
+test "a head that's dragged straight down a line at the screen's edge stays on it" {
+  var desk = race_at_the_edge()
+  desk.type(mouse_path([(99, 2), (99, 3), (99, 4), (99, 5)]))
+  expect written(desk.screen.app.chart()) == "m1 P6 -> P7; m2 P5 -> P7; ; m1"
+  expect desk.shows("1 race, 0 circles")
+  expect desk.shows("Race 1 at P7: m1 from P6 could arrive before m2 from P5")
+}
+
+test "a click at the screen's edge that slips a cell and back changes nothing" {
+  var desk = race_at_the_edge()
+  desk.type(mouse_path([(99, 2), (98, 2), (99, 2)]))
+  expect written(desk.screen.app.chart()) == "m1 P6 -> P7; m2 P5 -> P7"
+}
+
+test "a head, a tail or a new arrow stays on a line at the left of a page that's scrolled" {
+  (row, expected) = each(
+    (2, "m1 P6 -> P7; m2 P5 -> P7; m3 P7 -> P8; ; ; ; m1"),
+    (4, "m1 P6 -> P7; m2 P5 -> P7; ; ; ; ; m3 P7 -> P8"),
+    (5, "m1 P6 -> P7; m2 P5 -> P7; m3 P7 -> P8"),
+  )
+  column = each(1, 2)
+  var desk = race_at_the_edge()
+  desk.session.resize((60, 24))
+  desk.type("jllllll l l")
+  desk.screen.corner.x = desk.screen.app.sheet.picture.layout.line_xs[6] - column
+  desk.type(mouse_path(List.filled_by(9 - row, rows => (column, row + rows))))
+  expect written(desk.screen.app.chart()) == expected and desk.screen.app.cursor.column == 6
+}
+
 test "the wheel scrolls the page, and a click selects a finding" {
   expect after("x A -> B", "\x1b[<65;5;5M").screen.corner.row == 3
   expect after("x A -> B", "\x1b[<65;5;5M\x1b[<64;5;5M").screen.corner.row == 0

@@ -347,11 +347,14 @@ test "all of the help fits 80 by 24" {
   expect desk.shows(legend) and desk.shows(call_legend) and desk.shows("↓ must come after it")
 }
 
+fn mouse_down(x: Int, y: Int) -> Text { "\x1b[<0;{x + 1};{y + 1}M" }
+fn mouse_to(x: Int, y: Int) -> Text { "\x1b[<32;{x + 1};{y + 1}M" }
+
 // Returns what a terminal sends for a drag through these cells, or for a click on one.
 fn mouse_path(cells: [(Int, Int)]) -> Text {
   var sent = ""
   for at, (x, y) in cells {
-    sent.add("\x1b[<{if at == 0 { 0 } else { 32 }};{x + 1};{y + 1}M")
+    sent.add(if at == 0 { mouse_down(x, y) } else { mouse_to(x, y) })
   }
 
   (last_x, last_y) = cells[cells.size - 1]
@@ -408,6 +411,67 @@ test "a head, a tail or a new arrow stays on a line at the left of a page that's
   desk.screen.corner.x = desk.screen.app.sheet.picture.layout.line_xs[6] - column
   desk.type(mouse_path(List.filled_by(9 - row, rows => (column, row + rows))))
   expect written(desk.screen.app.chart()) == expected and desk.screen.app.cursor.column == 6
+}
+
+const small_columns = 36
+const small_rows = 13
+
+// Every cell of a page that's too small for its chart, scrolled in several ways. One gap is wider
+// than the screen, and any of them widens if an arrow bends in it.
+fn each_cell_of_a_small_page() -> (Desk, Int, Int) {
+  rows = "outermost A -> B; returning C -> B; further_in C -> D; {"w".repeat(40)} D -> E; z F -> E"
+  var desk = Desk.new(rows, (small_columns, small_rows))
+  desk.type(each("", "ll", "lllllhh", "llllljjjjj"))
+  (desk, each(0..small_columns), each(0..5))
+}
+
+// The cursor's line, the order of the columns, and who sends each message to whom.
+fn Desk.parties(self) -> (Int, List<Size>, List<(Text, Size, Size)>) {
+  drawn = @screen.app.chart()
+  (
+    @screen.app.cursor.column,
+    drawn.processes.map(process => process.id),
+    drawn.messages.map(message => ("{message.label}", message.from, message.to)).sorted(),
+  )
+}
+
+test "moving the mouse only up or down changes no line, sender or receiver" {
+  set_time_limit(120s)
+  var (desk, x, y) = each_cell_of_a_small_page()
+
+  // It may have come from the middle of the screen.
+  desk.type(each(mouse_down(x, y), mouse_down(small_columns / 2, y) + mouse_to(x, y)))
+  before = desk.parties()
+  for row in [y + 1, y + 2, small_rows - 1, 0] {
+    desk.type(mouse_to(x, row))
+    expect desk.parties() == before
+  }
+}
+
+test "a click that slips a cell in any direction and back changes nothing" {
+  set_time_limit(120s)
+  var (desk, x, y) = each_cell_of_a_small_page()
+  var cells: List<(Int, Int)> = [(x, y)]
+  for (to_x, to_y) in each(
+    [(x - 1, y), (x, y + 1), (x + 1, y + 1)],
+    [(x + 1, y), (x, y - 1), (x, y - 1)],
+  ) {
+    if 0 <= to_x < small_columns and to_y >= 0 { cells.append([(to_x, to_y), (x, y)]) }
+  }
+
+  desk.type(mouse_path(cells))
+  expect not desk.screen.app.is_edited() and desk.screen.app.mode is :browsing
+}
+
+test "dragging sideways reaches the last line and the first" {
+  set_time_limit(120s)
+  var (desk, x, y) = each_cell_of_a_small_page()
+  desk.type(mouse_down(x, y))
+  for (edge, inward, line) in [(small_columns - 1, -1, 5), (0, 1, 0)] {
+    desk.type(mouse_to(edge + 2 * inward, y))
+    desk.type((mouse_to(edge + inward, y) + mouse_to(edge, y)).repeat(6))
+    expect desk.screen.app.cursor.column == line
+  }
 }
 
 test "the wheel scrolls the page, and a click selects a finding" {

@@ -28,6 +28,7 @@
     receiver. The tails keep their order down the page, and the ends their order down each line.
 13. One `u` after closing up brings back exactly the chart that I had.
 14. A second `z` straight after the first changes nothing.
+15. Moving the mouse only up or down never changes a message's sender or receiver.
 
 ## Other rules
 - Only these six rules force an order:
@@ -54,6 +55,9 @@
 - A message goes to another process, and arrives on its own row or a lower one. A row has the ends of
   at most one message, so an arrow that's dropped on a used row makes room for itself.
 - An end that's dragged past the other end takes it along.
+- A mouse drag stays on its line until the pointer is two cells to the side of where it was pressed, and
+  a click that slips a cell and back changes nothing. The drag then goes to the nearest line, but only
+  in the direction that the pointer moves. Moving onto the screen's edge goes on by at least one line.
 - Only arrivals at the same process are called a race. Races are listed even if the chart has a circle.
 - Findings are listed by where their messages are sent. So sliding a send past another can change the
   races' numbers, and which process a circle is listed from.

@@ -2,6 +2,7 @@
 import ./app { App }
 import ./comparison { Comparison }
 import ./drawing { Corner }
+import ./mouse { Hold }
 import ./walkthrough { Circle }
 
 pub type Cover = nothing | help | comparison(Comparison) | waits(Circle)
@@ -10,6 +11,7 @@ pub data Screen {
   app: App,
   corner: Corner = Corner {},
   cover: Cover = :nothing,
+  hold: Hold? = none,
   // This stays on the screen for as long as the chart can't be saved.
   warning: Text = "",
 }

@@ -52,7 +52,7 @@ fn editor(edit screen: Screen) {
 
 fn chart_page(edit screen: Screen) {
   ui.with_size((columns, rows) => {
-    ui.on_event(event => event is :mouse(action) and mouse.handle(edit screen, action))
+    ui.on_event(event => event is :mouse(action) and mouse.handle(edit screen, action, columns))
     screen.corner = page.follow_cursor(screen.app, screen.corner, (columns, rows))
     ui.canvas((edit frame) => page.paint(edit frame, screen.app, screen.corner))
   })

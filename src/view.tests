@@ -468,10 +468,16 @@ test "dragging sideways reaches the last line and the first" {
   var (desk, x, y) = each_cell_of_a_small_page()
   desk.type(mouse_down(x, y))
   for (edge, inward, line) in [(small_columns - 1, -1, 5), (0, 1, 0)] {
-    desk.type(mouse_to(edge + 2 * inward, y))
+    desk.type(mouse_to(small_columns / 2, y))
     desk.type((mouse_to(edge + inward, y) + mouse_to(edge, y)).repeat(6))
     expect desk.screen.app.cursor.column == line
   }
+}
+
+test "a drag goes on from where the wheel has scrolled it" {
+  wheel = "\x1b[<65;19;3M"
+  expect chart_after("x A -> B", "{mouse_down(18, 2)}{wheel}{mouse_to(18, 3)} ")
+    == "x A -> B; ; ; ; x"
 }
 
 test "the wheel scrolls the page, and a click selects a finding" {

@@ -52,6 +52,38 @@ test "an empty chart can be exported" {
   expect page(Sheet.of(Chart.new()), none).ends_with("Findings: 0 races, 0 circles\n")
 }
 
+const caution = "Some races may be false until the other findings are mended."
+
+// Only the sixth rule keeps y from arriving before x.
+const one_true_race = "c A calls S; go S -> T; x U -> S; ok S answers A; n T => A; y T -> S"
+
+fn findings_of(rows: Str) -> List<Text> {
+  lines = page(Sheet.of(sketch(rows)), none).lines().map(line => "{line}")
+  copy lines[(lines.find_where(line => line.starts_with("Findings: ")) else panic("no summary"))..]
+}
+
+test "a mistake elsewhere brings back a false race, with a warning until it's mended" {
+  true_race = "◆ Race 1 at S: x from U could arrive before c from A"
+  expect findings_of("{one_true_race}{each("", "; k V calls W; r W answers V")}")
+    == ["Findings: 1 race, 0 circles", true_race]
+  expect findings_of("{one_true_race}; k V calls W") == [
+    "Findings: 2 races, 0 circles, 1 broken call",
+    caution,
+    "? Unanswered call: W never answers k from V",
+    true_race,
+    "◆ Race 2 at S: y from T could arrive before x from U",
+  ]
+}
+
+test "a chart with no race or no call has no warning" {
+  (rows, summary) = each(
+    ("k V calls W", "0 races, 0 circles, 1 broken call"),
+    ("a A -> S; b B -> S; v V => W; w W => V; v", "1 race, 1 circle"),
+    ("a A -> S; b B -> S; r W answers V", "1 race, 0 circles, 1 broken call"),
+  )
+  expect findings_of(rows)[0] == "Findings: {summary}" and not findings_of(rows).has(caution)
+}
+
 // A scribble's process n has the nth letter.
 const names = ["A", "B", "C", "D"]
 

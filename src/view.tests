@@ -535,6 +535,20 @@ test "Tab goes to a broken call's mark, and v has nothing to show of it" {
   expect desk.shows("Only a race has") and desk.screen.cover is :nothing
 }
 
+const caution = "Some races may be false until the other findings are mended."
+
+test "the warning about false races is by the findings and a race's other ordering, until it's mended" {
+  var desk =
+    Desk.new("c A calls S; go S -> T; x U -> S; ok S answers A; n T => A; y T -> S; k V calls W")
+  expect desk.shows("2 races, 0 circles, 1 broken call") and desk.panel_rows()[0] == caution
+  desk.type("\t\tv")
+  expect desk.shows("y reaches S before x") and desk.shows(caution)
+  desk.type("v\x1b[Flllll h ")
+  expect desk.shows("1 race, 0 circles") and not desk.shows(caution)
+  desk.type("v")
+  expect desk.shows("x reaches S before c") and not desk.shows(caution)
+}
+
 test "the panel's legend explains calls if the chart has any" {
   expect after("c A calls S; ok S answers A", "").panel_rows() == [legend, call_legend]
   expect after("x A => S", "").panel_rows() == [legend]

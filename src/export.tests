@@ -1,6 +1,6 @@
 import ./chart { Chart, Message }
 import ./model
-import ./sketches { Stroke, Traffic, generated, sketch }
+import ./sketches { Stroke, Traffic, generated, sketch, written }
 
 test "a page has the chart, its findings and the selected race the other way" {
   sheet = Sheet.of(sketch("x A -> S; y B => S"))
@@ -109,7 +109,14 @@ fn expected_findings(drawn: Chart) -> List<Text> {
   }
 
   broken = List.filled_by(drawn.messages.size, at => expected_fault(drawn.messages, at))
-  jumps + broken.filter_map(words => "? {try words}") + races
+  mistakes = jumps + broken.filter_map(words => "? {try words}")
+  end = model.end_as_drawn(drawn.messages)
+  has_circle = drawn.processes.any(it => model.circle_from(drawn.messages, end, it.id) is not none)
+  is_warned = drawn.messages.any(message => message.kind is :call)
+    and not races.is_empty()
+    and (has_circle or not mistakes.is_empty())
+  warning: List<Text> = if is_warned { [caution] } else { [] }
+  warning + mistakes + races
 }
 
 fn expected_fault(messages: [Message], at: Size) -> Text? {
@@ -145,4 +152,15 @@ test "a page words the model's races, jumped queues and broken calls, whatever t
     drawn.move_column(choice % 4, choice / 4 % 4)
     expect listed_findings(drawn) == listed
   }
+}
+
+test "a mistake among other processes never changes the races without a warning" (
+  strokes: List<Stroke>,
+) {
+  sound = "{written(generated(:no_mistakes, strokes, 12))}; {one_true_race.replace("A", "Y")}"
+  mistake = each("k V calls W", "r W answers V", "v V => W; w W => V; v", "v V -> W; w V -> W; v")
+  found = findings_of("{sound}; {mistake}")
+  expect not findings_of(sound).has(caution)
+  expect found[1] == caution
+    or found.filter(line => line.starts_with("◆")) == findings_of(sound)[1..]
 }

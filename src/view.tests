@@ -549,6 +549,27 @@ test "the warning about false races is by the findings and a race's other orderi
   expect desk.shows("x reaches S before c") and not desk.shows(caution)
 }
 
+test "the screen warns just when an export does, whichever finding is selected or viewed" (
+  strokes: List<Stroke>,
+) {
+  rows = each("", "c X calls Y; r Y answers X; a X -> Z; b Y -> Z; {numbered_ring("p", 9)}")
+  var desk = Desk.new("{written(scribble(strokes, 7))}; {rows}")
+  desk.screen.warning =
+    "Not saved: another program has changed the file. Quitting writes a rescue file."
+  is_warned = export.page(desk.screen.app.sheet, none).contains(caution)
+  for _ in 0..desk.screen.app.sheet.finding_count() {
+    desk.type("\t")
+    finding = desk.screen.app.finding() else panic("there are some")
+    expect desk.shows(caution) == is_warned
+    expect desk.shows("v shows the rest") != desk.panel_has(desk.screen.app.sheet.describe(finding))
+    if finding is :race(_, _) {
+      desk.type("v")
+      expect desk.shows(caution) == is_warned
+      desk.type("v")
+    }
+  }
+}
+
 test "the panel's legend explains calls if the chart has any" {
   expect after("c A calls S; ok S answers A", "").panel_rows() == [legend, call_legend]
   expect after("x A => S", "").panel_rows() == [legend]

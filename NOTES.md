@@ -9,9 +9,11 @@
 ## Rules that must always hold
 1. Being higher on the page never by itself orders events in different processes.
 2. Two arrivals at a process are flagged as racing exactly when neither is forced to come first, and
-   neither is a reply. Two that only the sixth rule keeps in order aren't a race.
+   neither is a reply. Two that only the sixth rule keeps in order aren't a race, except in a chart
+   with a circle, a jumped queue or a broken call, which then warns that some races may be false.
 3. Adding space or rearranging the columns never changes the findings.
 4. The alternative for a race has the same messages, swaps the two arrivals, and could really happen.
+   The exception is a chart with that warning, whose alternatives may break the sixth rule.
 5. A circle is reported exactly when the processes get stuck by following their lines as drawn, each
    waiting for the next. Waiting for a process that has finished makes no circle.
 6. My chart isn't lost. After `q`, Ctrl-C, SIGTERM or a closed terminal, however busy the editor was,

@@ -73,6 +73,11 @@ any keys that are waiting are then left out, but none is half made. `q` and Ctrl
 - `?` **A broken call:** a call that's never answered, a stray reply that answers no call, or a busy
   caller, which is drawn sending or taking something before its reply arrives.
 
+A circle, a jumped queue or a broken call, anywhere in a chart, turns off the rule that a caller does
+nothing until its reply arrives. So if the chart also has a call and a race, it says "Some races may be
+false until the other findings are mended." That's above the findings, on the screen and in an export,
+and below the race that `v` shows. It isn't a finding itself.
+
 The six rules that force an order are in [NOTES.md](NOTES.md). Check that they fit your kernel.
 
 ## Limits
@@ -92,7 +97,8 @@ until that's mended, a race or its alternative may need a caller to act in the m
 
 - **Order.** One event must come before another exactly when it does so in every run.
 - **Races** are exactly the pairs of arrivals at one process where either can come first in some run,
-  and neither is a reply.
+  and neither is a reply. The warning about false races is due exactly when "Findings" says, and
+  whenever it isn't, each race can go either way by all six rules.
 - **Jumped queues** are exactly the pairs of messages in one queue that are drawn arriving out of turn.
   No run has them in that order.
 - **Calls.** Replies are matched to calls just as "Calls" says above. The broken calls are exactly the
@@ -143,7 +149,8 @@ swap before an alternative is drawn. A panic in the editor takes back that one k
 
 ## What's only tested
 - Turning findings into words, numbering repeated labels, and painting the chart and its marks, on the
-  screen and in an export. That includes showing the race that was selected.
+  screen and in an export. That includes showing the race that was selected, and the warning about
+  false races when it's due.
 - That an edit or a drag does what was asked, and the keys, the mouse and undo. That includes
   when a new arrow is a reply.
 - What `z` says, where it leaves the cursor and the page, and where a head that stays bent lands among

@@ -1,12 +1,13 @@
 // A chart as a page of text, to paste into a message or a document.
 import io
 import ./drawing { legend_for }
-import ./sheet { Finding, Sheet }
+import ./sheet { Finding, Sheet, false_race_warning }
 
 // If the selected finding is a race, the page ends with its other ordering.
 pub fn page(sheet: Sheet, selected: Finding?) -> Text {
   legend = legend_for(sheet.picture.chart)
   var text = "{sheet.picture.text()}\n\n{legend}\n\nFindings: {sheet.summary()}\n"
+  if sheet.may_have_false_races() { text.add("{false_race_warning}\n") }
   for at in 0..sheet.finding_count() {
     finding = sheet.finding(at) else panic("it's below the count")
     text.add("{finding.mark().glyph} {sheet.describe(finding)}\n")

@@ -3,7 +3,7 @@ import ./alternative { Alternative, is_other_way }
 import ./broken_calls { BrokenCall }
 import ./chart { Chart }
 import ./drawing { Mark, Picture }
-import ./findings { Analysis, Pair, analyze, is_analysis_of }
+import ./findings { Analysis, Pair, analyze, has_no_mistake, is_analysis_of, is_race }
 import ./outline { Event, Outline, arrival_of, is_send, message_of, send_of }
 import ./walkthrough { Circle }
 
@@ -193,6 +193,26 @@ pub fn Sheet.summary(self) -> Text {
   }
 
   text
+}
+
+pub const false_race_warning = "Some races may be false until the other findings are mended."
+
+// A mistake turns off the sixth rule, which is about calls.
+pub fn Sheet.may_have_false_races(self) -> Bool {
+  spec links = Outline.of(@picture.chart).links
+  claim result
+    == (not has_no_mistake(@analysis)
+      and @analysis.races.size > 0
+      and any message in @picture.chart.messages { message.kind is :call })
+
+  // Otherwise each race that's listed can go either way by all six rules.
+  claim if not result {
+    every race in @analysis.races { is_race(:six, links, race.first, race.second) }
+  }
+
+  @analysis.order.rules is :five
+    and not @analysis.races.is_empty()
+    and @picture.chart.messages.any(message => message.kind is :call)
 }
 
 // The words name no row or column, so they don't change with the layout.

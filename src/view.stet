@@ -7,7 +7,7 @@ import ./keys
 import ./mouse
 import ./page
 import ./screen { Screen }
-import ./sheet { circle_title }
+import ./sheet { circle_title, false_race_warning }
 import ./walkthrough { Circle }
 
 const findings_height = 6
@@ -23,6 +23,7 @@ pub fn show(edit screen: Screen) {
 
   if edit screen.cover is :comparison(comparison) {
     comparison.show()
+    if screen.app.sheet.may_have_false_races() { warn_of_false_races() }
     status_line(screen.app, "Other arrivals keep their order where they can.")
     hints(viewing_hints)
   } else if screen.cover is :waits(circle) {
@@ -65,6 +66,9 @@ fn findings_panel(edit app: App) {
       return ui.text(legend_for(app.chart()), style: Style { dim: true })
     }
 
+    is_warned = app.sheet.may_have_false_races()
+    if is_warned { warn_of_false_races() }
+    room = findings_height - 2 - Int(is_warned)  // inside the border
     chosen = ui.list(
       "findings",
       app.sheet.finding_count(),
@@ -75,16 +79,21 @@ fn findings_panel(edit app: App) {
         line = "{finding.mark().glyph} {app.sheet.describe(finding)}"
         style = Style { color: finding.mark().color }
         if at != app.selected { return ui.label(line, style: style) }
-        if finding is :circle(_) { circle_text(line, style) } else { ui.text(line, style: style) }
+        if finding is :circle(_) {
+          circle_text(line, style, room)
+        } else {
+          ui.text(line, style: style)
+        }
       },
     )
     if chosen != app.selected and app.mode is :browsing { app.select(chosen) }
   })
 }
 
+fn warn_of_false_races() { ui.label(false_race_warning, style: Style { bold: true }) }
+
 // If the words don't fit in the findings panel, its last row says where to read them.
-fn circle_text(text: Str, style: Style) {
-  room = findings_height - 2  // inside the border
+fn circle_text(text: Str, style: Style, room: Size) {
   ui.with_size(height: :fit, (columns, _) => {
     rows = tui.wrap([tui.Run { text, style }], columns)
     if rows.size <= room { return ui.text(text, style: style) }

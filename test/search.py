@@ -1,0 +1,22 @@
+#!/usr/bin/env python3
+# Ordinary charts that need the search for the sixth rule are printed within 10 s.
+import hashlib
+import json
+import os
+import subprocess
+
+import charts
+
+
+def printed(drawn):
+    with open("c.json", "w") as file:
+        json.dump(drawn, file)
+    command = [os.environ["PROGRAM"], "c.json", "--print"]
+    return subprocess.run(command, check=True, capture_output=True, timeout=10).stdout
+
+
+# The digests are of what the program printed when it took minutes.
+for count, races, digest in [(333, 762, "7790946372238bb1"), (666, 1533, "1fba4e81693201ba")]:
+    page = printed(charts.rounds(count))
+    assert f"Findings: {races:,} races, 0 circles\n".encode() in page
+    assert hashlib.sha256(page).hexdigest().startswith(digest)

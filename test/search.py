@@ -20,3 +20,9 @@ for count, races, digest in [(333, 762, "7790946372238bb1"), (666, 1533, "1fba4e
     page = printed(charts.rounds(count))
     assert f"Findings: {races:,} races, 0 circles\n".encode() in page
     assert hashlib.sha256(page).hexdigest().startswith(digest)
+
+# Any starting number is as quick, and so are more processes.
+for start in range(2, 2**31, 2**31 // 12):
+    assert b" races, 0 circles\n" in printed(charts.rounds(666, start))
+for count, processes in [(666, 20), (666, 30), (333, 100)]:
+    assert b" races, 0 circles\n" in printed(charts.rounds(count, processes=processes))

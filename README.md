@@ -81,11 +81,20 @@ and below the race that `v` shows. It isn't a finding itself.
 The six rules that force an order are in [NOTES.md](NOTES.md). Check that they fit your kernel.
 
 ## Limits
-A chart of 2,000 messages is analyzed in under 0.2 s, and time and memory grow with the
-square of that number. Blocking messages to processes that also make calls need a search. With many of
-those, 2,000 random messages took 0.2 s among 10 processes, 1 s among 30 and 9 s among 100. The worst case
-is exponential: a chart that was built to be hard took 9 s with 68 processes and 113 messages.
-The editor waits for the analysis at each edit, so it's slow on charts that large or that contrived.
+A chart of 2,000 messages that needs no search is analyzed in under 0.2 s, and time and memory grow with
+the square of that number. Blocking messages to processes that also make calls need a search. These are
+the slowest times to print random charts of 1,998 calls, replies and blocking messages, as `rounds` in
+test/charts.py makes them:
+
+| Processes | Starting numbers tried | Slowest |
+|-|-|-|
+| 10 | 2,000 | 0.9 s |
+| 30 | 100 | 2.8 s |
+| 100 | 20 | 22 s |
+
+The worst case is exponential: a chart that was built to be hard took 43 s with 99 processes and 169
+messages. The editor waits for the analysis at each edit, so it's slow on charts that large or that
+contrived.
 
 ## What's proved
 A *run* is an order of the events that keeps the six rules, which never compare heights on different

@@ -1,8 +1,8 @@
 // The order that chains of rules give, with some more pairs of events put in order.
 part proofs/plan
 
-import ./outline { Event }
-import ./precedence { Precedence, merge }
+import ./outline { Event, message_of, send_of }
+import ./precedence { Precedence, leads_to, merge }
 import ./rules { keeps_order }
 import ./waits { Intrusion }
 
@@ -118,7 +118,7 @@ pub fn Plan.rounds(self, first: [Bool]) -> List<Int> {
   claim result.size == first.size
   claim every a, s in result {
     every b, t in result {
-      (if @chains.must_precede(a, b) { s <= t }) and (if first[a] and not first[b] { s < t })
+      (if leads_to(@chains.links, a, b) { s <= t }) and (if first[a] and not first[b] { s < t })
     }
   }
 
@@ -131,7 +131,24 @@ pub fn Plan.rounds(self, first: [Bool]) -> List<Int> {
     rounds = List.filled_by(rounds.size, event => rounds[event] + Int(not choice.earlier[event]))
   }
 
-  rounds
+  prove every a, s in rounds {
+    every b, t in rounds {
+      if leads_to(@chains.links, a, b) { @chains.must_precede(a, b) and s <= t }
+    }
+  }
+
+  prove every message in 0..@chains.links.size {
+    leads_to(@chains.links, 2 * message, 2 * message + 1)
+  }
+
+  // A reply arrives in the round that sends it, unless it's left out of `first`. A caller that was
+  // kept waiting for a later round would need choices of its own, and so on to the top of the
+  // chart.
+  List.filled_by(rounds.size, event => {
+    message = message_of(event)
+    is_prompt = first[event] and @chains.links[message].kind is :reply
+    rounds[if is_prompt { send_of(message) } else { event }]
+  })
 }
 
 // An intrusion that has only one way out goes first, or else it would be found and mended again

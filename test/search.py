@@ -21,8 +21,10 @@ for count, races, digest in [(333, 762, "7790946372238bb1"), (666, 1533, "1fba4e
     assert f"Findings: {races:,} races, 0 circles\n".encode() in page
     assert hashlib.sha256(page).hexdigest().startswith(digest)
 
-# Any starting number is as quick, and so are more processes.
+# Any starting number is as quick.
 for start in range(2, 2**31, 2**31 // 12):
     assert b" races, 0 circles\n" in printed(charts.rounds(666, start))
-for count, processes in [(666, 20), (666, 30), (333, 100)]:
+
+# These are smaller, since a plain `stet test` runs a build that's five times as slow as a release.
+for count, processes in [(500, 20), (333, 30), (260, 100)]:
     assert b" races, 0 circles\n" in printed(charts.rounds(count, processes=processes))

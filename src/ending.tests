@@ -1,5 +1,6 @@
 // What's on the disk once the program has ended. These run the real main, under its limits, on a
 // simulated machine where the test plays the other program.
+import file_details
 import io
 import sim
 import tasks
@@ -209,6 +210,28 @@ test "a chart that I only looked at writes nothing, whatever became of its file"
     if is_replaced { write_file("c.json", theirs) } else { remove_file("c.json") }
     expect end(editor, :quit) == 0
     if is_replaced { expect_files([("c.json", theirs)]) } else { expect_files([]) }
+  })
+}
+
+fn set_mode(path: Path, mode: Int) {
+  main_host().run_function(() => file_details.chmod(path, mode) catch e { panic("{e}") })
+}
+
+fn mode_of(path: Path) -> Int? {
+  main_host().run_function(() => (file_details.metadata(path, true) catch e { panic("{e}") })?.mode)
+}
+
+test "a rescue, or a file that's written again, is as private as the chart was, but not an export" {
+  mode = each(0o600, 0o644)
+  is_replaced = each(true, false)
+  with_chart_in("c.json", () => {
+    set_mode("c.json", mode)
+    editor = open("c.json")
+    press(editor, "{add_z}e")
+    if is_replaced { write_file("c.json", theirs) } else { remove_file("c.json") }
+    expect end(editor, :quit) == Int(is_replaced)
+    expect mode_of(if is_replaced { "c.json.rescue-1" } else { "c.json" }) == mode
+    expect mode_of("sketch-1.txt") == 0o644
   })
 }
 

@@ -3,6 +3,7 @@
 import file_details
 import io
 import sim
+import system
 import tasks
 import extra/tui
 import server/scenarios {
@@ -232,6 +233,54 @@ test "a rescue, or a file that's written again, is as private as the chart was, 
     expect end(editor, :quit) == Int(is_replaced)
     expect mode_of(if is_replaced { "c.json.rescue-1" } else { "c.json" }) == mode
     expect mode_of("sketch-1.txt") == 0o644
+  })
+}
+
+// The modes of the files that have my edit, including any that are only half saved.
+fn modes_of_my_chart() -> List<Int> {
+  paths = main_host().edit_disk((edit disk) => {
+    disk.files.filter_map((path, contents) => if contents.contains(`"Z"`) {
+      copy path
+    } else {
+      none
+    })
+  })
+
+  paths.filter_map(path => mode_of(system.any_path(path)))
+}
+
+type Mishap = nothing | replaced | removed | removed_after_a_save | folder_gone
+
+test "nobody who couldn't read my chart can read any file that it's put in, even briefly" {
+  mode = each(0o600, 0o700, 0o622, 0o640, 0o604)
+  mishap = each(Mishap.all)
+  exit = each(Exit.quit, Exit.hangup)
+  is_private = (mode & 0o044) == 0
+  with_chart_in("sub/c.json", () => {
+    set_mode("sub/c.json", mode)
+    editor = open("sub/c.json")
+    if mishap is :removed_after_a_save { press(editor, "pY\r") }
+    match mishap {
+      :nothing => {}
+      :replaced => {
+        remove_file("sub/c.json")
+        write_file("sub/c.json", theirs)
+      }
+      :removed | :removed_after_a_save => remove_file("sub/c.json")
+      :folder_gone => main_host().run_function(() => io.remove_tree("sub") catch e { panic("{e}") })
+    }
+
+    expected = if mishap is :nothing { mode } else if is_private { 0o600 } else { 0o644 }
+    set_disk_fault(:slow(20ms))
+    editor.type_text(add_z)
+    wait(each(1ms, 240ms))
+    var seen = List<Int>()
+    _ = tasks.cancel_when(
+      () => while tasks.sleep(5ms) is :woke { seen.append(modes_of_my_chart()) },
+      () => { _ = end(editor, exit) },
+    )
+    expect not seen.is_empty() and (not is_private or seen.all(it => (it & 0o044) == 0))
+    expect modes_of_my_chart() == [expected]
   })
 }
 

@@ -31,6 +31,8 @@
 13. One `u` after closing up brings back exactly the chart that I had.
 14. A second `z` straight after the first changes nothing.
 15. Moving the mouse only up or down never changes a message's sender or receiver.
+16. If nobody else could read a chart's file when I opened it, nobody else can read its rescues, or the
+    file if it's gone and is written again, even briefly.
 
 ## Other rules
 - Only these six rules force an order:

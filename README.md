@@ -60,6 +60,9 @@ unless its rows or ids are past a billion. If it can't be written there it goes 
 and failing that the chart is printed. Standard error says why the save failed and where the chart is.
 The exit status is 1, unless a signal ended the program.
 
+If nobody else could read the chart's file when it was opened, its rescues have mode 600 from the start,
+and so does the file if it's gone and is written again. A file that's still there keeps its mode.
+
 SIGTERM or a closed terminal ends the program within 5 s, however busy it is. The edit in progress and
 any keys that are waiting are then left out, but none is half made. `q` and Ctrl-C wait their turn.
 
@@ -143,7 +146,8 @@ until that's mended, a race or its alternative may need a caller to act in the m
   A chart isn't saved in its own file if its numbers are too large for it to be opened again.
 - **The last save.** An edited chart counts as safe only if it has just been found in its file, or a save
   to that file has just reported success. If the save fails, one rescue of the same chart is tried, and
-  the chart is printed only if that fails too. Nothing is written for a chart that wasn't edited.
+  the chart is printed only if that fails too. The rescue is written privately exactly when the chart
+  counts as private. Nothing is written for a chart that wasn't edited.
   It isn't proved that a save writes the chart, or that the program gets as far as the last save.
 
 The proofs about findings end at the chart, its marks and its list of findings. They take
@@ -172,6 +176,7 @@ swap before an alternative is drawn. A panic in the editor takes back that one k
   doesn't overwrite another program's file.
 - That each way of ending gets to the last save, even while the editor is busy, what counts as an edit,
   and a rescue's name and folder.
+- Which charts count as private, and that a private file that's gone is written again privately.
 - That every wait of a circle can be read on the screen.
 
 Order, races, jumped queues, broken calls, circles and alternatives are also compared with a slow model

@@ -139,13 +139,16 @@ fn save_at_end(path: Path, edit state: State) {
 fn save_or_rescue(path: Path, edit stored: Storage, drawn: Chart) {
   // Only a chart that's in its own file is a success, and only one that's in no file is printed.
   claim succeeds == (Storage.save(_, path, drawn) returned _)
-  claim if fails { rescue.save(path, storage.encode(drawn).bytes) called }
+  claim if fails {
+    rescue.save(path, storage.encode(drawn).bytes, (old stored).is_private) called
+  }
+
   claim rescue.save.calls.size == Int(fails)
   claim before Console.print { rescue.save failed }
 
   stored.save(path, drawn, wait: last_save_wait) catch e {
     contents = storage.encode(drawn)
-    rescued = rescue.save(path, contents) catch _ {
+    rescued = rescue.save(path, contents, stored.is_private) catch _ {
       Console.print(contents)
       fail Failure { message: "can't save the chart, so it's printed above: {e}" }
     }

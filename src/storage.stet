@@ -1,11 +1,18 @@
 // Keeps a chart in its file.
+import file_details
 import io
 import json
 import ./chart { Chart }
 
 // `ours` has all that the file may hold if nobody else has written it. There can be several, since
 // a save that fails may still have replaced the file.
-pub type Storage { saved: Frozen<Chart>, ours: List<List<u8>>, has_failed: Bool = false }
+pub type Storage {
+  saved: Frozen<Chart>,
+  ours: List<List<u8>>,
+  has_failed: Bool = false,
+  // Whether nobody else could read the file when it was opened.
+  pub readonly is_private: Bool = false,
+}
 
 pub type Problem = number_too_large | changed_elsewhere
 
@@ -28,12 +35,19 @@ fn check_numbers(drawn: Chart) {
   }
 }
 
+// The bits of a mode that let the group or anyone else read.
+const others_may_read = 0o044
+
 // Returns none if there's no such file.
 pub fn Storage.open(path: Path) -> Storage? {
   contents = io.read(path) catch io.Error { reason: :missing, .. } { return none }
   drawn = json.decode_saved<Chart>(contents)
   check_numbers(drawn)
-  Storage { saved: Frozen.of(drawn), ours: [contents] }
+
+  // If the file has gone in the meantime, it isn't known that anyone else could read it.
+  is_shared =
+    file_details.metadata(path, true) is some(found) and (found.mode & others_may_read) != 0
+  Storage { saved: Frozen.of(drawn), ours: [contents], is_private: not is_shared }
 }
 
 // For a file that isn't there yet. It's made once there's something to save.
@@ -61,11 +75,14 @@ pub fn Storage.still_holds(self, path: Path, drawn: Chart) -> Bool {
 
 // `wait` is how long to wait if another program is saving the same file.
 pub fn Storage.save(edit self, path: Path, drawn: Chart, wait: Duration = forever) {
-  claim never uses files except [io.update]
+  claim never uses files except [files.read, io.update, io.update_private]
   claim before io.update(replaced) { replaced == path }
+  claim before io.update_private(replaced) { replaced == path and (old self).is_private }
+  claim @is_private == old @is_private
 
   // A chart isn't written if its numbers would stop it from being opened again.
   claim before io.update { check_numbers(drawn) returned _ }
+  claim before io.update_private { check_numbers(drawn) returned _ }
 
   // However a save fails, another is due, whatever the chart is by then.
   claim if succeeds {
@@ -82,16 +99,34 @@ pub fn Storage.save(edit self, path: Path, drawn: Chart, wait: Duration = foreve
   contents = encode(drawn).into_bytes()
   ours_before = copy @ours
   @ours.push_unique(contents)
-  io.update(path, wait: wait, found => {
-    if found is some(bytes) and not @ours.any(known => known == bytes) {
-      fail Problem.changed_elsewhere
-    }
-
-    contents
-  }) catch Problem(problem) {
+  @write(path, contents, wait) catch Problem(problem) {
     @ours = ours_before
     fail problem
   }
 
-  self = Storage { saved: Frozen.of(drawn), ours: [contents] }
+  self = Storage { saved: Frozen.of(drawn), ours: [contents], is_private: @is_private }
+}
+
+type Gone {}
+
+// A file that's still there keeps its mode, and a private one that's gone is made private again.
+fn Storage.write(self, path: Path, contents: [u8], wait: Duration) {
+  {
+    if @is_private and io.stat(path) is none { fail Gone {} }
+    io.update(path, wait: wait, found => {
+      // It may have gone since it was looked for.
+      if @is_private and found is none { fail Gone {} }
+      @in_place_of(found, contents)
+    })
+  } catch Gone(_) {
+    io.update_private(path, wait: wait, found => @in_place_of(found, contents))
+  }
+}
+
+fn Storage.in_place_of(self, found: [u8]?, contents: [u8]) -> List<u8> {
+  if found is some(bytes) and not @ours.any(known => known == bytes) {
+    fail Problem.changed_elsewhere
+  }
+
+  copy contents
 }

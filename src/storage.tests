@@ -1,3 +1,4 @@
+import file_details
 import sim
 import system { FakeDisk }
 import tasks
@@ -61,6 +62,23 @@ test "a file isn't taken for mine because I once tried to save the same chart" {
   io.save("chart.json", encode(sketch("y A -> B")))
   expect storage.save("chart.json", sketch("z A -> B")) fails :changed_elsewhere
   expect reopened().chart() == sketch("y A -> B")
+}
+
+test "a private file that's removed during a save is still written privately" {
+  _ = start_with("x A -> B")
+  file_details.chmod("chart.json", 0o600)
+  opened = reopened()
+  simulate(only: [], () => {
+    _ = tasks.all(
+      () => {
+        var storage = copy opened
+        storage.save("chart.json", sketch("y A -> B"))
+      },
+      () => io.remove("chart.json"),
+    )
+  })
+
+  expect (file_details.metadata("chart.json", true)?.mode else 0o600) == 0o600
 }
 
 test "a failing disk leaves a whole chart, and doesn't stop a later save" {

@@ -1,10 +1,12 @@
 # Notes
 
 ## Open questions about the spec
-- **Which arrows can `z` straighten?** The ticket says "the arrows that it can". Bringing a head up past
-  another end on its own line would change what the chart says: two crossed blocking messages would
-  lose their circle. Rules 3 and 10 below are kept, so such an arrow stays bent, even where the findings
-  would happen to be the same. Its head isn't brought part of the way up.
+- **Does rule 6 have to cover a terminal that stays open but stops taking output?** Today it doesn't hold
+  for SIGTERM there, since the terminal library waits for its drawing to be taken before the last save
+  can start. README.md gives the limit. Covering it would take a second way of saving, beside the screen's.
+- **Should an ordinary save make a private chart's file private again?** The ticket gives it mode 600
+  "if it's written again", which is taken to mean after it has gone. A file that's still there keeps its
+  mode, so a `chmod 644` during editing isn't undone. Its rescues still have 600.
 
 ## Rules that must always hold
 1. Being higher on the page never by itself orders events in different processes.
@@ -28,6 +30,7 @@
 11. Calls and replies change nothing about a chart that has none: its findings, export or saved form.
 12. Closing up keeps every process and its column, and every message with its label, kind, sender and
     receiver. The tails keep their order down the page, and the ends their order down each line.
+    So a head never passes another end on its own line, and it isn't brought part of the way up.
 13. One `u` after closing up brings back exactly the chart that I had.
 14. A second `z` straight after the first changes nothing.
 15. Moving the mouse only up or down never changes a message's sender or receiver.

@@ -99,6 +99,13 @@ The worst case is exponential: a chart that was built to be hard took 43 s with 
 messages. The editor waits for the analysis at each edit, so it's slow on charts that large or that
 contrived.
 
+A chart whose file name is too long to take ".rescue-1" gets no rescue. On most disks that's a name of
+over 246 bytes. It's only printed, which is no use if the terminal was closed.
+
+If the terminal stays open but stops taking output, SIGTERM ends the program without the last save.
+Saving as you draw goes on meanwhile, but a chart that can't be saved in its own file gets no rescue.
+Closing such a terminal loses nothing.
+
 ## What's proved
 A *run* is an order of the events that keeps the six rules, which never compare heights on different
 lines. A run *as drawn* is one in which each process follows its own line from the top. It doesn't look

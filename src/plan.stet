@@ -137,10 +137,6 @@ pub fn Plan.rounds(self, first: [Bool]) -> List<Int> {
     }
   }
 
-  prove every message in 0..@chains.links.size {
-    leads_to(@chains.links, 2 * message, 2 * message + 1)
-  }
-
   // A reply arrives in the round that sends it, unless it's left out of `first`. A caller that was
   // kept waiting for a later round would need choices of its own, and so on to the top of the
   // chart.

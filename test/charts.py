@@ -14,7 +14,7 @@ def level(arrows, names):
 
 
 # In each round a client calls a server, the server replies, and a server sends a client a blocking
-# message. With ten processes and a start of 1, it's the chart at the top of REVIEWS.md.
+# message. They're chosen at random, from the starting number.
 def rounds(count, start=1, processes=10):
     servers = processes * 3 // 10
     clients = processes - servers

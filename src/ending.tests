@@ -236,6 +236,21 @@ test "a rescue, or a file that's written again, is as private as the chart was, 
   })
 }
 
+test "a save keeps a mode that I've changed, but a rescue is still as private as the chart was" {
+  with_chart_in("c.json", () => {
+    set_mode("c.json", 0o600)
+    editor = open("c.json")
+    set_mode("c.json", 0o644)
+    press(editor, add_z)
+    expect read_file("c.json") == with_process("Z") and mode_of("c.json") == 0o644
+
+    write_file("c.json", theirs)
+    expect end(editor, :quit) == 1
+    expect_files([("c.json", theirs), ("c.json.rescue-1", with_process("Z"))])
+    expect mode_of("c.json.rescue-1") == 0o600
+  })
+}
+
 // The modes of the files that have my edit, including any that are only half saved.
 fn modes_of_my_chart() -> List<Int> {
   paths = main_host().edit_disk((edit disk) => {

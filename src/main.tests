@@ -180,3 +180,11 @@ test "--print refuses a missing chart or race" {
     each(["--print", "--race", "2"], ["--print", "--race", "0"], ["--print", "other.json"])
   expect main() == 1 and Stdout.out.is_empty()
 }
+
+test "--race without --print is refused, and opens no editor" {
+  run_as_written()
+  put_chart("x A -> S; y B -> S")
+  Env.arguments = ["--race", "1"]
+  expect main() == 2 and Stdout.out.is_empty()
+  expect Log.lines.any(line => line.contains("--race needs --print"))
+}

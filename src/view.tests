@@ -80,6 +80,45 @@ test "the page scrolls to keep the cursor in view" {
   expect desk.shows(" z ") and ui.highlighted_text(desk.frame).contains("○")
 }
 
+const ten_rows_apart = "x A -> B; ; ; ; ; ; ; ; ; ; y A -> B"
+const home = "\x1b[H"
+const delete = "\x1b[3~"
+
+fn Desk.status(self) -> Text {
+  lines = @frame.text().lines().map(line => "{line}")
+  lines[lines.size - 2]
+}
+
+test "Page Up and Page Down move ten rows, Home goes to the first, and End below the last" {
+  (page_up, page_down, end) = ("\x1b[5~", "\x1b[6~", "\x1b[F")
+  var desk = Desk.new(ten_rows_apart)
+  for (typed, status) in [
+    ("j", "Send of x"),
+    (page_down, "Send of y"),
+    (page_up, "Send of x"),
+    (end, "Press space to start a message here."),
+    ("k", "Send of y"),
+    (home, "Send of x"),
+  ] {
+    desk.type(typed)
+    expect desk.status().starts_with(status)
+  }
+}
+
+test "a blank row has nothing to rename or switch" {
+  expect after(ten_rows_apart, "jjr").status() == "There's nothing on this row to rename."
+  expect after(ten_rows_apart, each("jjb", "jjc")).status() == "There's no message on this row."
+}
+
+test "Delete closes a blank row, but leaves a message's row blank" {
+  var desk = after(ten_rows_apart, "jj{delete}")
+  expect written(desk.screen.app.chart()) == "x A -> B; {"; ".repeat(8)}y A -> B"
+  desk.type("{home}{delete}")
+  expect written(desk.screen.app.chart()) == "{"; ".repeat(9)}y A -> B"
+  desk.type("uu")
+  expect desk.screen.app.chart() == sketch(ten_rows_apart)
+}
+
 test "an arrow is dragged from one line to another" {
   expect chart_after("", "pA\rpB\rj h ") == "m1 B -> A"
   expect chart_after("x A -> B", "jj ljb\r") == "x A -> B; m2 A => B; m2"
@@ -197,6 +236,36 @@ test "the other ordering opens at its race, and scrolls" {
   expect desk.shows("first")
   desk.type("j")
   expect not desk.shows("first")
+}
+
+// The names that each pane shows, from the upper pane.
+fn Desk.pane_names(self) -> List<Text> {
+  rows = @panel_rows()
+  List
+    .filled_by(rows.size - 1, at => Size(at))
+    .filter(at => rows[at + 1].contains("┬"))
+    .map(at => rows[at].words().list().join(" "))
+}
+
+// Where a name is across the screen, in each pane.
+fn Desk.xs_of(self, name: Char) -> List<Int> {
+  @frame.text()
+    .lines()
+    .filter(line => line.starts_with("│"))
+    .filter_map(line => Int(try line.char_list().find(name)))
+}
+
+test "both orderings scroll sideways together, as far as the chart's right edge" {
+  var desk = after("x A -> S; y B -> S; p C -> D; q E -> F", "v")
+  (upper, lower) = desk.frame.text().cut_text("y reaches S before x")
+  expect upper.contains("As drawn") and lower is not none
+  expect desk.pane_names() == ["A S B C D", "A S B C D"]
+  before = desk.xs_of('S')
+  desk.type("l")
+  expect desk.xs_of('S') == before.map(x => x - 8)
+  expect desk.pane_names() == ["S B C D E", "S B C D E"]
+  desk.type("l".repeat(9))
+  expect desk.pane_names() == ["B C D E F", "B C D E F"]
 }
 
 test "v needs a race or a circle" {

@@ -47,3 +47,23 @@ os.rename("pipe", "c.json")
 os.write(terminal, b"q")
 assert editor.wait(timeout=20) == 1
 assert Path("c.json").is_fifo() and "Zebra" in Path("c.json.rescue-1").read_text()
+
+# A name needs room for ".rescue-1", so 246 bytes is the longest on a disk that allows 255.
+longest = os.pathconf(".", "PC_NAME_MAX") - len(".rescue-1")
+for size in [longest, longest + 1]:
+    folder, name = Path(str(size)), "c" * size
+    folder.mkdir()
+    (folder / name).write_text('{"processes": [{"id": 0, "name": "A"}], "messages": []}')
+    editor, terminal = start(name, folder)
+    (folder / name).write_text(THEIRS)
+    os.write(terminal, b"pZ\rq")
+    if size > longest:
+        wait_for(terminal, b'"name": "Z"')
+    _, said = editor.communicate(timeout=20)
+
+    assert editor.returncode == 1 and (folder / name).read_text() == THEIRS
+    if size > longest:
+        assert os.listdir(folder) == [name]
+        assert b"can't save the chart, so it's printed above" in said, said
+    else:
+        assert '"name": "Z"' in (folder / f"{name}.rescue-1").read_text()

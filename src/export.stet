@@ -1,6 +1,7 @@
 // A chart as a page of text, to paste into a message or a document.
 import io
 import ./drawing { legend_for }
+import ./new_file
 import ./sheet { Finding, Sheet, false_race_warning }
 
 // If the selected finding is a race, the page ends with its other ordering.
@@ -24,12 +25,9 @@ pub fn page(sheet: Sheet, selected: Finding?) -> Text {
 // Saves the page in the working folder, under the first name that's free, and returns that name.
 pub fn save(text: Str) -> Text {
   // No file that's already there is replaced.
-  claim never uses files except [io.save_new]
+  claim never uses files except [io.save_new, io.save_new_private]
+  claim io.save_new_private never called
 
-  var number = 0
-  loop {
-    number += 1
-    io.save_new("sketch-{number}.txt", text) catch io.Error { reason: :exists, .. } { continue }
-    return "sketch-{number}.txt"
-  }
+  path = new_file.save(text, is_private: false, number => "sketch-{number}.txt")
+  "{path.name() else panic("it's a file")}"
 }

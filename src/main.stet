@@ -48,7 +48,7 @@ fn autosave(path: Path, edit state: State) {
   claim before Storage.save(_, saved) { saved == path }
 
   drawn = state.screen.app.settled_chart()
-  if not state.storage.holds(drawn) and ui.every("save", save_delay) {
+  if not state.storage.has_saved(drawn) and ui.every("save", save_delay) {
     state.screen.warning = {
       state.storage.save(path, drawn)
       Text()
@@ -117,7 +117,7 @@ fn save_at_end(path: Path, edit state: State) {
   // An edited chart is only taken to be safe if it's found in its file now, or is saved there now.
   spec editor = (old state).screen.app
   claim if editor.is_edited() and succeeds {
-    Storage.still_holds(_, path, editor.settled_chart()) returned true
+    Storage.is_on_disk(_, path, editor.settled_chart()) returned true
       or Storage.save(_, path, editor.settled_chart()) returned _
   }
 
@@ -130,9 +130,7 @@ fn save_at_end(path: Path, edit state: State) {
 
   // A second Ctrl-C, or closing the terminal after q, mustn't end the program before this does.
   sockets.ignore_signals([:int, :term, :hup], () => {
-    if not state.storage.still_holds(path, drawn) {
-      save_or_rescue(path, edit state.storage, drawn)
-    }
+    if not state.storage.is_on_disk(path, drawn) { save_or_rescue(path, edit state.storage, drawn) }
   })
 }
 

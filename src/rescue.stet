@@ -1,5 +1,6 @@
 // Keeps a chart that its own file can't hold.
 import io
+import ./new_file
 
 // Writes a rescue file beside `path`, or else in the working folder, and returns where it is.
 pub fn save(path: Path, contents: [u8], is_private: Bool) -> Path {
@@ -24,16 +25,5 @@ pub fn save(path: Path, contents: [u8], is_private: Bool) -> Path {
 }
 
 fn save_beside(path: Path, contents: [u8], is_private: Bool) -> Path {
-  var number = 0
-  loop {
-    number += 1
-    rescue: Path = "{path}.rescue-{number}"
-    {
-      if is_private { io.save_new_private(rescue, contents) } else { io.save_new(rescue, contents) }
-    } catch io.Error { reason: :exists, .. } {
-      continue
-    }
-
-    return rescue
-  }
+  new_file.save(contents, is_private, number => "{path}.rescue-{number}")
 }

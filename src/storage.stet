@@ -57,20 +57,21 @@ pub fn Storage.chart(self) -> read Chart { @saved.value }
 
 pub fn encode(drawn: Chart) -> Text { "{json.pretty(json.encode(drawn))}\n" }
 
-// After a save has failed, the file isn't taken to hold anything until one succeeds.
-pub fn Storage.holds(self, drawn: Chart) -> Bool { not @has_failed and drawn == @chart() }
+// Whether this is the chart that was last opened or saved, going by memory and not by the disk.
+// After a save has failed, no chart is until one succeeds.
+pub fn Storage.has_saved(self, drawn: Chart) -> Bool { not @has_failed and drawn == @chart() }
 
-// Like `holds`, but also looks at the file, which may have been replaced or removed since it was
-// saved. One that can't be opened, for any reason, isn't known to hold anything.
-pub fn Storage.still_holds(self, path: Path, drawn: Chart) -> Bool {
+// Reads the file to see that the saved chart is still there, since it may have been replaced or
+// removed. A file that can't be opened, for any reason, isn't known to hold anything.
+pub fn Storage.is_on_disk(self, path: Path, drawn: Chart) -> Bool {
   claim if result {
     any Storage.open(opened) returned some(found) { opened == path and found.chart() == drawn }
   }
 
   // Opening a named pipe would wait for ever.
   is_plain_file = (io.stat(path) catch _ { return false })?.kind == :file
-  if not is_plain_file or not @holds(drawn) { return false }
-  (Storage.open(path) catch _ { return false }) is some(found) and found.holds(drawn)
+  if not is_plain_file or not @has_saved(drawn) { return false }
+  (Storage.open(path) catch _ { return false }) is some(found) and found.has_saved(drawn)
 }
 
 // `wait` is how long to wait if another program is saving the same file.
@@ -86,9 +87,9 @@ pub fn Storage.save(edit self, path: Path, drawn: Chart, wait: Duration = foreve
 
   // However a save fails, another is due, whatever the chart is by then.
   claim if succeeds {
-    @holds(drawn)
+    @has_saved(drawn)
   } else {
-    every later: Chart { not @holds(later) }
+    every later: Chart { not @has_saved(later) }
   }
 
   // A save that's refused has written nothing, so it makes no other contents count as ours.
@@ -107,20 +108,30 @@ pub fn Storage.save(edit self, path: Path, drawn: Chart, wait: Duration = foreve
   self = Storage { saved: Frozen.of(drawn), ours: [contents], is_private: @is_private }
 }
 
-type Gone {}
-
 // A file that's still there keeps its mode, and a private one that's gone is made private again.
 fn Storage.write(self, path: Path, contents: [u8], wait: Duration) {
-  {
-    if @is_private and io.stat(path) is none { fail Gone {} }
-    io.update(path, wait: wait, found => {
-      // It may have gone since it was looked for.
-      if @is_private and found is none { fail Gone {} }
-      @in_place_of(found, contents)
-    })
-  } catch Gone(_) {
+  if not @is_private {
+    io.update(path, wait: wait, found => @in_place_of(found, contents))
+  } else if not @replace_if_there(path, contents, wait) {
     io.update_private(path, wait: wait, found => @in_place_of(found, contents))
   }
+}
+
+type Gone {}
+
+// Returns false, and writes nothing, if there's no file.
+fn Storage.replace_if_there(self, path: Path, contents: [u8], wait: Duration) -> Bool {
+  if io.stat(path) is none { return false }
+
+  // The file may go after that look, and failing is the only way to call off an update.
+  io.update(path, wait: wait, found => {
+    if found is none { fail Gone {} }
+    @in_place_of(found, contents)
+  }) catch Gone(_) {
+    return false
+  }
+
+  true
 }
 
 fn Storage.in_place_of(self, found: [u8]?, contents: [u8]) -> List<u8> {

@@ -85,7 +85,7 @@ test "a failing disk leaves a whole chart, and doesn't stop a later save" {
   var storage = start_with("x A -> B")
   simulate(() => storage.save("chart.json", sketch("y A -> B")) catch _ {})
   expect [sketch("x A -> B"), sketch("y A -> B")].has(reopened().chart())
-  expect not storage.holds(sketch("x A -> B")) or reopened().chart() == sketch("x A -> B")
+  expect not storage.has_saved(sketch("x A -> B")) or reopened().chart() == sketch("x A -> B")
 
   storage.save("chart.json", sketch("z A -> B"))
   expect reopened().chart() == sketch("z A -> B")
@@ -100,7 +100,7 @@ test "a chart that couldn't be opened again isn't saved over one that can" {
   drawn.add_space(0)
   drawn.add_process(0, "C")
   expect storage.save("chart.json", drawn) fails :number_too_large
-  expect reopened().chart() == before and not storage.holds(drawn)
+  expect reopened().chart() == before and not storage.has_saved(drawn)
 }
 
 test "a crash or a power cut leaves a whole chart, and keeps one that was saved" {

@@ -60,7 +60,7 @@ test "an alternative of a chart with only races has only races, and the same ans
   for race in analysis.races {
     other = Alternative.of(drawn, analysis.order, race).chart
     redone = analyze(Outline.of(other))
-    expect redone.circles.is_empty() and redone.overtakes.is_empty()
+    expect redone.circles.is_empty() and redone.jumped_queues.is_empty()
     expect redone.broken_calls.is_empty() and answers_in(other) == answers_in(drawn)
   }
 }
@@ -91,7 +91,7 @@ test "every alternative is a run of the same messages, with the race swapped" (
 
     // No order can mend some calls, such as one that has no reply.
     redone = analyze(Outline.of(with_calls_merely_blocking(other.chart)))
-    expect redone.circles.is_empty() and redone.overtakes.is_empty()
+    expect redone.circles.is_empty() and redone.jumped_queues.is_empty()
   }
 }
 

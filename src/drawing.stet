@@ -20,7 +20,7 @@ pub table Mark | glyph: Str | color: Color {
   arrived      | "○"        | :usual
   racing       | "◆"        | :yellow
   stuck        | "×"        | :red
-  overtaking   | "!"        | :magenta
+  jumped_queue | "!"        | :magenta
   broken       | "?"        | :magenta
 }
 

@@ -90,7 +90,7 @@ const names = ["A", "B", "C", "D"]
 // What the page should say, going by the model, apart from its circles.
 fn expected_findings(drawn: Chart) -> List<Text> {
   states = model.states_of(drawn.messages)
-  var jumps = List<Text>(), races = List<Text>()
+  var jumped_queues = List<Text>(), races = List<Text>()
   for i, a in drawn.messages {
     for j, b in drawn.messages {
       if a.to != b.to or a.arrival_row >= b.arrival_row { continue }
@@ -100,7 +100,7 @@ fn expected_findings(drawn: Chart) -> List<Text> {
       if model.can_come_first(states, 2 * i + 1, 2 * j + 1) {
         races.push("◆ Race {races.size + 1} at {names[a.to]}: {lower} could arrive before {upper}")
       } else if a.from == b.from and a.kind is :queued and b.kind is :queued {
-        jumps.push(
+        jumped_queues.push(
           "! Jumped queue at {names[a.to]}: {upper} can't arrive before {b.label},"
             + " which was queued first"
         )
@@ -109,7 +109,7 @@ fn expected_findings(drawn: Chart) -> List<Text> {
   }
 
   broken = List.filled_by(drawn.messages.size, at => expected_fault(drawn.messages, at))
-  mistakes = jumps + broken.filter_map(words => "? {try words}")
+  mistakes = jumped_queues + broken.filter_map(words => "? {try words}")
   end = model.end_as_drawn(drawn.messages)
   has_circle = drawn.processes.any(it => model.circle_from(drawn.messages, end, it.id) is not none)
   is_warned = drawn.messages.any(message => message.kind is :call)

@@ -15,7 +15,7 @@ pub data Analysis {
   order: Order,
   circles: List<Circle>,
   // The first arrival is drawn jumping the queue, which can't happen.
-  overtakes: List<Pair>,
+  jumped_queues: List<Pair>,
   broken_calls: List<BrokenCall>,
   // The second arrival could come before the first.
   races: List<Pair>,
@@ -24,7 +24,7 @@ pub data Analysis {
 pub fn analyze(outline: Outline) -> Analysis {
   claim result.order.chains == Precedence.of(outline)
   claim result.races == races(result.order)
-  claim result.overtakes == overtakes(outline.links)
+  claim result.jumped_queues == find_jumped_queues(outline.links)
   claim result.circles == walk_through(outline).circles
   claim is_analysis_of(outline.links, result)
 
@@ -36,9 +36,9 @@ pub fn analyze(outline: Outline) -> Analysis {
   }
 
   walk = walk_through(outline)
-  jumped = overtakes(outline.links)
+  jumped_queues = find_jumped_queues(outline.links)
   broken = find_broken_calls(outline)
-  is_sound = walk.circles.is_empty() and jumped.is_empty() and broken.is_empty()
+  is_sound = walk.circles.is_empty() and jumped_queues.is_empty() and broken.is_empty()
   prove if is_sound {
     is_run(:six, outline.links, walk.times) and callers_are_silent(outline.links)
   } by {
@@ -56,14 +56,16 @@ pub fn analyze(outline: Outline) -> Analysis {
   Analysis {
     order,
     circles: walk.circles,
-    overtakes: jumped,
+    jumped_queues,
     broken_calls: broken,
     races: races(order),
   }
 }
 
 pub spec fn has_no_mistake(analysis: Analysis) -> Bool {
-  analysis.circles.size == 0 and analysis.overtakes.size == 0 and analysis.broken_calls.size == 0
+  analysis.circles.size == 0
+    and analysis.jumped_queues.size == 0
+    and analysis.broken_calls.size == 0
 }
 
 // What the findings have to be, in terms of the runs that the rules allow.
@@ -73,7 +75,7 @@ pub spec fn is_analysis_of(links: [Link], analysis: Analysis) -> Bool {
       == (has_no_mistake(analysis) and any link in links { link.kind is :call })
     and is_exact(analysis.order)
     and are_the_races(analysis.order.rules, links, analysis.races)
-    and are_the_overtakes(links, analysis.overtakes)
+    and are_the_jumped_queues(links, analysis.jumped_queues)
     and are_the_broken_calls(links, analysis.broken_calls)
     and are_the_circles(links, analysis.circles)
 }
@@ -88,12 +90,12 @@ pub spec fn are_the_races(rules: Rules, links: [Link], pairs: [Pair]) -> Bool {
     }
 }
 
-pub spec fn are_the_overtakes(links: [Link], pairs: [Pair]) -> Bool {
+pub spec fn are_the_jumped_queues(links: [Link], pairs: [Pair]) -> Bool {
   is_in_order(pairs)
-    and (every pair in pairs { jumps_queue(links, pair.first, pair.second) })
+    and (every pair in pairs { is_jumped_queue(links, pair.first, pair.second) })
     and every first in 0..links.size {
       every second in 0..links.size {
-        if jumps_queue(links, first, second) { pairs.has(Pair { first, second }) }
+        if is_jumped_queue(links, first, second) { pairs.has(Pair { first, second }) }
       }
     }
 }
@@ -150,9 +152,9 @@ pub spec fn is_race(rules: Rules, links: [Link], a: Size, b: Size) -> Bool {
     and not is_forced(rules, links, 2 * b + 1, 2 * a + 1)
 }
 
-fn overtakes(links: [Link]) -> List<Pair> {
+fn find_jumped_queues(links: [Link]) -> List<Pair> {
   // Every jumped queue is listed once, and nothing else is.
-  claim are_the_overtakes(links, result)
+  claim are_the_jumped_queues(links, result)
 
   // What's said to be impossible is: no run has those two arrivals as they're drawn.
   claim every times: List<Int> {
@@ -168,7 +170,7 @@ fn overtakes(links: [Link]) -> List<Pair> {
 }
 
 // Whether message a is drawn arriving above b, though b went into the same queue first.
-pub spec fn jumps_queue(links: [Link], a: Size, b: Size) -> Bool {
+pub spec fn is_jumped_queue(links: [Link], a: Size, b: Size) -> Bool {
   arrives_above(links, a, b)
     and links[a].kind is :queued
     and links[b].kind is :queued
@@ -221,7 +223,7 @@ fn pairs_where(links: [Link], is_wanted: fn(Size, Size) -> Bool) -> List<Pair> {
 }
 
 proof fn whole_walk_is_possible(outline: Outline, times: [Int]) {
-  require follows_lines(outline.links, times), are_the_overtakes(outline.links, [])
+  require follows_lines(outline.links, times), are_the_jumped_queues(outline.links, [])
   require every time in times { time != unreached }
   require is_one_at_a_time(times)
   require are_the_broken_calls(outline.links, [])
@@ -230,7 +232,7 @@ proof fn whole_walk_is_possible(outline: Outline, times: [Int]) {
   spec links = outline.links
   prove every i in 0..links.size {
     every j in 0..links.size {
-      not jumps_queue(links, j, i)
+      not is_jumped_queue(links, j, i)
         and (if is_above(links, 2 * i, 2 * j) { time_past(links, times, 2 * i) < times[2 * j] })
         and (if is_above(links, 2 * i + 1, 2 * j) { times[2 * i + 1] < times[2 * j] })
         and (if is_above(links, 2 * i, 2 * j + 1) {

@@ -9,7 +9,7 @@ fn found_in(drawn: Chart) -> List<Text> {
   analysis.circles.map(circle => {
     "circle {circle.stuck_at.map(event => labels[event / 2]).sorted().join(" ")}"
   })
-    + analysis.overtakes.map(pair => "overtake {labels[pair.first]} {labels[pair.second]}")
+    + analysis.jumped_queues.map(pair => "jumped_queue {labels[pair.first]} {labels[pair.second]}")
     + analysis.broken_calls.map(broken => {
       "broken {labels[broken.message]} {labels[broken.marked_event() / 2]}"
     })
@@ -47,7 +47,7 @@ test "a relayed message races with a direct one, unless that one blocks" {
 
 test "a queue keeps its order, but a blocking message goes around it" {
   expect found("x A -> S; y A -> S") == ""
-  expect found("x A -> S; y A -> S; x") == "overtake y x"
+  expect found("x A -> S; y A -> S; x") == "jumped_queue y x"
   expect found("x A -> S; y A => S") == "race x y"
   expect found("x A => S; y A -> S") == ""
 }
@@ -95,7 +95,7 @@ test "a queue is jumped exactly where no run has two arrivals as they're drawn" 
   strokes: List<Stroke>,
 ) {
   drawn = generated(each(Traffic.all), strokes, 7)
-  flagged = analyze(Outline.of(drawn)).overtakes
+  flagged = analyze(Outline.of(drawn)).jumped_queues
   states = model.states_of(drawn.messages)
   for first, a in drawn.messages {
     for second, b in drawn.messages {
@@ -113,7 +113,8 @@ test "only messages in the same queue can jump it" {
   expect found("x A -> S; y A -> T; x") == ""
   expect found("x A -> S; y B -> S; x") == "race y x"
   expect found("x A -> S; y A => S; x") == "race y x"
-  expect found("x A -> S; y A -> S; z A -> S; y; x") == "overtake y x, overtake z x, overtake z y"
+  expect found("x A -> S; y A -> S; z A -> S; y; x")
+    == "jumped_queue y x, jumped_queue z x, jumped_queue z y"
 }
 
 test "space and the order of the columns change nothing" (strokes: List<Stroke>, rows: List<u8>) {

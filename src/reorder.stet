@@ -167,7 +167,7 @@ const not_taken = -1
 type Run { turns: List<Int>, now: Size = 0 }
 
 // Takes this step, after all that's forced or preferred to come before it. `held` marks the steps
-// that are waiting for this one, which are the only ones that it overtakes.
+// that are waiting for this one, which are the only ones that it passes.
 fn Run.take_step(edit self, goal: Goal, step: Event, held: [Bool]) {
   proved require keeps_to(goal, self) and is_closed(goal, held)
   proved require step < held.size and @turns[step] == not_taken and not held[step]

@@ -21,7 +21,7 @@ pub fn Screen.view_finding(edit self) {
   match @app.finding() {
     some(:race(_, pair)) => @cover = :comparison(Comparison.of(@app.sheet, pair))
     some(:circle(circle)) => @cover = :waits(circle)
-    some(:overtake(_)) | some(:broken_call(_)) | none => {
+    some(:jumped_queue(_)) | some(:broken_call(_)) | none => {
       @cover = :nothing
       @app.tell("Only a race has another ordering. Select one with Tab.")
     }

@@ -10,14 +10,14 @@ import ./walkthrough { Circle }
 // Races are numbered from 1.
 pub type Finding =
   | circle(Circle)
-  | overtake(Pair)
+  | jumped_queue(Pair)
   | broken_call(BrokenCall)
   | race(number: Int, Pair)
 
 pub fn Finding.mark(self) -> Mark {
   match self {
     :circle(_) => :stuck
-    :overtake(_) => :overtaking
+    :jumped_queue(_) => :jumped_queue
     :broken_call(_) => :broken
     :race(_, _) => :racing
   }
@@ -26,7 +26,7 @@ pub fn Finding.mark(self) -> Mark {
 pub fn Finding.events(self) -> List<Event> {
   match self {
     :circle(circle) => circle.stuck_at
-    :overtake(pair) | :race(_, pair) => [arrival_of(pair.first), arrival_of(pair.second)]
+    :jumped_queue(pair) | :race(_, pair) => [arrival_of(pair.first), arrival_of(pair.second)]
     :broken_call(broken) => [broken.marked_event(), send_of(broken.message)]
   }
 }
@@ -47,14 +47,14 @@ pub fn Sheet.of(take drawn: Chart) -> Sheet {
   // An event has room for one mark, so the more serious ones go on last.
   mark_races(edit picture.marks, analysis.races)
   mark_broken_calls(edit picture.marks, analysis.broken_calls)
-  mark_overtakes(edit picture.marks, analysis.overtakes)
+  mark_jumped_queues(edit picture.marks, analysis.jumped_queues)
   mark_circles(edit picture.marks, analysis.circles)
   Sheet { picture, analysis }
 }
 
 spec fn mark_for(analysis: Analysis, event: Int) -> Mark {
   if is_stuck(analysis.circles, event) { return :stuck }
-  if is_overtaking(analysis.overtakes, event) { return :overtaking }
+  if is_first_of_jumped_queue(analysis.jumped_queues, event) { return :jumped_queue }
   if is_broken(analysis.broken_calls, event) { return :broken }
   race_mark_for(analysis.races, event)
 }
@@ -67,8 +67,8 @@ spec fn is_racing(races: [Pair], event: Int) -> Bool {
   any race in races { event == 2 * race.first + 1 or event == 2 * race.second + 1 }
 }
 
-spec fn is_overtaking(overtakes: [Pair], event: Int) -> Bool {
-  any pair in overtakes { event == 2 * pair.first + 1 }
+spec fn is_first_of_jumped_queue(jumped_queues: [Pair], event: Int) -> Bool {
+  any pair in jumped_queues { event == 2 * pair.first + 1 }
 }
 
 spec fn is_broken(found: [BrokenCall], event: Int) -> Bool {
@@ -106,12 +106,12 @@ fn mark_broken_calls(edit marks: [Mark], found: [BrokenCall]) {
   for broken in found { marks[broken.marked_event()] = :broken }
 }
 
-fn mark_overtakes(edit marks: [Mark], overtakes: [Pair]) {
+fn mark_jumped_queues(edit marks: [Mark], jumped_queues: [Pair]) {
   claim every event, was in old marks {
-    marks[event] == if is_overtaking(overtakes, event) { :overtaking } else { was }
+    marks[event] == if is_first_of_jumped_queue(jumped_queues, event) { :jumped_queue } else { was }
   }
 
-  for pair in overtakes { marks[arrival_of(pair.first)] = :overtaking }
+  for pair in jumped_queues { marks[arrival_of(pair.first)] = :jumped_queue }
 }
 
 fn mark_circles(edit marks: [Mark], circles: [Circle]) {
@@ -137,7 +137,7 @@ pub fn Sheet.finding_count(self) -> Size {
   claim every at: Size { (@finding(at) is not none) == (at < result) }
 
   @analysis.circles.size
-    + @analysis.overtakes.size
+    + @analysis.jumped_queues.size
     + @analysis.broken_calls.size
     + @analysis.races.size
 }
@@ -145,12 +145,12 @@ pub fn Sheet.finding_count(self) -> Size {
 // The circles come first, then the jumped queues, the broken calls and the races.
 pub fn Sheet.finding(self, at: Size) -> Finding? {
   // Every finding of the analysis has one position, and nothing else has any.
-  spec overtakes_from = @analysis.circles.size
-  spec broken_from = overtakes_from + @analysis.overtakes.size
+  spec jumped_queues_from = @analysis.circles.size
+  spec broken_from = jumped_queues_from + @analysis.jumped_queues.size
   spec races_from = broken_from + @analysis.broken_calls.size
   claim match result {
     some(:circle(circle)) => @analysis.circles.get(at) == circle
-    some(:overtake(pair)) => @analysis.overtakes.get(at - overtakes_from) == pair
+    some(:jumped_queue(pair)) => @analysis.jumped_queues.get(at - jumped_queues_from) == pair
     some(:broken_call(broken)) => @analysis.broken_calls.get(at - broken_from) == broken
     some(:race(number, pair)) =>
       number == at - races_from + 1 and @analysis.races.get(number - 1) == pair
@@ -159,10 +159,10 @@ pub fn Sheet.finding(self, at: Size) -> Finding? {
 
   if @analysis.circles.get(at) is some(circle) { return :circle(circle) }
   past_circles = at - @analysis.circles.size
-  if @analysis.overtakes.get(past_circles) is some(pair) { return :overtake(pair) }
-  past_overtakes = past_circles - @analysis.overtakes.size
-  if @analysis.broken_calls.get(past_overtakes) is some(broken) { return :broken_call(broken) }
-  @race(past_overtakes - @analysis.broken_calls.size + 1)
+  if @analysis.jumped_queues.get(past_circles) is some(pair) { return :jumped_queue(pair) }
+  past_jumped_queues = past_circles - @analysis.jumped_queues.size
+  if @analysis.broken_calls.get(past_jumped_queues) is some(broken) { return :broken_call(broken) }
+  @race(past_jumped_queues - @analysis.broken_calls.size + 1)
 }
 
 pub fn Sheet.race(self, number: Int) -> Finding? {
@@ -183,13 +183,13 @@ pub fn Sheet.summary(self) -> Text {
   races = @analysis.races.size.with_noun("race", "races")
   circles = @analysis.circles.size.with_noun("circle", "circles")
   var text = "{races}, {circles}"
-  (jumped, broken) = (@analysis.overtakes.size, @analysis.broken_calls.size)
-  if jumped > 0 {
-    text.add(", {jumped.with_noun("jumped queue", "jumped queues")}")
+  (jumped_queues, broken_calls) = (@analysis.jumped_queues.size, @analysis.broken_calls.size)
+  if jumped_queues > 0 {
+    text.add(", {jumped_queues.with_noun("jumped queue", "jumped queues")}")
   }
 
-  if broken > 0 {
-    text.add(", {broken.with_noun("broken call", "broken calls")}")
+  if broken_calls > 0 {
+    text.add(", {broken_calls.with_noun("broken call", "broken calls")}")
   }
 
   text
@@ -220,7 +220,7 @@ pub fn Sheet.describe(self, finding: Finding) -> Text {
   match finding {
     :circle(circle) =>
       "{circle_title(circle)}: {circle.stuck_at.map(event => @describe_wait(event)).join("; ")}"
-    :overtake(pair) => "Jumped queue at {@receiver(pair.first)}: {@with_sender(pair.first)}"
+    :jumped_queue(pair) => "Jumped queue at {@receiver(pair.first)}: {@with_sender(pair.first)}"
       + " can't arrive before {@caption(pair.second)}, which was queued first"
     :broken_call(broken) => @describe_broken_call(broken)
     :race(number, pair) => "Race {number} at {@receiver(pair.first)}: {@with_sender(pair.second)}"

@@ -27,12 +27,12 @@ test "findings are marked on their events" {
   expect Sheet.of(sketch("x A => B; y B => A; x")).picture.marks
     == [:stuck, :arrived, :stuck, :arrived]
   expect Sheet.of(sketch("x A -> B; y A -> B; x")).picture.marks
-    == [:sent, :arrived, :sent, :overtaking]
+    == [:sent, :arrived, :sent, :jumped_queue]
 }
 
 test "an event in several findings has the most serious one's mark" {
   expect Sheet.of(sketch("x A -> S; y A -> S; x; z B -> S")).picture.marks
-    == [:sent, :racing, :sent, :overtaking, :sent, :racing]
+    == [:sent, :racing, :sent, :jumped_queue, :sent, :racing]
   expect Sheet.of(sketch("w A => B; x A -> B; y A -> B; x; w")).picture.marks
     == [:stuck, :arrived, :sent, :arrived, :sent, :stuck]
 }
@@ -73,8 +73,8 @@ test "a broken call comes after a jumped queue and before a race" {
   sheet = Sheet.of(sketch("c A calls S; x B -> A; y B -> A; x; ok S answers A; d B calls S"))
   expect sheet.summary() == "1 race, 0 circles, 1 jumped queue, 2 broken calls"
   expect List.filled_by(4, at => sheet.finding(at)?.mark())
-    == [:overtaking, :broken, :broken, :racing]
-  expect sheet.picture.marks[arrival_of(2)] == :overtaking
+    == [:jumped_queue, :broken, :broken, :racing]
+  expect sheet.picture.marks[arrival_of(2)] == :jumped_queue
   expect sheet.picture.marks[arrival_of(4)] == :broken
 }
 

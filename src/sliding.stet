@@ -6,8 +6,8 @@ import ./as_drawn {
 import ./broken_calls { BrokenCall, are_the_broken_calls, has_fault, is_in_the_way, is_unbroken }
 import ./chart { Chart, Message }
 import ./findings {
-  Analysis, Pair, analyze, are_the_circles, are_the_overtakes, has_no_mistake, is_analysis_of,
-  is_race, jumps_queue,
+  Analysis, Pair, analyze, are_the_circles, are_the_jumped_queues, has_no_mistake, is_analysis_of,
+  is_race, is_jumped_queue,
 }
 import ./outline { Event, Link, Outline, replies_fit }
 import ./replies { answers, could_answer, is_nearest_call }
@@ -55,7 +55,7 @@ pub spec fn have_same_findings(a: Analysis, b: Analysis, matching: Matching) -> 
       }
     })
     and have_same_pairs(a.races, b.races, matching.to)
-    and have_same_pairs(a.overtakes, b.overtakes, matching.to)
+    and have_same_pairs(a.jumped_queues, b.jumped_queues, matching.to)
     and have_same_replies(a.order.links(), b.order.links(), matching.to)
     and keeps_broken_calls(a.broken_calls, b.broken_calls, matching.to)
     and keeps_broken_calls(b.broken_calls, a.broken_calls, matching.back)
@@ -274,8 +274,8 @@ proof fn findings_follow_shape(a: Analysis, b: Analysis, matching: Matching) {
   circles_carry_over(there, here, reversed(matching), b.circles, a.circles)
   broken_calls_carry_over(here, there, matching, a.broken_calls, b.broken_calls)
   broken_calls_carry_over(there, here, reversed(matching), b.broken_calls, a.broken_calls)
-  overtakes_carry_over(here, there, matching, a.overtakes, b.overtakes)
-  overtakes_carry_over(there, here, reversed(matching), b.overtakes, a.overtakes)
+  jumped_queues_carry_over(here, there, matching, a.jumped_queues, b.jumped_queues)
+  jumped_queues_carry_over(there, here, reversed(matching), b.jumped_queues, a.jumped_queues)
 
   // With the same mistakes, both charts go by the same rules.
   prove has_no_mistake(a) == has_no_mistake(b)
@@ -294,19 +294,21 @@ proof fn findings_follow_shape(a: Analysis, b: Analysis, matching: Matching) {
   prove every i in 0..here.size {
     every j in 0..here.size {
       is_race(rules, here, i, j) == is_race(rules, there, matching.to[i], matching.to[j])
-        and jumps_queue(here, i, j) == jumps_queue(there, matching.to[i], matching.to[j])
+        and is_jumped_queue(here, i, j) == is_jumped_queue(there, matching.to[i], matching.to[j])
     }
   }
 }
 
-proof fn overtakes_carry_over(
+proof fn jumped_queues_carry_over(
   a: [Link],
   b: [Link],
   matching: Matching,
   here: [Pair],
   there: [Pair],
 ) {
-  require have_same_shape(a, b, matching), are_the_overtakes(a, here), are_the_overtakes(b, there)
+  require have_same_shape(a, b, matching),
+    are_the_jumped_queues(a, here),
+    are_the_jumped_queues(b, there)
   claim every pair in here {
     there.has(Pair { first: matching.to[pair.first], second: matching.to[pair.second] })
   }

@@ -40,7 +40,10 @@ fn Drag.new_arrow(self, drawn: Chart, start: Spot, label: Name, to: Spot) -> Mes
     arrival_row: to.row,
   }
 
-  if @is_kind_chosen or not replies.is_awaited(drawn.messages, message) { message.kind = @kind }
+  if @is_kind_chosen or not replies.would_answer_a_call(drawn.messages, message) {
+    message.kind = @kind
+  }
+
   message
 }
 

@@ -1,11 +1,11 @@
 // What's worth pointing out in a chart.
 import ./as_drawn { follows_lines, is_above, is_stuck_in, time_past, unreached }
 import ./broken_calls { BrokenCall, are_the_broken_calls, find_broken_calls }
+import ./lockouts { callers_are_silent }
 import ./order { Order, is_exact, order_is_exact }
 import ./outline { Link, Outline, arrival_of }
 import ./precedence { Precedence }
 import ./rules { Rules, is_forced, is_run, keeps_order }
-import ./waits { callers_are_silent }
 import ./walkthrough { Circle, has_every_circle, has_no_repeats, is_one_at_a_time, walk_through }
 
 // Two messages to one process, by their positions. `first` is drawn arriving above `second`.

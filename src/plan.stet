@@ -1,10 +1,10 @@
 // The order that chains of rules give, with some more pairs of events put in order.
 part proofs/plan
 
+import ./lockouts { Intrusion }
 import ./outline { Event, message_of, send_of }
 import ./precedence { Precedence, leads_to, merge }
 import ./rules { keeps_order }
-import ./waits { Intrusion }
 
 // All the events that `earlier` marks come before `later`.
 data Choice { earlier: List<Bool>, later: Event }
@@ -33,7 +33,7 @@ pub spec fn is_kept(plan: Plan, times: [Int]) -> Bool {
 
 // Whether all that's forced to come before a marked event is marked too.
 pub spec fn has_its_causes(plan: Plan, marks: [Bool]) -> Bool {
-  is_closed(plan.chains, plan.choices, marks)
+  marks_all_causes(plan.chains, plan.choices, marks)
 }
 
 pub fn Plan.forces(self, a: Event, b: Event) -> Bool {

@@ -2,6 +2,10 @@
 //
 // The run is made of steps. Each event is one, except that a blocking send goes with its arrival,
 // so that its sender is free to take messages until then.
+import ./lockouts {
+  Intrusion, Lockout, are_the_lockouts, find_intrusions, intrusion_is_ruled_out, is_undisturbed,
+  lockouts_are_exact,
+}
 import ./order { Order }
 import ./outline { Event, Link, arrival_of, is_send, message_of }
 import ./plan {
@@ -9,10 +13,6 @@ import ./plan {
 }
 import ./precedence { leads_to }
 import ./rules { is_possible, is_run }
-import ./waits {
-  Intrusion, Wait, are_the_waits, find_intrusions, intrusion_is_ruled_out, is_undisturbed,
-  waits_are_exact,
-}
 
 // Returns a time for each event, such that message `winner` arrives before `loser`. Other arrivals
 // keep their order on each line where they can, and the rest keeps close to the times in
@@ -27,9 +27,10 @@ pub fn reorder(order: Order, preferred: [Int], winner: Size, loser: Size) -> Lis
 
   race = Race { winner: arrival_of(winner), loser: arrival_of(loser) }
   plan = Plan.new(order.chains).with_order(race.winner, race.loser) else panic("they can swap")
-  times = keep_callers_waiting(plan, order.waits, preferred, race) else panic("some run swaps them")
+  times =
+    keep_callers_waiting(plan, order.lockouts, preferred, race) else panic("some run swaps them")
   prove if order.rules is :six { is_run(:six, order.links(), times) } by {
-    waits_are_exact(order.chains, order.waits, times)
+    lockouts_are_exact(order.chains, order.lockouts, times)
   }
 
   times
@@ -40,13 +41,18 @@ data Race { winner: Event, loser: Event }
 
 // An arrival that lands during a call goes after the reply, where it's drawn, or failing that
 // before the call. Returns none if no run keeps to the plan.
-fn keep_callers_waiting(plan: Plan, waits: [Wait], preferred: [Int], race: Race) -> List<Int>? {
-  proved require waits.is_empty() or are_the_waits(plan.chains, waits)
+fn keep_callers_waiting(
+  plan: Plan,
+  lockouts: [Lockout],
+  preferred: [Int],
+  race: Race,
+) -> List<Int>? {
+  proved require lockouts.is_empty() or are_the_lockouts(plan.chains, lockouts)
   decreases free_pairs(plan, 0, 0)
 
   claim terminates
   claim if result is some(found) {
-    follows(plan, found) and every wait in waits { is_undisturbed(wait, found) }
+    follows(plan, found) and every lockout in lockouts { is_undisturbed(lockout, found) }
   }
 
   claim every run: List<Int> {
@@ -54,17 +60,17 @@ fn keep_callers_waiting(plan: Plan, waits: [Wait], preferred: [Int], race: Race)
   }
 
   times = schedule(plan, preferred, race)
-  intrusion = plan.most_urgent(find_intrusions(waits, times, _ => true)) else return times
-  proof intrusion_is_ruled_out(plan.chains, waits, times, intrusion)
+  intrusion = plan.most_urgent(find_intrusions(lockouts, times, _ => true)) else return times
+  proof intrusion_is_ruled_out(plan.chains, lockouts, times, intrusion)
   Intrusion { start, rival, end } = intrusion
   if plan.with_order(end, rival) is some(after) {
     proof fewer_are_free(after, plan, end, rival, 0, 0)
-    if keep_callers_waiting(after, waits, preferred, race) is some(found) { return found }
+    if keep_callers_waiting(after, lockouts, preferred, race) is some(found) { return found }
   }
 
   before = try plan.with_order(rival, start)
   proof fewer_are_free(before, plan, rival, start, 0, 0)
-  keep_callers_waiting(before, waits, preferred, race)
+  keep_callers_waiting(before, lockouts, preferred, race)
 }
 
 // Whether these times keep the five rules, with each arrival before all that the plan has after it.
@@ -169,7 +175,7 @@ type Run { turns: List<Int>, now: Size = 0 }
 // Takes this step, after all that's forced or preferred to come before it. `held` marks the steps
 // that are waiting for this one, which are the only ones that it passes.
 fn Run.take_step(edit self, goal: Goal, step: Event, held: [Bool]) {
-  proved require keeps_to(goal, self) and is_closed(goal, held)
+  proved require keeps_to(goal, self) and holds_all_that_follows(goal, held)
   proved require step < held.size and @turns[step] == not_taken and not held[step]
   decreases held.count(is_held => not is_held)
 
@@ -214,7 +220,7 @@ spec fn keeps_to(goal: Goal, run: Run) -> Bool {
 }
 
 // Whether all that's forced to follow a held step is held too.
-spec fn is_closed(goal: Goal, held: [Bool]) -> Bool {
+spec fn holds_all_that_follows(goal: Goal, held: [Bool]) -> Bool {
   held.size == 2 * goal.plan.chains.links.size and every a in 0..held.size {
     every b in 0..held.size {
       if held[a] and puts_first(goal.plan, a, b) { held[b] }

@@ -39,7 +39,7 @@ pub fn reply_to(messages: [Message], call: Message) -> Size? {
 }
 
 // Whether a reply that's yet to be drawn would answer a call that's so far unanswered.
-pub fn is_awaited(messages: [Message], reply: Message) -> Bool {
+pub fn would_answer_a_call(messages: [Message], reply: Message) -> Bool {
   calls = messages.filter(call => could_answer(reply, call))
   calls.max_by(call => call.arrival_row) is some(nearest) and reply_to(messages, nearest) is none
 }

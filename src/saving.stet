@@ -23,7 +23,7 @@ pub fn autosave(path: Path, edit stored: Storage, edit screen: Screen) {
 
   drawn = screen.app.settled_chart()
   if not stored.has_saved(drawn) and ui.every("save", save_delay) {
-    screen.warning = {
+    screen.save_warning = {
       stored.save(path, drawn)
       Text()
     } catch e {

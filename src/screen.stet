@@ -13,7 +13,7 @@ pub data Screen {
   cover: Cover = :nothing,
   hold: Hold? = none,
   // This stays on the screen for as long as the chart can't be saved.
-  warning: Text = "",
+  save_warning: Text = "",
 }
 
 // Covers the editor with the selected race's other ordering, or the selected circle's waits.

@@ -7,7 +7,7 @@ import ./broken_calls { BrokenCall, are_the_broken_calls, has_fault, is_in_the_w
 import ./chart { Chart, Message }
 import ./findings {
   Analysis, Pair, analyze, are_the_circles, are_the_jumped_queues, has_no_mistake, is_analysis_of,
-  is_race, is_jumped_queue,
+  is_jumped_queue, is_race,
 }
 import ./outline { Event, Link, Outline, replies_fit }
 import ./replies { answers, could_answer, is_nearest_call }

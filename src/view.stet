@@ -17,8 +17,8 @@ const viewing_hints = "arrows scroll  tab next finding  e export  v back  q quit
 // This runs several times for each key, so it changes the app only inside a handler.
 pub fn show(edit screen: Screen) {
   ui.intercept_keys(event => keys.handle(edit screen, event))
-  if not screen.warning.is_empty() {
-    ui.text(screen.warning, style: Style { color: :red, bold: true })
+  if not screen.save_warning.is_empty() {
+    ui.text(screen.save_warning, style: Style { color: :red, bold: true })
   }
 
   if edit screen.cover is :comparison(comparison) {

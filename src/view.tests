@@ -623,7 +623,7 @@ test "the screen warns just when an export does, whichever finding is selected o
 ) {
   rows = each("", "c X calls Y; r Y answers X; a X -> Z; b Y -> Z; {numbered_ring("p", 9)}")
   var desk = Desk.new("{written(scribble(strokes, 7))}; {rows}")
-  desk.screen.warning =
+  desk.screen.save_warning =
     "Not saved: another program has changed the file. Quitting writes a rescue file."
   is_warned = export.page(desk.screen.app.sheet, none).contains(caution)
   for _ in 0..desk.screen.app.sheet.finding_count() {

@@ -3,13 +3,13 @@ part of plan
 
 spec fn are_consistent(chains: Precedence, choices: [Choice]) -> Bool {
   every choice in choices {
-    is_closed(chains, choices, choice.earlier)
+    marks_all_causes(chains, choices, choice.earlier)
       and choice.later < choice.earlier.size
       and not choice.earlier[choice.later]
   }
 }
 
-spec fn is_closed(chains: Precedence, choices: [Choice], marks: [Bool]) -> Bool {
+spec fn marks_all_causes(chains: Precedence, choices: [Choice], marks: [Bool]) -> Bool {
   marks.size == 2 * chains.links.size
     and (every a in 0..marks.size {
       every b in 0..marks.size {
@@ -44,7 +44,7 @@ spec fn is_widened(was: [Choice], added: Choice, now: [Choice]) -> Bool {
 proof fn widening_is_consistent(chains: Precedence, was: [Choice], added: Choice, now: [Choice]) {
   require are_consistent(chains, was),
     is_widened(was, added, now),
-    is_closed(chains, was, added.earlier)
+    marks_all_causes(chains, was, added.earlier)
   require added.later < added.earlier.size, not added.earlier[added.later]
   claim are_consistent(chains, now)
 }

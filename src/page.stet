@@ -43,9 +43,9 @@ pub fn scrolled_over(
 // Scrolls as little as it takes to bring the spot into a window of this size.
 fn scrolled_to(picture: Picture, corner: Corner, spot: Spot, size: (Size, Size)) -> Corner {
   x = picture.layout.line_xs.get(spot.column) else return Corner {}
-  (columns, rows) = (size.0, max(size.1 - header_height, 1))
-  margin = min(side_margin, max(columns - 1, 0) / 2)
-  left = min(max(corner.x, x + margin + 1 - columns), x - margin)
+  (width, rows) = (size.0, max(size.1 - header_height, 1))
+  margin = min(side_margin, max(width - 1, 0) / 2)
+  left = min(max(corner.x, x + margin + 1 - width), x - margin)
 
   // The names are always in view.
   top = if spot.row == header_row {
@@ -54,7 +54,7 @@ fn scrolled_to(picture: Picture, corner: Corner, spot: Spot, size: (Size, Size))
     corner.row.clamp(spot.row + 1 - rows, spot.row)
   }
 
-  Corner { x: left.clamp(0, max(picture.layout.width - columns, 0)), row: top }
+  Corner { x: left.clamp(0, max(picture.layout.width - width, 0)), row: top }
 }
 
 pub fn paint_picture(edit frame: Frame, picture: Picture, corner: Corner, highlight: Highlight) {

@@ -2,7 +2,7 @@
 import ./app { App }
 import ./comparison { Comparison }
 import ./drawing { Corner }
-import ./mouse { Hold }
+import ./hold { Hold }
 import ./walkthrough { Circle }
 
 pub type Cover = nothing | help | comparison(Comparison) | waits(Circle)
@@ -11,6 +11,7 @@ pub data Screen {
   app: App,
   corner: Corner = Corner {},
   cover: Cover = :nothing,
+  // This is none while no mouse button is down.
   hold: Hold? = none,
   // This stays on the screen for as long as the chart can't be saved.
   save_warning: Text = "",

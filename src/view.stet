@@ -52,9 +52,9 @@ fn editor(edit screen: Screen) {
 }
 
 fn chart_page(edit screen: Screen) {
-  ui.with_size((columns, rows) => {
-    ui.on_event(event => event is :mouse(action) and mouse.handle(edit screen, action, columns))
-    screen.corner = page.follow_cursor(screen.app, screen.corner, (columns, rows))
+  ui.with_size((width, height) => {
+    ui.on_event(event => event is :mouse(action) and mouse.handle(edit screen, action, width))
+    screen.corner = page.follow_cursor(screen.app, screen.corner, (width, height))
     ui.canvas((edit frame) => page.paint(edit frame, screen.app, screen.corner))
   })
 }
@@ -94,8 +94,8 @@ fn warn_of_false_races() { ui.label(false_race_warning, style: Style { bold: tru
 
 // If the words don't fit in the findings panel, its last row says where to read them.
 fn circle_text(text: Str, style: Style, room: Size) {
-  ui.with_size(height: :fit, (columns, _) => {
-    rows = tui.wrap([tui.Run { text, style }], columns)
+  ui.with_size(height: :fit, (width, _) => {
+    rows = tui.wrap([tui.Run { text, style }], width)
     if rows.size <= room { return ui.text(text, style: style) }
     for row in rows[..room - 1] { ui.styled_text(row) }
     ui.label("… v shows the rest", style: style)

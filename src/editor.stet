@@ -7,6 +7,7 @@ import extra/term_ui as ui
 import ./app { App }
 import ./export
 import ./failure { Failure }
+import ./keys
 import ./saving { autosave, save_at_end }
 import ./screen { Screen }
 import ./storage { Storage }
@@ -54,7 +55,7 @@ fn Editor.show_and_save(edit self, path: Path, edit provider: ui.ViewProvider) {
   (@screen, provider) = cores.compute(() => show_on_copy(@screen, provider)) else return
   with ui.View = edit provider {
     autosave(path, edit @storage, edit @screen)
-    export_on_request(edit @screen.app)
+    if keys.is_export_pressed(@screen.app) { export_chart(edit @screen.app) }
   }
 }
 
@@ -63,12 +64,10 @@ fn show_on_copy(take screen: Screen, take provider: ui.ViewProvider) -> (Screen,
   (screen, provider)
 }
 
-fn export_on_request(edit app: App) {
-  if app.mode is :browsing and ui.is_pressed(:char('e')) {
-    page = cores.compute(() => export.page(app.sheet, app.finding())) else return
-    name = export.save(page) catch e { return app.tell("Not exported: {e}") }
-    app.tell("Exported to {name}")
-  }
+fn export_chart(edit app: App) {
+  page = cores.compute(() => export.page(app.sheet, app.finding())) else return
+  name = export.save(page) catch e { return app.tell("Not exported: {e}") }
+  app.tell("Exported to {name}")
 }
 
 // Closing the terminal doesn't always send a signal, and a busy editor isn't reading from it.

@@ -1,4 +1,8 @@
-// What each key does.
+// What each key does, apart from those that the name prompt and the lists have by themselves.
+//
+// `handle` takes most keys, and can only change the Screen. Three jobs need more than that, so they
+// are shortcuts, at the end of this file, which are each called from where the job can be done.
+import extra/term_ui as ui
 import extra/tui { Event, Key }
 import ./app { App }
 import ./chart { switch_blocking, switch_call }
@@ -36,7 +40,7 @@ pub fn handle(edit screen: Screen, event: Event) -> Bool {
   screen.app.notice.clear()
   match screen.cover {
     :help => screen.cover = :nothing
-    :comparison(_) | :waits(_) => return view(edit screen, key)
+    :comparison(_) | :waits(_) => return while_viewing(edit screen, key)
     :nothing => match screen.app.mode {
       :browsing => return move_cursor(edit screen.app, key) or browse(edit screen, key)
       :dragging(_, _) => return move_cursor(edit screen.app, key) or drag(edit screen.app, key)
@@ -112,8 +116,8 @@ fn drag(edit app: App, key: Key) -> Bool {
   true
 }
 
-// A circle's waits are in a list that takes its own keys for scrolling.
-fn view(edit screen: Screen, key: Key) -> Bool {
+// A circle's waits are in a list that has its own keys for scrolling, and `scroll_shortcut`'s.
+fn while_viewing(edit screen: Screen, key: Key) -> Bool {
   if key is :escape | :char('v') {
     screen.cover = :nothing
   } else if finding_step_for(key) is some(step) {
@@ -127,4 +131,18 @@ fn view(edit screen: Screen, key: Key) -> Bool {
   }
 
   true
+}
+
+// Quitting ends the terminal library's loop, and changes nothing in the Screen.
+pub fn quit_shortcut(app: App) {
+  if app.mode is :browsing and ui.is_pressed(:char('q')) { ui.quit() }
+}
+
+// An export writes a file, which the view can't do, so the editor asks this after the view has run.
+pub fn is_export_pressed(app: App) -> Bool { app.mode is :browsing and ui.is_pressed(:char('e')) }
+
+// The terminal library keeps a list's position, and knows its name only where the list is drawn.
+pub fn scroll_shortcut(list_name: Str) {
+  if ui.is_pressed(:char('j')) { ui.scroll_by(list_name, 1) }
+  if ui.is_pressed(:char('k')) { ui.scroll_by(list_name, -1) }
 }

@@ -31,14 +31,14 @@ pub fn show(edit screen: Screen) {
     status_line(screen.app, "Each process waits for the next, and the last for the first.")
     hints(viewing_hints)
   } else {
-    editor(edit screen)
+    chart_and_findings(edit screen)
   }
 
   if screen.cover is :help { help_dialog() }
-  if screen.app.mode is :browsing and ui.is_pressed(:char('q')) { ui.quit() }
+  keys.quit_shortcut(screen.app)
 }
 
-fn editor(edit screen: Screen) {
+fn chart_and_findings(edit screen: Screen) {
   chart_page(edit screen)
   findings_panel(edit screen.app)
   status_line(screen.app, about_cursor(screen.app))
@@ -112,8 +112,7 @@ fn waits_panel(app: App, circle: Circle) {
         circle.stuck_at.size,
         at => ui.text(app.sheet.describe_wait(circle.stuck_at[at])),
       )
-      if ui.is_pressed(:char('j')) { ui.scroll_by("waits", 1) }
-      if ui.is_pressed(:char('k')) { ui.scroll_by("waits", -1) }
+      keys.scroll_shortcut("waits")
     }),
   )
 }

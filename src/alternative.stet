@@ -3,21 +3,47 @@ part proofs/alternative
 
 import ./broken_calls { are_the_broken_calls, is_unbroken }
 import ./chart { Chart, Message, Name, Row }
+import ./drawing { Picture }
 import ./findings { Pair }
+import ./marks { mark_races, race_mark_for }
 import ./order { Order }
 import ./outline { Event, Link, Outline, arrival_of, message_of, replies_fit, send_of }
 import ./reorder { reorder }
 import ./replies { answers, could_answer }
 import ./rules { Rules, is_run }
+import ./sheet { Sheet }
 import ./walkthrough { walk_through }
 
-// `swapped` has the two messages' positions in the new chart, in the order that they now arrive.
-pub data Alternative { chart: Chart, swapped: Pair }
+// A race's other ordering, in which only the two swapped arrivals are marked. `swapped` has their
+// messages' positions in the new chart, in the order that they now arrive.
+pub data Alternative { picture: Picture, swapped: Pair }
 
-pub fn Alternative.of(drawn: Chart, order: Order, race: Pair) -> Alternative {
+pub fn Alternative.of(sheet: Sheet, race: Pair) -> Alternative {
+  // What's shown and exported is this chart, in an order that could happen, with the race swapped.
+  claim is_other_way(
+    sheet.picture.chart,
+    sheet.picture.chart.captions(),
+    sheet.analysis.order.rules,
+    Outline.of(sheet.picture.chart).links,
+    race,
+    result.picture.chart,
+    result.swapped,
+  )
+
+  claim result.picture.marks.size == 2 * result.picture.chart.messages.size
+  claim every event, mark in result.picture.marks { mark == race_mark_for([result.swapped], event) }
+
+  (redrawn, swapped) = redraw(sheet.picture.chart, sheet.analysis.order, race)
+  var picture = Picture.of(redrawn)
+  mark_races(edit picture.marks, [swapped])
+  Alternative { picture, swapped }
+}
+
+// Returns the new chart, and where the race's two messages are in it.
+fn redraw(drawn: Chart, order: Order, race: Pair) -> (Chart, Pair) {
   proved require order.links() == Outline.of(drawn).links
 
-  claim is_other_way(drawn, drawn.captions(), order.rules, order.links(), race, result)
+  claim is_other_way(drawn, drawn.captions(), order.rules, order.links(), race, result.0, result.1)
 
   times = reorder(order, walk_through(Outline.of(drawn)).times, race.second, race.first)
   rows = rows_for(times)
@@ -50,30 +76,23 @@ pub fn Alternative.of(drawn: Chart, order: Order, race: Pair) -> Alternative {
     second: redrawn.message_on(moved[race.first].send_row) else panic("it was just drawn"),
   }
 
-  prove is_redrawn_as(
-    drawn,
-    captions,
-    order.rules,
-    order.links(),
-    race,
-    Alternative { chart: redrawn, swapped },
-    moved,
-  )
-  Alternative { chart: redrawn, swapped }
+  prove is_redrawn_as(drawn, captions, order.rules, order.links(), race, redrawn, swapped, moved)
+  (redrawn, swapped)
 }
 
 // Whether `other` shows the same processes and messages, in an order that could really happen, with
 // the race's second arrival above its first. Under six rules, each reply answers the same call.
-pub spec fn is_other_way(
+spec fn is_other_way(
   drawn: Chart,
   captions: [Name],
   rules: Rules,
   links: [Link],
   race: Pair,
-  other: Alternative,
+  other: Chart,
+  swapped: Pair,
 ) -> Bool {
   any moved: List<Message> {
-    is_redrawn_as(drawn, captions, rules, links, race, other, moved)
+    is_redrawn_as(drawn, captions, rules, links, race, other, swapped, moved)
   }
 }
 
@@ -84,11 +103,12 @@ spec fn is_redrawn_as(
   rules: Rules,
   links: [Link],
   race: Pair,
-  other: Alternative,
+  other: Chart,
+  swapped: Pair,
   moved: [Message],
 ) -> Bool {
-  other.chart.processes == drawn.processes
-    and are_the_same(other.chart.messages, moved)
+  other.processes == drawn.processes
+    and are_the_same(other.messages, moved)
     and moved.size == drawn.messages.size
     and moved.size == captions.size
     and (every at, was in drawn.messages {
@@ -103,8 +123,8 @@ spec fn is_redrawn_as(
     and moved.get(race.second) is some(winner)
     and moved.get(race.first) is some(loser)
     and winner.arrival_row < loser.arrival_row
-    and other.chart.messages.get(other.swapped.first) == winner
-    and other.chart.messages.get(other.swapped.second) == loser
+    and other.messages.get(swapped.first) == winner
+    and other.messages.get(swapped.second) == loser
 }
 
 spec fn are_the_same(a: [Message], b: [Message]) -> Bool {

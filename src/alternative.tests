@@ -3,9 +3,8 @@ import ./model
 import ./sketches { Stroke, Traffic, conversation, generated, sketch, written }
 
 fn first_alternative(rows: Str) -> Text {
-  drawn = sketch(rows)
-  analysis = analyze(Outline.of(drawn))
-  written(Alternative.of(drawn, analysis.order, analysis.races[0]).chart)
+  sheet = Sheet.of(sketch(rows))
+  written(Alternative.of(sheet, sheet.analysis.races[0]).picture.chart)
 }
 
 test "a queued message is sent as before, and is held up on its way" {
@@ -48,17 +47,18 @@ test "a server that calls another takes the winner first, and still makes one ca
 
 test "an arrival that the winner needs goes before a call that waits for the loser" {
   drawn = sketch("c A calls S; x B -> S; ok S answers A; n T => A; y T -> S")
-  other = Alternative.of(drawn, analyze(Outline.of(drawn)).order, Pair { first: 1, second: 4 })
-  expect written(other.chart) == "n T => A; c A calls S; x B -> S; y T -> S; x; ok S answers A"
+  other = Alternative.of(Sheet.of(drawn), Pair { first: 1, second: 4 })
+  expect written(other.picture.chart)
+    == "n T => A; c A calls S; x B -> S; y T -> S; x; ok S answers A"
 }
 
 test "an alternative of a chart with only races has only races, and the same answers" (
   strokes: List<Stroke>,
 ) {
   drawn = conversation(strokes.first_items(20), each(3, 6))
-  analysis = analyze(Outline.of(drawn))
-  for race in analysis.races {
-    other = Alternative.of(drawn, analysis.order, race).chart
+  sheet = Sheet.of(drawn)
+  for race in sheet.analysis.races {
+    other = Alternative.of(sheet, race).picture.chart
     redone = analyze(Outline.of(other))
     expect redone.circles.is_empty() and redone.jumped_queues.is_empty()
     expect redone.broken_calls.is_empty() and answers_in(other) == answers_in(drawn)
@@ -79,18 +79,18 @@ test "every alternative is a run of the same messages, with the race swapped" (
   strokes: List<Stroke>,
 ) {
   drawn = generated(each(Traffic.all), strokes, 9)
-  analysis = analyze(Outline.of(drawn))
-  for race in analysis.races {
-    other = Alternative.of(drawn, analysis.order, race)
-    (winner, loser) =
-      (other.chart.messages[other.swapped.first], other.chart.messages[other.swapped.second])
+  sheet = Sheet.of(drawn)
+  for race in sheet.analysis.races {
+    Alternative { picture, swapped } = Alternative.of(sheet, race)
+    other = picture.chart
+    (winner, loser) = (other.messages[swapped.first], other.messages[swapped.second])
     expect winner.label == drawn.messages[race.second].label
     expect loser.label == drawn.messages[race.first].label
     expect winner.arrival_row < loser.arrival_row
-    expect model.is_run(drawn.messages, events_down_the_page(drawn, other.chart))
+    expect model.is_run(drawn.messages, events_down_the_page(drawn, other))
 
     // No order can mend some calls, such as one that has no reply.
-    redone = analyze(Outline.of(with_calls_merely_blocking(other.chart)))
+    redone = analyze(Outline.of(with_calls_merely_blocking(other)))
     expect redone.circles.is_empty() and redone.jumped_queues.is_empty()
   }
 }
@@ -105,9 +105,9 @@ fn with_calls_merely_blocking(take drawn: Chart) -> Chart {
 
 test "two other arrivals change places only if no run could keep them too" (strokes: List<Stroke>) {
   drawn = generated(each(Traffic.all), strokes, 7)
-  analysis = analyze(Outline.of(drawn))
-  for race in analysis.races {
-    events = events_down_the_page(drawn, Alternative.of(drawn, analysis.order, race).chart)
+  sheet = Sheet.of(drawn)
+  for race in sheet.analysis.races {
+    events = events_down_the_page(drawn, Alternative.of(sheet, race).picture.chart)
     var kept: List<(Int, Int)> = [(race.second, race.first)], turned = List<(Int, Int)>()
     for (a, b) in pairs_to_keep(drawn, race) {
       is_kept = events.first_where(event => event == 2 * a + 1 or event == 2 * b + 1) == 2 * a + 1

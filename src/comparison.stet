@@ -1,5 +1,7 @@
-// Shows a race's other ordering, beside the chart as drawn if there's room for both.
+// Shows a race's alternative, beside the chart as drawn if there's room for both. A Comparison is
+// the two panes, and how far they're scrolled.
 import extra/term_ui as ui
+import ./alternative { Alternative }
 import ./drawing { Corner, Highlight, Mark, Picture, header_height }
 import ./findings { Pair }
 import ./outline { arrival_of }
@@ -9,21 +11,25 @@ import ./sheet { Sheet }
 // `corner` is none until the pane's size is known.
 type Pane { title: Text, picture: Frozen<Picture>, pair: Pair, corner: Corner? = none }
 
-pub type Comparison { drawn: Pane, swapped: Pane }
+pub type Comparison { as_drawn: Pane, alternative: Pane }
 
 pub fn Comparison.of(sheet: Sheet, race: Pair) -> Comparison {
-  swap = sheet.swap(race)
+  other = Alternative.of(sheet, race)
   Comparison {
-    drawn: Pane { title: "As drawn", picture: Frozen.of(sheet.picture), pair: race },
-    swapped: Pane { title: swap.title, picture: Frozen.of(swap.picture), pair: swap.pair },
+    as_drawn: Pane { title: "As drawn", picture: Frozen.of(sheet.picture), pair: race },
+    alternative: Pane {
+      title: sheet.alternative_title(race),
+      picture: Frozen.of(other.picture),
+      pair: other.swapped,
+    },
   }
 }
 
 const cells_per_column = 8
 
 pub fn Comparison.scroll(edit self, columns: Int, rows: Int) {
-  @drawn.scroll(columns * cells_per_column, rows)
-  @swapped.scroll(columns * cells_per_column, rows)
+  @as_drawn.scroll(columns * cells_per_column, rows)
+  @alternative.scroll(columns * cells_per_column, rows)
 }
 
 fn Pane.scroll(edit self, cells: Int, rows: Int) {
@@ -33,35 +39,35 @@ fn Pane.scroll(edit self, cells: Int, rows: Int) {
 // The panes go side by side if they're narrow enough, or else one above the other if they're short
 // enough. Otherwise only the other ordering is shown.
 pub fn Comparison.show(edit self) {
-  ui.with_size((columns, rows) => {
-    (drawn, swapped) = (@drawn.size(), @swapped.size())
-    if 2 * max(drawn.0, swapped.0) <= columns {
+  ui.with_size((width, height) => {
+    (first, second) = (@as_drawn.size(), @alternative.size())
+    if 2 * max(first.0, second.0) <= width {
       ui.row(height: :fill, () => @show_both())
-    } else if 2 * max(drawn.1, swapped.1) <= rows {
+    } else if 2 * max(first.1, second.1) <= height {
       @show_both()
     } else {
-      @swapped.show()
+      @alternative.show()
     }
   })
 }
 
 fn Comparison.show_both(edit self) {
-  @drawn.show()
-  @swapped.show()
+  @as_drawn.show()
+  @alternative.show()
 }
 
-// The columns and rows that the pane needs, with its border.
+// The width and height that the pane needs, with its border.
 fn Pane.size(self) -> (Int, Int) {
   (@picture.layout.width + 2, header_height + @picture.chart.height() + 2)
 }
 
 fn Pane.show(edit self) {
-  ui.panel(@title, width: :fill, height: :fill, () => ui.with_size((columns, rows) => {
+  ui.panel(@title, width: :fill, height: :fill, () => ui.with_size((width, height) => {
     arrivals = [arrival_of(@pair.second), arrival_of(@pair.first)]
-    wanted = @corner else page.scrolled_over(@picture, Corner {}, arrivals, (columns, rows))
+    wanted = @corner else page.scrolled_over(@picture, Corner {}, arrivals, (width, height))
     corner = Corner {
-      x: wanted.x.clamp(0, max(@picture.layout.width - columns, 0)),
-      row: wanted.row.clamp(0, max(@picture.chart.height() + header_height - rows, 0)),
+      x: wanted.x.clamp(0, max(@picture.layout.width - width, 0)),
+      row: wanted.row.clamp(0, max(@picture.chart.height() + header_height - height, 0)),
     }
 
     @corner = corner

@@ -1,5 +1,6 @@
 // A chart as a page of text, to paste into a message or a document.
 import io
+import ./alternative { Alternative }
 import ./drawing { legend_for }
 import ./new_file
 import ./sheet { Finding, Sheet, false_race_warning }
@@ -15,8 +16,8 @@ pub fn page(sheet: Sheet, selected: Finding?) -> Text {
   }
 
   if selected is some(:race(number, pair)) {
-    swap = sheet.swap(pair)
-    text.add("\nRace {number}, the other way: {swap.title}\n\n{swap.picture.text()}\n")
+    text.add("\nRace {number}, the other way: {sheet.alternative_title(pair)}\n\n")
+    text.add("{Alternative.of(sheet, pair).picture.text()}\n")
   }
 
   text

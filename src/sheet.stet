@@ -1,10 +1,9 @@
 // A chart together with its findings, marked on the drawing and put into words.
-import ./alternative { Alternative, is_other_way }
 import ./broken_calls { BrokenCall }
 import ./chart { Chart }
 import ./drawing { Mark, Picture }
 import ./findings { Analysis, Pair, analyze, has_no_mistake, is_analysis_of, is_race }
-import ./marks { mark_for, mark_races, marked_picture, race_mark_for }
+import ./marks { mark_for, marked_picture }
 import ./outline { Event, Outline, arrival_of, is_send, message_of, send_of }
 import ./walkthrough { Circle }
 
@@ -194,26 +193,6 @@ fn Sheet.receiver(self, message: Size) -> Str {
 
 fn Sheet.with_sender(self, message: Size) -> Text { "{@caption(message)} from {@sender(message)}" }
 
-// A race's other ordering, in which only the two swapped arrivals are marked.
-pub data Swap { title: Text, picture: Picture, pair: Pair }
-
-pub fn Sheet.swap(self, race: Pair) -> Swap {
-  // What's shown and exported is this chart, in an order that could happen, with the race swapped.
-  claim is_other_way(
-    @picture.chart,
-    @picture.chart.captions(),
-    @analysis.order.rules,
-    Outline.of(@picture.chart).links,
-    race,
-    Alternative { chart: result.picture.chart, swapped: result.pair },
-  )
-
-  claim result.picture.marks.size == 2 * result.picture.chart.messages.size
-  claim every event, mark in result.picture.marks { mark == race_mark_for([result.pair], event) }
-
-  other = Alternative.of(@picture.chart, @analysis.order, race)
-  var picture = Picture.of(other.chart)
-  mark_races(edit picture.marks, [other.swapped])
-  title = "{@caption(race.second)} reaches {@receiver(race.first)} before {@caption(race.first)}"
-  Swap { title, picture, pair: other.swapped }
+pub fn Sheet.alternative_title(self, race: Pair) -> Text {
+  "{@caption(race.second)} reaches {@receiver(race.first)} before {@caption(race.first)}"
 }

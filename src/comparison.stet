@@ -7,6 +7,7 @@ import ./findings { Pair }
 import ./outline { arrival_of }
 import ./page
 import ./sheet { Sheet }
+import ./wording
 
 // `corner` is none until the pane's size is known.
 type Pane { title: Text, picture: Frozen<Picture>, pair: Pair, corner: Corner? = none }
@@ -18,7 +19,7 @@ pub fn Comparison.of(sheet: Sheet, race: Pair) -> Comparison {
   Comparison {
     as_drawn: Pane { title: "As drawn", picture: Frozen.of(sheet.picture), pair: race },
     alternative: Pane {
-      title: sheet.alternative_title(race),
+      title: wording.alternative_title(sheet, race),
       picture: Frozen.of(other.picture),
       pair: other.swapped,
     },

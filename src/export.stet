@@ -3,20 +3,21 @@ import io
 import ./alternative { Alternative }
 import ./drawing { legend_for }
 import ./new_file
-import ./sheet { Finding, Sheet, false_race_warning }
+import ./sheet { Finding, Sheet }
+import ./wording
 
 // If the selected finding is a race, the page ends with its other ordering.
 pub fn page(sheet: Sheet, selected: Finding?) -> Text {
   legend = legend_for(sheet.picture.chart)
-  var text = "{sheet.picture.text()}\n\n{legend}\n\nFindings: {sheet.summary()}\n"
-  if sheet.may_have_false_races() { text.add("{false_race_warning}\n") }
+  var text = "{sheet.picture.text()}\n\n{legend}\n\nFindings: {wording.summary(sheet)}\n"
+  if sheet.may_have_false_races() { text.add("{wording.false_race_warning}\n") }
   for at in 0..sheet.finding_count() {
     finding = sheet.finding(at) else panic("it's below the count")
-    text.add("{finding.mark().glyph} {sheet.describe(finding)}\n")
+    text.add("{finding.mark().glyph} {wording.describe(sheet, finding)}\n")
   }
 
   if selected is some(:race(number, pair)) {
-    text.add("\nRace {number}, the other way: {sheet.alternative_title(pair)}\n\n")
+    text.add("\nRace {number}, the other way: {wording.alternative_title(sheet, pair)}\n\n")
     text.add("{Alternative.of(sheet, pair).picture.text()}\n")
   }
 

@@ -1,10 +1,10 @@
-// A chart together with its findings, marked on the drawing and put into words.
+// A chart together with its analysis, and the one list that its findings are shown in.
 import ./broken_calls { BrokenCall }
 import ./chart { Chart }
 import ./drawing { Mark, Picture }
 import ./findings { Analysis, Pair, analyze, has_no_mistake, is_analysis_of, is_race }
 import ./marks { mark_for, marked_picture }
-import ./outline { Event, Outline, arrival_of, is_send, message_of, send_of }
+import ./outline { Event, Outline, arrival_of, send_of }
 import ./walkthrough { Circle }
 
 // Races are numbered from 1.
@@ -92,24 +92,6 @@ pub fn Sheet.race(self, number: Int) -> Finding? {
   }
 }
 
-pub fn Sheet.summary(self) -> Text {
-  races = @analysis.races.size.with_noun("race", "races")
-  circles = @analysis.circles.size.with_noun("circle", "circles")
-  var text = "{races}, {circles}"
-  (jumped_queues, broken_calls) = (@analysis.jumped_queues.size, @analysis.broken_calls.size)
-  if jumped_queues > 0 {
-    text.add(", {jumped_queues.with_noun("jumped queue", "jumped queues")}")
-  }
-
-  if broken_calls > 0 {
-    text.add(", {broken_calls.with_noun("broken call", "broken calls")}")
-  }
-
-  text
-}
-
-pub const false_race_warning = "Some races may be false until the other findings are mended."
-
 // A mistake turns off the sixth rule, which is about calls.
 pub fn Sheet.may_have_false_races(self) -> Bool {
   spec links = Outline.of(@picture.chart).links
@@ -126,73 +108,4 @@ pub fn Sheet.may_have_false_races(self) -> Bool {
   @analysis.order.rules is :five
     and not @analysis.races.is_empty()
     and @picture.chart.messages.any(message => message.kind is :call)
-}
-
-// The words name no row or column, so they don't change with the layout.
-pub fn Sheet.describe(self, finding: Finding) -> Text {
-  match finding {
-    :circle(circle) =>
-      "{circle_title(circle)}: {circle.stuck_at.map(event => @describe_wait(event)).join("; ")}"
-    :jumped_queue(pair) => "Jumped queue at {@receiver(pair.first)}: {@with_sender(pair.first)}"
-      + " can't arrive before {@caption(pair.second)}, which was queued first"
-    :broken_call(broken) => @describe_broken_call(broken)
-    :race(number, pair) => "Race {number} at {@receiver(pair.first)}: {@with_sender(pair.second)}"
-      + " could arrive before {@with_sender(pair.first)}"
-  }
-}
-
-fn Sheet.describe_broken_call(self, broken: BrokenCall) -> Text {
-  message = broken.message
-  match broken.fault {
-    :unanswered => "Unanswered call: {@receiver(message)} never answers {@with_sender(message)}"
-    :stray => "Stray reply: {@with_sender(message)} answers no call from {@receiver(message)}"
-    :busy(event) => {
-      action = "{if is_send(event) { "send" } else { "take" }} {@caption(message_of(event))}"
-      "Busy caller: {@sender(message)} can't {action} until {@caption(message)} is answered"
-    }
-  }
-}
-
-pub fn Sheet.describe_event(self, event: Event) -> Text {
-  var before = 0, after = 0
-  order = @analysis.order
-  for other in 0..2 * order.links().size {
-    if order.must_precede(other, event) { before += 1 }
-    if order.must_precede(event, other) { after += 1 }
-  }
-
-  free = 2 * order.links().size - 1 - before - after
-  name = "{if is_send(event) { "Send" } else { "Arrival" }} of {@caption(message_of(event))}"
-  "{name}: ↑ {before} must come before, ↓ {after} must come after, {free} either way"
-}
-
-pub fn circle_title(circle: Circle) -> Text {
-  if circle.is_all_senders() { "Circle of blocked senders" } else { "Circle of waits" }
-}
-
-pub fn Sheet.describe_wait(self, event: Event) -> Text {
-  message = message_of(event)
-  if is_send(event) and @picture.chart.messages[message].kind is :call {
-    "{@sender(message)} is waiting for {@receiver(message)} to answer {@caption(message)}"
-  } else if is_send(event) {
-    "{@sender(message)} is blocked sending {@caption(message)} to {@receiver(message)}"
-  } else {
-    "{@receiver(message)} is waiting for {@with_sender(message)}"
-  }
-}
-
-fn Sheet.caption(self, message: Size) -> Str { @picture.layout.routes[message].caption }
-
-fn Sheet.sender(self, message: Size) -> Str {
-  @picture.chart.name_of(@picture.chart.messages[message].from)
-}
-
-fn Sheet.receiver(self, message: Size) -> Str {
-  @picture.chart.name_of(@picture.chart.messages[message].to)
-}
-
-fn Sheet.with_sender(self, message: Size) -> Text { "{@caption(message)} from {@sender(message)}" }
-
-pub fn Sheet.alternative_title(self, race: Pair) -> Text {
-  "{@caption(race.second)} reaches {@receiver(race.first)} before {@caption(race.first)}"
 }

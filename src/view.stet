@@ -7,8 +7,8 @@ import ./keys
 import ./mouse
 import ./page
 import ./screen { Screen }
-import ./sheet { circle_title, false_race_warning }
 import ./walkthrough { Circle }
+import ./wording
 
 const findings_height = 6
 
@@ -61,7 +61,7 @@ fn chart_page(edit screen: Screen) {
 
 // The panel's height is fixed, so that the chart stays still as findings come and go.
 fn findings_panel(edit app: App) {
-  ui.panel(app.sheet.summary(), height: :fixed(findings_height), padding: (1, 0), () => {
+  ui.panel(wording.summary(app.sheet), height: :fixed(findings_height), padding: (1, 0), () => {
     if app.sheet.finding_count() == 0 {
       return ui.text(legend_for(app.chart()), style: Style { dim: true })
     }
@@ -76,7 +76,7 @@ fn findings_panel(edit app: App) {
       takes_focus: false,
       at => {
         finding = app.sheet.finding(at) else panic("it's below the count")
-        line = "{finding.mark().glyph} {app.sheet.describe(finding)}"
+        line = "{finding.mark().glyph} {wording.describe(app.sheet, finding)}"
         style = Style { color: finding.mark().color }
         if at != app.selected { return ui.label(line, style: style) }
         if finding is :circle(_) {
@@ -90,7 +90,9 @@ fn findings_panel(edit app: App) {
   })
 }
 
-fn warn_of_false_races() { ui.label(false_race_warning, style: Style { bold: true }) }
+fn warn_of_false_races() {
+  ui.label(wording.false_race_warning, style: Style { bold: true })
+}
 
 // If the words don't fit in the findings panel, its last row says where to read them.
 fn circle_text(text: Str, style: Style, room: Size) {
@@ -106,11 +108,11 @@ fn circle_text(text: Str, style: Style, room: Size) {
 fn waits_panel(app: App, circle: Circle) {
   ui.component(
     "circle {app.selected}",
-    () => ui.panel(circle_title(circle), padding: (1, 0), () => {
+    () => ui.panel(wording.circle_title(circle), padding: (1, 0), () => {
       ui.scroll_list(
         "waits",
         circle.stuck_at.size,
-        at => ui.text(app.sheet.describe_wait(circle.stuck_at[at])),
+        at => ui.text(wording.describe_wait(app.sheet, circle.stuck_at[at])),
       )
       keys.scroll_shortcut("waits")
     }),
@@ -124,7 +126,10 @@ fn status_line(app: App, usual: Str) {
 
 fn about_cursor(app: App) -> Text {
   if app.chart().processes.is_empty() { return "" }
-  if app.cursor.event(app.chart()) is some(event) { return app.sheet.describe_event(event) }
+  if app.cursor.event(app.chart()) is some(event) {
+    return wording.describe_event(app.sheet, event)
+  }
+
   match app.mode {
     :browsing if app.is_on_name() => "Move down a line to draw a message from it."
     :browsing => "Press space to start a message here."

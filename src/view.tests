@@ -348,7 +348,7 @@ test "the panel has all of the selected circle or else points to v, whichever wa
   for key in "nnnnNNNN".chars {
     desk.type("{key}")
     some(:circle(circle)) = desk.screen.app.finding() else continue
-    words = desk.screen.app.sheet.describe(:circle(circle))
+    words = wording.describe(desk.screen.app.sheet, :circle(circle))
     expect desk.shows("v shows the rest") != desk.panel_has(words)
   }
 }
@@ -630,7 +630,8 @@ test "the screen warns just when an export does, whichever finding is selected o
     desk.type("\t")
     finding = desk.screen.app.finding() else panic("there are some")
     expect desk.shows(caution) == is_warned
-    expect desk.shows("v shows the rest") != desk.panel_has(desk.screen.app.sheet.describe(finding))
+    expect desk.shows("v shows the rest")
+      != desk.panel_has(wording.describe(desk.screen.app.sheet, finding))
     if finding is :race(_, _) {
       desk.type("v")
       expect desk.shows(caution) == is_warned

@@ -135,3 +135,14 @@ pub fn written(drawn: Chart) -> Text {
     })
     .join("; ")
 }
+
+// Each process sends a blocking message to the next, and all of them are sent before any arrives.
+pub fn ring(names: [Text], labels: [Text]) -> Text {
+  sends =
+    List.filled_by(names.size, at => "{labels[at]} {names[at]} => {names[(at + 1) % names.size]}")
+  (sends + labels).join("; ")
+}
+
+pub fn numbered_ring(prefix: Str, size: Size) -> Text {
+  ring(List.filled_by(size, at => "{prefix}{at}"), List.filled_by(size, at => "m{prefix}{at}"))
+}

@@ -1,41 +1,9 @@
-// A Session runs the view with no terminal.
-import extra/tui { Frame }
+import ./desk {
+  Desk, after, chart_after, delete, down, end, escape, home, mouse_path, names_after, page_down,
+  page_up, unspaced, up,
+}
 import ./export
-import ./sketches { Stroke, scribble, sketch, written }
-
-const escape = "\x1b"
-
-type Desk { screen: Screen, session: ui.Session, frame: Frame }
-
-fn Desk.new(rows: Str, size: (Int, Int) = (80, 24)) -> Desk {
-  var desk = Desk {
-    screen: Screen { app: App.new(sketch(rows)) },
-    session: ui.Session.new(size),
-    frame: Frame.new(size),
-  }
-
-  desk.type("")
-  desk
-}
-
-fn Desk.type(edit self, typed: Str) {
-  @session.send_keys(typed, uses_alt: false)
-  @frame = @session.render((edit provider) => with ui.View = edit provider { show(edit @screen) })
-}
-
-fn Desk.shows(self, text: Str) -> Bool { @frame.text().contains(text) }
-
-fn after(rows: Str, typed: Str) -> Desk {
-  var desk = Desk.new(rows)
-  desk.type(typed)
-  desk
-}
-
-fn chart_after(rows: Str, typed: Str) -> Text { written(after(rows, typed).screen.app.chart()) }
-
-fn names_after(rows: Str, typed: Str) -> Text {
-  after(rows, typed).screen.app.chart().processes.map(process => "{process.name}").join(", ")
-}
+import ./sketches { Stroke, numbered_ring, ring, scribble, sketch, written }
 
 test "an empty chart says how to begin, and keys do no harm there" {
   expect after("", "jlxorb<>uU").shows("Press p to add a process.")
@@ -81,16 +49,8 @@ test "the page scrolls to keep the cursor in view" {
 }
 
 const ten_rows_apart = "x A -> B; ; ; ; ; ; ; ; ; ; y A -> B"
-const home = "\x1b[H"
-const delete = "\x1b[3~"
-
-fn Desk.status(self) -> Text {
-  lines = @frame.text().lines().map(line => "{line}")
-  lines[lines.size - 2]
-}
 
 test "Page Up and Page Down move ten rows, Home goes to the first, and End below the last" {
-  (page_up, page_down, end) = ("\x1b[5~", "\x1b[6~", "\x1b[F")
   var desk = Desk.new(ten_rows_apart)
   for (typed, status) in [
     ("j", "Send of x"),
@@ -101,13 +61,14 @@ test "Page Up and Page Down move ten rows, Home goes to the first, and End below
     (home, "Send of x"),
   ] {
     desk.type(typed)
-    expect desk.status().starts_with(status)
+    expect desk.status_line().starts_with(status)
   }
 }
 
 test "a blank row has nothing to rename or switch" {
-  expect after(ten_rows_apart, "jjr").status() == "There's nothing on this row to rename."
-  expect after(ten_rows_apart, each("jjb", "jjc")).status() == "There's no message on this row."
+  expect after(ten_rows_apart, "jjr").status_line() == "There's nothing on this row to rename."
+  expect after(ten_rows_apart, each("jjb", "jjc")).status_line()
+    == "There's no message on this row."
 }
 
 test "Delete closes a blank row, but leaves a message's row blank" {
@@ -272,28 +233,6 @@ test "v needs a race or a circle" {
   expect after(each("x A -> B", "x A -> B; y A -> B; x"), "v").shows("Only a race has")
 }
 
-// Each process sends a blocking message to the next, and all of them are sent before any arrives.
-fn ring(names: [Text], labels: [Text]) -> Text {
-  sends =
-    List.filled_by(names.size, at => "{labels[at]} {names[at]} => {names[(at + 1) % names.size]}")
-  (sends + labels).join("; ")
-}
-
-fn numbered_ring(prefix: Str, size: Size) -> Text {
-  ring(List.filled_by(size, at => "{prefix}{at}"), List.filled_by(size, at => "m{prefix}{at}"))
-}
-
-// The text inside the panel, row by row, without its scrollbar or blank rows.
-fn Desk.panel_rows(self) -> List<Text> {
-  @frame.text()
-    .lines()
-    .filter(line => line.starts_with("│"))
-    .map(line => "{line.replace("│", "").replace("┃", "").trim()}")
-    .filter(row => not row.is_empty())
-}
-
-const down = "\x1b[B"
-
 test "the panel says that v shows the rest of a long circle, and it does" {
   names: List<Text> = ["app", "vfs", "fs", "pager", "driver", "net", "log", "clock"]
   labels: List<Text> = ["open", "lookup", "fault", "read", "send", "write", "tick", "alarm"]
@@ -320,7 +259,7 @@ test "the panel says that v shows the rest of a long circle, and it does" {
 
 test "the keys and the wheel reach each wait of a ring of 40" {
   (forward, back) =
-    each((down, "\x1b[A"), ("j", "k"), ("\x1b[6~", "\x1b[5~"), ("\x1b[<65;5;5M", "\x1b[<64;5;5M"))
+    each((down, up), ("j", "k"), (page_down, page_up), ("\x1b[<65;5;5M", "\x1b[<64;5;5M"))
   var desk = after(numbered_ring("p", 40), "v"), seen = List<Text>()
   for _ in 0..40 {
     for row in desk.panel_rows() { seen.push_unique(row) }
@@ -358,13 +297,6 @@ data Crowd {
   name_parts: Int where 0 <= it <= 12,
   columns: Int where 24 <= it <= 120,
   rows: Int where 8 <= it <= 30,
-}
-
-// A row can end inside a word or at a space, so spaces aren't compared.
-fn unspaced(text: Str) -> Text { text.replace(" ", "") }
-
-fn Desk.panel_has(self, text: Str) -> Bool {
-  unspaced(@panel_rows().join("")).contains(unspaced(text))
 }
 
 test "all that an export says of a circle can be read on the screen" (
@@ -416,150 +348,33 @@ test "all of the help fits 80 by 24" {
   expect desk.shows(legend) and desk.shows(call_legend) and desk.shows("↓ must come after it")
 }
 
-fn mouse_down(x: Int, y: Int) -> Text { "\x1b[<0;{x + 1};{y + 1}M" }
-fn mouse_to(x: Int, y: Int) -> Text { "\x1b[<32;{x + 1};{y + 1}M" }
-
-// Returns what a terminal sends for a drag through these cells, or for a click on one.
-fn mouse_path(cells: [(Int, Int)]) -> Text {
-  var sent = ""
-  for at, (x, y) in cells {
-    sent.add(if at == 0 { mouse_down(x, y) } else { mouse_to(x, y) })
-  }
-
-  (last_x, last_y) = cells[cells.size - 1]
-  sent + "\x1b[<0;{last_x + 1};{last_y + 1}m"
-}
-
-test "the mouse draws an arrow, and drags an end or a column" {
-  expect chart_after("x A -> B", mouse_path([(18, 3), (9, 4), (3, 5)]))
-    == "x A -> B; m2 B -> A; ; m2"
-  expect chart_after("x A -> B; y C -> B", mouse_path([(18, 2), (18, 4)]))
-    == "x A -> B; y C -> B; x"
-  expect names_after("x A -> B", mouse_path([(2, 0), (200, 9)])) == "B, A"
-}
-
-test "a click only moves the cursor, and so does a drag that reaches no other line" {
-  desk = after("x A -> B", mouse_path([(17, 6)]))
-  expect (desk.screen.app.cursor.column, desk.screen.app.cursor.row) == (1, 4)
-  expect desk.screen.app.mode is :browsing and desk.screen.app.notice.is_empty()
-  expect chart_after("x A -> B", mouse_path([(17, 6), (17, 9)]) + "u") == "x A -> B"
-}
-
-// m1 and m2 race to P7, whose line is in the screen's last column.
-fn race_at_the_edge() -> Desk {
-  var desk = Desk.new("", (100, 24))
-  desk.type("{"p\r".repeat(12)}{"h".repeat(11)}jlllll l jhh ll hhhhhh")
-  expect desk.screen.app.sheet.picture.layout.line_xs[6] - desk.screen.corner.x == 99
-  desk
-}
-
-test "a head that's dragged straight down a line at the screen's edge stays on it" {
-  var desk = race_at_the_edge()
-  desk.type(mouse_path([(99, 2), (99, 3), (99, 4), (99, 5)]))
-  expect written(desk.screen.app.chart()) == "m1 P6 -> P7; m2 P5 -> P7; ; m1"
-  expect desk.shows("1 race, 0 circles")
-  expect desk.shows("Race 1 at P7: m1 from P6 could arrive before m2 from P5")
-}
-
-test "a click at the screen's edge that slips a cell and back changes nothing" {
-  var desk = race_at_the_edge()
-  desk.type(mouse_path([(99, 2), (98, 2), (99, 2)]))
-  expect written(desk.screen.app.chart()) == "m1 P6 -> P7; m2 P5 -> P7"
-}
-
-test "a head, a tail or a new arrow stays on a line at the left of a page that's scrolled" {
-  (row, expected) = each(
-    (2, "m1 P6 -> P7; m2 P5 -> P7; m3 P7 -> P8; ; ; ; m1"),
-    (4, "m1 P6 -> P7; m2 P5 -> P7; ; ; ; ; m3 P7 -> P8"),
-    (5, "m1 P6 -> P7; m2 P5 -> P7; m3 P7 -> P8"),
-  )
-  column = each(1, 2)
-  var desk = race_at_the_edge()
-  desk.session.resize((60, 24))
-  desk.type("jllllll l l")
-  desk.screen.corner.x = desk.screen.app.sheet.picture.layout.line_xs[6] - column
-  desk.type(mouse_path(List.filled_by(9 - row, rows => (column, row + rows))))
-  expect written(desk.screen.app.chart()) == expected and desk.screen.app.cursor.column == 6
-}
-
-const small_columns = 36
-const small_rows = 13
-
-// Every cell of a page that's too small for its chart, scrolled in several ways. One gap is wider
-// than the screen, and any of them widens if an arrow bends in it.
-fn each_cell_of_a_small_page() -> (Desk, Int, Int) {
-  rows = "outermost A -> B; returning C -> B; further_in C -> D; {"w".repeat(40)} D -> E; z F -> E"
-  var desk = Desk.new(rows, (small_columns, small_rows))
-  desk.type(each("", "ll", "lllllhh", "llllljjjjj"))
-  (desk, each(0..small_columns), each(0..5))
-}
-
-// The cursor's line, the order of the columns, and who sends each message to whom.
-fn Desk.parties(self) -> (Int, List<Size>, List<(Text, Size, Size)>) {
-  drawn = @screen.app.chart()
-  (
-    @screen.app.cursor.column,
-    drawn.processes.map(process => process.id),
-    drawn.messages.map(message => ("{message.label}", message.from, message.to)).sorted(),
-  )
-}
-
-test "moving the mouse only up or down changes no line, sender or receiver" {
-  set_time_limit(120s)
-  var (desk, x, y) = each_cell_of_a_small_page()
-
-  // It may have come from the middle of the screen.
-  desk.type(each(mouse_down(x, y), mouse_down(small_columns / 2, y) + mouse_to(x, y)))
-  before = desk.parties()
-  for row in [y + 1, y + 2, small_rows - 1, 0] {
-    desk.type(mouse_to(x, row))
-    expect desk.parties() == before
-  }
-}
-
-test "a click that slips a cell in any direction and back changes nothing" {
-  set_time_limit(120s)
-  var (desk, x, y) = each_cell_of_a_small_page()
-  var cells: List<(Int, Int)> = [(x, y)]
-  for (to_x, to_y) in each(
-    [(x - 1, y), (x, y + 1), (x + 1, y + 1)],
-    [(x + 1, y), (x, y - 1), (x, y - 1)],
-  ) {
-    if 0 <= to_x < small_columns and to_y >= 0 { cells.append([(to_x, to_y), (x, y)]) }
-  }
-
-  desk.type(mouse_path(cells))
-  expect not desk.screen.app.is_edited() and desk.screen.app.mode is :browsing
-}
-
-test "dragging sideways reaches the last line and the first" {
-  set_time_limit(120s)
-  var (desk, x, y) = each_cell_of_a_small_page()
-  desk.type(mouse_down(x, y))
-  for (edge, inward, line) in [(small_columns - 1, -1, 5), (0, 1, 0)] {
-    desk.type(mouse_to(small_columns / 2, y))
-    desk.type((mouse_to(edge + inward, y) + mouse_to(edge, y)).repeat(6))
-    expect desk.screen.app.cursor.column == line
-  }
-}
-
-test "a drag goes on from where the wheel has scrolled it" {
-  wheel = "\x1b[<65;19;3M"
-  expect chart_after("x A -> B", "{mouse_down(18, 2)}{wheel}{mouse_to(18, 3)} ")
-    == "x A -> B; ; ; ; x"
-}
-
-test "the wheel scrolls the page, and a click selects a finding" {
-  expect after("x A -> B", "\x1b[<65;5;5M").screen.corner.row == 3
-  expect after("x A -> B", "\x1b[<65;5;5M\x1b[<64;5;5M").screen.corner.row == 0
-  expect after("x A -> S; y B -> S; z C -> S", mouse_path([(9, 18)])).screen.app.selected == 1
-}
-
 type Gesture = keys(u8) | mouse(List<(u8, u8)>) | resize(u8, u8)
 
 const vocabulary = [
-  "h", "j", "j", "k", "l", " ", " ", "b", "c", "x", "o", "<", ">", "u", "U", "p\r", "r", "\t", "v",
-  "?", "\x1b", "\x1b[F", " lj ", "z",
+  "h",
+  "j",
+  "j",
+  "k",
+  "l",
+  " ",
+  " ",
+  "b",
+  "c",
+  "x",
+  "o",
+  "<",
+  ">",
+  "u",
+  "U",
+  "p\r",
+  "r",
+  "\t",
+  "v",
+  "?",
+  escape,
+  end,
+  " lj ",
+  "z",
 ]
 
 test "nothing that a user does breaks the editor, and all of it can be undone" (
@@ -612,7 +427,7 @@ test "the warning about false races is by the findings and a race's other orderi
   expect desk.shows("2 races, 0 circles, 1 broken call") and desk.panel_rows()[0] == caution
   desk.type("\t\tv")
   expect desk.shows("y reaches S before x") and desk.shows(caution)
-  desk.type("v\x1b[Flllll h ")
+  desk.type("v{end}lllll h ")
   expect desk.shows("1 race, 0 circles") and not desk.shows(caution)
   desk.type("v")
   expect desk.shows("x reaches S before c") and not desk.shows(caution)

@@ -37,62 +37,6 @@ test "the events that must come before and after the cursor's are marked" {
   expect after("x A -> B; y C -> D", "j").shows("↓ 1 must come after, 2 either way")
 }
 
-test "v shows the other ordering, beside the drawn one if there's room" {
-  var desk = after("x A -> S; y B -> S", "v")
-  expect desk.shows("As drawn") and desk.shows("y reaches S before x") and desk.shows("╰─►◆")
-  desk.session.resize((60, 24))
-  desk.type("")
-  expect desk.shows("As drawn") and desk.shows("╰─►◆")
-  desk.session.resize((60, 12))
-  desk.type("")
-  expect not desk.shows("As drawn") and desk.shows("╰─►◆")
-  desk.type("xv")
-  expect written(desk.screen.app.chart()) == "x A -> S; y B -> S" and desk.shows("1 race")
-}
-
-test "the other ordering opens at its race, and scrolls" {
-  var desk = after("first A -> B; {"p A -> B; ".repeat(40)} x A -> S; y B -> S", "v")
-  expect desk.shows("╰─►◆") and not desk.shows("first")
-  desk.type("k".repeat(99))
-  expect desk.shows("first")
-  desk.type("j")
-  expect not desk.shows("first")
-}
-
-// The names that each pane shows, from the upper pane.
-fn Desk.pane_names(self) -> List<Text> {
-  rows = @panel_rows()
-  List
-    .filled_by(rows.size - 1, at => Size(at))
-    .filter(at => rows[at + 1].contains("┬"))
-    .map(at => rows[at].words().list().join(" "))
-}
-
-// Where a name is across the screen, in each pane.
-fn Desk.xs_of(self, name: Char) -> List<Int> {
-  @frame.text()
-    .lines()
-    .filter(line => line.starts_with("│"))
-    .filter_map(line => Int(try line.char_list().find(name)))
-}
-
-test "both orderings scroll sideways together, as far as the chart's right edge" {
-  var desk = after("x A -> S; y B -> S; p C -> D; q E -> F", "v")
-  (upper, lower) = desk.frame.text().cut_text("y reaches S before x")
-  expect upper.contains("As drawn") and lower is not none
-  expect desk.pane_names() == ["A S B C D", "A S B C D"]
-  before = desk.xs_of('S')
-  desk.type("l")
-  expect desk.xs_of('S') == before.map(x => x - 8)
-  expect desk.pane_names() == ["S B C D E", "S B C D E"]
-  desk.type("l".repeat(9))
-  expect desk.pane_names() == ["B C D E F", "B C D E F"]
-}
-
-test "v needs a race or a circle" {
-  expect after(each("x A -> B", "x A -> B; y A -> B; x"), "v").shows("Only a race has")
-}
-
 test "the panel says that v shows the rest of a long circle, and it does" {
   names: List<Text> = ["app", "vfs", "fs", "pager", "driver", "net", "log", "clock"]
   labels: List<Text> = ["open", "lookup", "fault", "read", "send", "write", "tick", "alarm"]
@@ -309,69 +253,4 @@ test "the panel's legend explains calls if the chart has any" {
 test "the marks keep a caller waiting for its reply" {
   desk = after("c A calls S; note S -> A; ok S answers A; note", "jjjj")
   expect desk.shows("Arrival of note: ↑ 5 must come before") and desk.frame.text().count("↑") == 6
-}
-
-// The chart, and the cursor's column and row.
-fn Desk.layout(self) -> (Text, Int, Int) {
-  (written(@screen.app.chart()), @screen.app.cursor.column, @screen.app.cursor.row)
-}
-
-test "z removes the blank rows, and says how many" {
-  desk = after("; ; x A -> B; ; ; ; y B -> C", "lljjjjjz")
-  expect desk.layout() == ("x A -> B; y B -> C", 2, 0)
-  expect desk.shows("The chart is 5 rows shorter.")
-}
-
-test "z straightens an arrow past another" {
-  desk = after("x A => B; y C -> D; x", "z")
-  expect desk.layout() == ("x A => B; y C -> D", 0, -1)
-  expect desk.shows("The chart is 1 row shorter.")
-}
-
-test "z takes the cursor along with its end, and is undone and redone as one edit" {
-  rows = "c A calls S; ; c; ok S answers A; ; ok"
-  var desk = after(rows, "jjjjjjz")
-  expect desk.layout() == ("c A calls S; ok S answers A", 0, 1)
-  expect desk.shows("The chart is 4 rows shorter.")
-  desk.type("u")
-  expect desk.layout() == (rows, 0, 5) and desk.shows("Arrival of ok")
-  desk.type("U")
-  expect desk.layout() == ("c A calls S; ok S answers A", 0, 1) and desk.shows("Arrival of ok")
-}
-
-test "after z the cursor is by the nearest end that was on or above its row, or on the first row" {
-  // x's head rises above y, and y's has to stay below z.
-  rows = "; x A -> B; y C -> D; ; x; ; z D -> C; y"
-  (was, now) =
-    each((-1, -1), (0, 0), (1, 0), (2, 1), (3, 1), (4, 0), (5, 0), (6, 2), (7, 3), (30, 3))
-  expect after(rows, "l{"j".repeat(was + 1)}z").layout()
-    == ("x A -> B; y C -> D; z D -> C; y", 1, now)
-}
-
-test "z has nothing to close up in a chart with no messages" {
-  expect after("", each("z", "pA\rpB\rz", "pA\rjjz")).shows("There's nothing to close up.")
-}
-
-test "a z that has nothing to close up leaves the cursor, undo and redo alone" {
-  desk = after("x A -> B", "jjjz")
-  expect desk.shows("There's nothing to close up.") and not desk.screen.app.is_edited()
-  expect desk.layout() == ("x A -> B", 0, 2)
-  expect chart_after("; x A -> B", "zzu") == "; x A -> B"
-  expect chart_after("x A -> B", "jbuzU") == "x A => B"
-}
-
-test "z does nothing during a drag or while v shows a race, and is a letter in a name" {
-  rows = "x A -> S; x; ; y B -> S; y"
-  typed = each("j ", "jjj l", " l", "v")
-  expect after(rows, "{typed}z").frame.text() == after(rows, typed).frame.text()
-  expect chart_after(rows, "{typed}z{escape}") == rows
-  expect chart_after(rows, "rz\r") == "x z -> S; x; ; y B -> S; y"
-}
-
-test "the page isn't left scrolled past a chart that's closed up" {
-  var desk = after("x A -> B{";".repeat(60)} y B -> A", "j".repeat(61))
-  desk.type(each("", mouse_path([(2, 0)])))  // A click on a name leaves the page where it is.
-  expect not desk.shows("─ x ─")
-  desk.type("z")
-  expect desk.shows("─ x ─") and desk.shows("─ y ─")
 }

@@ -1,5 +1,6 @@
 import ./findings { analyze }
 import ./model
+import ./readings { answers_in }
 import ./sketches { Stroke, Traffic, conversation, generated, sketch, written }
 
 fn first_alternative(rows: Str) -> Text {
@@ -63,16 +64,6 @@ test "an alternative of a chart with only races has only races, and the same ans
     expect redone.circles.is_empty() and redone.jumped_queues.is_empty()
     expect redone.broken_calls.is_empty() and answers_in(other) == answers_in(drawn)
   }
-}
-
-// Gives each call's reply, by their labels.
-fn answers_in(drawn: Chart) -> Map<Text, Text> {
-  var replies = Map<Text, Text>()
-  for at, call in drawn.messages {
-    replies[call.label] = drawn.messages[model.reply_of(drawn.messages, at) else continue].label
-  }
-
-  replies
 }
 
 test "every alternative is a run of the same messages, with the race swapped" (

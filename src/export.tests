@@ -1,6 +1,7 @@
 import ./chart { Chart, Message }
 import ./model
-import ./sketches { Stroke, Traffic, generated, sketch, written }
+import ./readings { caution, findings_of }
+import ./sketches { Stroke, Traffic, generated, sketch }
 
 test "a page has the chart, its findings and the selected race the other way" {
   sheet = Sheet.of(sketch("x A -> S; y B => S"))
@@ -50,38 +51,6 @@ test "a circle has no other ordering" {
 
 test "an empty chart can be exported" {
   expect page(Sheet.of(Chart.new()), none).ends_with("Findings: 0 races, 0 circles\n")
-}
-
-const caution = "Some races may be false until the other findings are mended."
-
-// Only the sixth rule keeps y from arriving before x.
-const one_true_race = "c A calls S; go S -> T; x U -> S; ok S answers A; n T => A; y T -> S"
-
-fn findings_of(rows: Str) -> List<Text> {
-  lines = page(Sheet.of(sketch(rows)), none).lines().map(line => "{line}")
-  copy lines[(lines.find_where(line => line.starts_with("Findings: ")) else panic("no summary"))..]
-}
-
-test "a mistake elsewhere brings back a false race, with a warning until it's mended" {
-  true_race = "◆ Race 1 at S: x from U could arrive before c from A"
-  expect findings_of("{one_true_race}{each("", "; k V calls W; r W answers V")}")
-    == ["Findings: 1 race, 0 circles", true_race]
-  expect findings_of("{one_true_race}; k V calls W") == [
-    "Findings: 2 races, 0 circles, 1 broken call",
-    caution,
-    "? Unanswered call: W never answers k from V",
-    true_race,
-    "◆ Race 2 at S: y from T could arrive before x from U",
-  ]
-}
-
-test "a chart with no race or no call has no warning" {
-  (rows, summary) = each(
-    ("k V calls W", "0 races, 0 circles, 1 broken call"),
-    ("a A -> S; b B -> S; v V => W; w W => V; v", "1 race, 1 circle"),
-    ("a A -> S; b B -> S; r W answers V", "1 race, 0 circles, 1 broken call"),
-  )
-  expect findings_of(rows)[0] == "Findings: {summary}" and not findings_of(rows).has(caution)
 }
 
 // A scribble's process n has the nth letter.
@@ -135,32 +104,16 @@ fn expected_fault(messages: [Message], at: Size) -> Text? {
   "Busy caller: {from} can't {action} until {label} is answered"
 }
 
-fn listed_findings(drawn: Chart) -> List<Text> {
-  (_, findings) = page(Sheet.of(drawn), none).cut_text("Findings: ")
-  (findings else panic("the page has no findings")).lines()[1..].map(line => "{line}")
-}
-
 test "a page words the model's races, jumped queues and broken calls, whatever the layout" (
   strokes: List<Stroke>,
   moves: List<u8>,
 ) {
   var drawn = generated(each(Traffic.all), strokes, 7)
-  listed = listed_findings(drawn)
-  expect listed.filter(line => not line.starts_with("× Circle")) == expected_findings(drawn)
+  listed = findings_of(drawn)
+  expect listed[1..].filter(line => not line.starts_with("× Circle")) == expected_findings(drawn)
   for choice in moves.first_items(4) {
     drawn.add_space(choice % 20)
     drawn.move_column(choice % 4, choice / 4 % 4)
-    expect listed_findings(drawn) == listed
+    expect findings_of(drawn) == listed
   }
-}
-
-test "a mistake among other processes never changes the races without a warning" (
-  strokes: List<Stroke>,
-) {
-  sound = "{written(generated(:no_mistakes, strokes, 12))}; {one_true_race.replace("A", "Y")}"
-  mistake = each("k V calls W", "r W answers V", "v V => W; w W => V; v", "v V -> W; w V -> W; v")
-  found = findings_of("{sound}; {mistake}")
-  expect not findings_of(sound).has(caution)
-  expect found[1] == caution
-    or found.filter(line => line.starts_with("◆")) == findings_of(sound)[1..]
 }

@@ -1,6 +1,7 @@
 import ./chart { Chart, Message }
 import ./model
-import ./sketches { Stroke, Traffic, conversation, generated, sketch }
+import ./readings { answers_in }
+import ./sketches { Stroke, Traffic, conversation, generated, one_true_race, sketch }
 
 // Names each finding by its messages' labels.
 fn found_in(drawn: Chart) -> List<Text> {
@@ -14,17 +15,6 @@ fn found_in(drawn: Chart) -> List<Text> {
       "broken {labels[broken.message]} {labels[broken.marked_event() / 2]}"
     })
     + analysis.races.map(pair => "race {labels[pair.first]} {labels[pair.second]}")
-}
-
-// Names each call that's answered, with its reply.
-fn answers_in(drawn: Chart) -> Set<Text> {
-  var pairs = Set<Text>()
-  for at, link in Outline.of(drawn).links {
-    reply = link.reply else continue
-    pairs.add("{drawn.messages[at].label} {drawn.messages[reply].label}")
-  }
-
-  pairs
 }
 
 fn found(rows: Str) -> Text { found_in(sketch(rows)).join(", ") }
@@ -60,9 +50,8 @@ test "a call blocks, and a reply is in no race and no queue" {
 
 // Only the sixth rule keeps x before y, since A can't take n during its call.
 test "two arrivals don't race if only a caller taking a message could swap them" {
-  rows = "c A calls S; go S -> T; x B -> S; ok S answers A; n T => A; y T -> S"
-  expect found(rows) == "race c x"
-  expect found(rows.replace("n T =>", "n T ->")) == "race c x, race x y"
+  expect found(one_true_race) == "race c x"
+  expect found(one_true_race.replace("n T =>", "n T ->")) == "race c x, race x y"
 }
 
 test "otherwise arrivals race as they would if calls were merely blocking" (strokes: List<Stroke>) {

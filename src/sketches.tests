@@ -146,3 +146,6 @@ pub fn ring(names: [Text], labels: [Text]) -> Text {
 pub fn numbered_ring(prefix: Str, size: Size) -> Text {
   ring(List.filled_by(size, at => "{prefix}{at}"), List.filled_by(size, at => "m{prefix}{at}"))
 }
+
+// Only the sixth rule keeps y from arriving before x.
+pub const one_true_race = "c A calls S; go S -> T; x U -> S; ok S answers A; n T => A; y T -> S"

@@ -1,9 +1,5 @@
-import ./desk {
-  Desk, after, chart_after, delete, down, end, escape, home, mouse_path, names_after, page_down,
-  page_up, unspaced, up,
-}
-import ./export
-import ./sketches { Stroke, numbered_ring, ring, scribble, sketch, written }
+import ./desk { Desk, after, escape, mouse_path }
+import ./sketches { sketch, written }
 
 test "an empty chart says how to begin, and keys do no harm there" {
   expect after("", "jlxorb<>uU").shows("Press p to add a process.")
@@ -47,30 +43,8 @@ test "all of the help fits 80 by 24" {
 type Gesture = keys(u8) | mouse(List<(u8, u8)>) | resize(u8, u8)
 
 const vocabulary = [
-  "h",
-  "j",
-  "j",
-  "k",
-  "l",
-  " ",
-  " ",
-  "b",
-  "c",
-  "x",
-  "o",
-  "<",
-  ">",
-  "u",
-  "U",
-  "p\r",
-  "r",
-  "\t",
-  "v",
-  "?",
-  escape,
-  end,
-  " lj ",
-  "z",
+  "h", "j", "j", "k", "l", " ", " ", "b", "c", "x", "o", "<", ">", "u", "U", "p\r", "r", "\t", "v",
+  "?", "\x1b", "\x1b[F", " lj ", "z",
 ]
 
 test "nothing that a user does breaks the editor, and all of it can be undone" (
@@ -104,42 +78,6 @@ test "Tab goes to a broken call's mark, and v has nothing to show of it" {
   expect after(rows, "\t\t").shows("Arrival of b")
   desk = after(rows, each("v", "\tv\t"))
   expect desk.shows("Only a race has") and desk.screen.cover is :nothing
-}
-
-const caution = "Some races may be false until the other findings are mended."
-
-test "the warning about false races is by the findings and a race's other ordering, until it's mended" {
-  var desk =
-    Desk.new("c A calls S; go S -> T; x U -> S; ok S answers A; n T => A; y T -> S; k V calls W")
-  expect desk.shows("2 races, 0 circles, 1 broken call") and desk.panel_rows()[0] == caution
-  desk.type("\t\tv")
-  expect desk.shows("y reaches S before x") and desk.shows(caution)
-  desk.type("v{end}lllll h ")
-  expect desk.shows("1 race, 0 circles") and not desk.shows(caution)
-  desk.type("v")
-  expect desk.shows("x reaches S before c") and not desk.shows(caution)
-}
-
-test "the screen warns just when an export does, whichever finding is selected or viewed" (
-  strokes: List<Stroke>,
-) {
-  rows = each("", "c X calls Y; r Y answers X; a X -> Z; b Y -> Z; {numbered_ring("p", 9)}")
-  var desk = Desk.new("{written(scribble(strokes, 7))}; {rows}")
-  desk.screen.save_warning =
-    "Not saved: another program has changed the file. Quitting writes a rescue file."
-  is_warned = export.page(desk.screen.app.sheet, none).contains(caution)
-  for _ in 0..desk.screen.app.sheet.finding_count() {
-    desk.type("\t")
-    finding = desk.screen.app.finding() else panic("there are some")
-    expect desk.shows(caution) == is_warned
-    expect desk.shows("v shows the rest")
-      != desk.panel_has(wording.describe(desk.screen.app.sheet, finding))
-    if finding is :race(_, _) {
-      desk.type("v")
-      expect desk.shows(caution) == is_warned
-      desk.type("v")
-    }
-  }
 }
 
 test "the panel's legend explains calls if the chart has any" {

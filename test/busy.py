@@ -8,7 +8,7 @@ import time
 from pathlib import Path
 
 import charts
-from on_terminal import start, wait_for, watch
+from program import start, wait_for, watch, write_chart
 
 ENDINGS = [signal.SIGTERM, signal.SIGHUP]
 
@@ -24,7 +24,7 @@ def messages_of(drawn):
 def kept_after(drawn, keys, ending, is_replaced=True, status=None):
     folder = Path(tempfile.mkdtemp(dir="."))
     file = folder / "c.json"
-    file.write_text(json.dumps(drawn))
+    write_chart(file, drawn)
     editor, terminal = start("c.json", folder)
     if is_replaced:
         file.write_text("{}")

@@ -13,6 +13,10 @@ def level(arrows, names):
     }
 
 
+def numbered(processes):
+    return [f"p{n}" for n in range(processes)]
+
+
 # In each round a client calls a server, the server replies, and a server sends a client a blocking
 # message. They're chosen at random, from the starting number.
 def rounds(count, start=1, processes=10):
@@ -25,17 +29,25 @@ def rounds(count, start=1, processes=10):
         rest = x // (clients * servers)
         arrows += [("call", client, server), ("reply", server, client),
                    ("blocking", clients + rest % servers, rest // servers % clients)]
-    return level(arrows, [f"p{n}" for n in range(processes)])
+    return level(arrows, numbered(processes))
 
 
-# Clients take turns to queue 2,000 messages to one server. Each arrives a row below its send, and a
-# blank row follows it.
-def turns(clients):
-    drawn = level([("queued", 1 + n % clients, 0) for n in range(2000)],
-                  [f"p{n}" for n in range(clients + 1)])
+# Clients take turns to queue messages to one server, p0. A message is sent every `spacing` rows, and
+# arrives `drop` rows lower.
+def turns(clients, count=2000, spacing=3, drop=1):
+    drawn = level([("queued", 1 + n % clients, 0) for n in range(count)], numbered(clients + 1))
     for n, message in enumerate(drawn["messages"]):
-        message.update(send_row=3 * n, arrival_row=3 * n + 1)
+        message.update(send_row=spacing * n, arrival_row=spacing * n + drop)
     return drawn
+
+
+# Clients take turns to send one server a request, and each gets its response before the next.
+def exchanges(clients, count, request, response):
+    arrows = []
+    for n in range(count):
+        client = 1 + n % clients
+        arrows += [(request, client, 0), (response, 0, client)]
+    return level(arrows, numbered(clients + 1))
 
 
 # In each part, one of two calls has to be answered before `last` hears from it, and either will do.
@@ -47,4 +59,4 @@ def hard(parts=20):
         arrows += [("call", a, s), ("call", b, t), ("queued", s, y), ("queued", t, x),
                    ("queued", z, s), ("queued", z, t), ("reply", s, a), ("reply", t, b),
                    ("blocking", x, a), ("blocking", y, b), ("queued", x, y), ("queued", y, last)]
-    return level(arrows + [("queued", last, 0)], [f"p{n}" for n in range(last + 1)])
+    return level(arrows + [("queued", last, 0)], numbered(last + 1))

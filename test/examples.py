@@ -1,15 +1,14 @@
 #!/usr/bin/env python3
 # Prints the charts in examples/.
-import os
-import subprocess
 from pathlib import Path
+
+from program import output_of
 
 PROJECT = Path(__file__).resolve().parent.parent
 
 
 def lines_of(arguments):
-    command = [os.environ["PROGRAM"], *arguments.split()]
-    return subprocess.check_output(command, cwd=PROJECT, timeout=10).decode().splitlines()
+    return output_of(arguments.split(), PROJECT).splitlines()
 
 
 stale_page = lines_of("examples/stale-page.json --print --race 1")

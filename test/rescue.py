@@ -3,11 +3,10 @@
 # chart is outside the working folder, and another program has replaced its file.
 import os
 import signal
-import subprocess
 import time
 from pathlib import Path
 
-from on_terminal import PROGRAM, start, wait_for
+from program import output_of, start, wait_for
 
 THEIRS = '{"processes": [], "messages": []}'
 
@@ -33,7 +32,7 @@ for name, end, status in EXITS:
     assert sorted(os.listdir(charts)) == ["c.json", "c.json.rescue-1"], (name, said)
     assert os.listdir(working) == [] and (charts / "c.json").read_text() == THEIRS
     assert b"another program has changed" in said and b"../charts/c.json.rescue-1" in said, said
-    assert b"Zebra" in subprocess.check_output([PROGRAM, charts / "c.json.rescue-1", "--print"])
+    assert "Zebra" in output_of([charts / "c.json.rescue-1", "--print"])
 
 # A named pipe in the file's place mustn't keep the program waiting.
 editor, terminal = start("c.json", ".")

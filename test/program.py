@@ -1,8 +1,10 @@
-# Runs the built program on a real terminal, for the scripts beside this file.
+# Runs the built program to print a chart or on a real terminal, for the scripts beside this file.
 import atexit
 import fcntl
+import json
 import os
 import pty
+import resource
 import select
 import struct
 import subprocess
@@ -10,6 +12,26 @@ import termios
 import time
 
 PROGRAM = os.environ["PROGRAM"]
+
+
+def write_chart(path, drawn):
+    with open(path, "w") as file:
+        json.dump(drawn, file)
+
+
+def output_of(arguments, folder=".", timeout=60):
+    return subprocess.check_output([PROGRAM, *arguments], cwd=folder, timeout=timeout).decode()
+
+
+def printed(drawn, *options, timeout=60):
+    write_chart("c.json", drawn)
+    return output_of(["c.json", "--print", *options], timeout=timeout)
+
+
+# The time that's been used by all the runs that have ended.
+def cpu_seconds():
+    usage = resource.getrusage(resource.RUSAGE_CHILDREN)
+    return usage.ru_utime + usage.ru_stime
 
 
 def start(path, folder):

@@ -107,18 +107,8 @@ pub spec fn are_the_circles(links: [Link], circles: [Circle]) -> Bool {
 }
 
 fn races(order: Order) -> List<Pair> {
-  // Two arrivals are flagged only if neither is forced to come first, and then they always are,
-  // unless one is a reply.
-  claim every pair in result { races_with(order, pair.first, pair.second) }
-  claim every first, a in order.links() {
-    every second, b in order.links() {
-      if a.arrival_place < b.arrival_place and races_with(order, first, second) {
-        result.has(Pair { first, second })
-      }
-    }
-  }
-
-  // Each is listed once, in the order that's drawn, and there really is a run each way.
+  // Two arrivals are listed exactly if there's a run each way and neither is a reply. Each pair is
+  // listed once, in the order that's drawn.
   claim are_the_races(order.rules, order.links(), result)
 
   proof order_is_exact(order)
@@ -128,18 +118,6 @@ fn races(order: Order) -> List<Pair> {
       and not order.must_precede(arrival_of(first), arrival_of(second))
       and not order.must_precede(arrival_of(second), arrival_of(first))
   })
-}
-
-// Whether two messages go to the same process, and neither is a reply or forced to arrive first.
-spec fn races_with(order: Order, a: Size, b: Size) -> Bool {
-  a != b
-    and a < order.links().size
-    and b < order.links().size
-    and order.links()[a].to == order.links()[b].to
-    and order.links()[a].kind is not :reply
-    and order.links()[b].kind is not :reply
-    and not order.must_precede(arrival_of(a), arrival_of(b))
-    and not order.must_precede(arrival_of(b), arrival_of(a))
 }
 
 // Whether message a is drawn arriving above b, and each of them arrives first in some run. A reply

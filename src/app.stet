@@ -1,4 +1,6 @@
 // The state of the editor, and what the user can do to it. This module knows nothing about keys.
+part proofs/app
+
 import unicode
 import ./chart { Chart, Kind, Name, Refusal, differ_only_in_layout, have_same_names, is_closed_up }
 import ./drag { Drag, Grip }
@@ -260,19 +262,6 @@ pub fn App.close_up(edit self) -> Bool {
   saved = before.chart.height() - @chart().height()
   @tell("The chart is {saved.with_noun("row", "rows")} shorter.")
   true
-}
-
-// Nothing calls this. It states that a second closing up changes nothing, and that one undo then
-// brings back the chart from before the first.
-pub fn closing_up_is_one_edit(take app: App, is_repeated: Bool) -> Bool {
-  claim result
-
-  before = app.version()
-  if not app.close_up() { return app.chart() == before.chart.value }
-  closed = app.version()
-  if is_repeated and (app.close_up() or app.chart() != closed.chart.value) { return false }
-  app.undo()
-  app.chart() == before.chart.value
 }
 
 pub fn App.shift_column(edit self, by: Int) {

@@ -1,18 +1,18 @@
 // Only the order down each line matters. Adding space, moving a column, or sliding an event past
-// those of other processes leaves every finding as it was. There's no code here.
-import ./as_drawn {
+// those of other processes leaves every finding as it was. Nothing imports this module.
+import ../as_drawn {
   follows_lines, has_got_to, is_above, is_circle, is_stuck_in, time_past, waits_for,
 }
-import ./broken_calls { BrokenCall, are_the_broken_calls, has_fault, is_in_the_way, is_unbroken }
-import ./chart { Chart, Message }
-import ./findings {
+import ../broken_calls { BrokenCall, are_the_broken_calls, has_fault, is_in_the_way, is_unbroken }
+import ../chart { Chart, Message }
+import ../findings {
   Analysis, Pair, analyze, are_the_circles, are_the_jumped_queues, has_no_mistake, is_analysis_of,
   is_jumped_queue, is_race,
 }
-import ./outline { Event, Link, Outline, replies_fit }
-import ./replies { answers, could_answer, is_nearest_call }
-import ./rules { Rules, callers_wait, is_forced, is_possible, is_run }
-import ./walkthrough { Circle, has_distinct_places, is_reported }
+import ../outline { Event, Link, Outline, replies_fit }
+import ../replies { answers, could_answer, is_nearest_call }
+import ../rules { Rules, callers_wait, is_forced, is_possible, is_run }
+import ../walkthrough { Circle, has_distinct_places, is_reported }
 
 // A chart lists its messages from the top of the page, so sliding a send can renumber them. Message
 // m of one chart is message `to[m]` of the other, and `back` leads the other way.

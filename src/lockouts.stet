@@ -1,6 +1,8 @@
 // Rules 5 and 6: a blocked sender or a caller takes nothing else. A lockout is the time for which
 // that lasts. These rules don't say which of two events comes first, only that an arrival is before
 // a lockout's start or after its end.
+part proofs/lockouts
+
 import ./outline { Event, Link, arrival_of, replies_fit, send_of }
 import ./precedence { Precedence }
 import ./rules { is_run, keeps_order }
@@ -136,30 +138,4 @@ spec fn is_lockout_for(chains: Precedence, message: Int, lockout: Lockout) -> Bo
         lockout.rivals.has(2 * at + 1)
       }
     }
-}
-
-// With the first four rules, the lockouts say just what the last two do.
-pub proof fn lockouts_are_exact(chains: Precedence, lockouts: [Lockout], times: [Int]) {
-  require are_the_lockouts(chains, lockouts), keeps_order(chains.links, times)
-  require every i, s in times {
-    every j, t in times { i == j or s != t }
-  }
-
-  claim if is_run(:six, chains.links, times) {
-    every lockout in lockouts { is_undisturbed(lockout, times) }
-  }
-
-  claim if every lockout in lockouts { is_undisturbed(lockout, times) } {
-    is_run(:six, chains.links, times)
-  }
-}
-
-pub proof fn intrusion_is_ruled_out(
-  chains: Precedence,
-  lockouts: [Lockout],
-  times: [Int],
-  found: Intrusion,
-) {
-  require are_the_lockouts(chains, lockouts), is_intrusion(lockouts, times, found)
-  claim is_ruled_out(chains.links, found) and found.rival % 2 == 1 and found.end % 2 == 1
 }

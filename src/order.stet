@@ -3,14 +3,16 @@
 // Chains of rules settle that for the first five. The sixth lets an arrival come before a call or
 // after its reply, and an order can be forced because every such choice leads to it. So this
 // searches the choices, but only those that get in the way of making an event come early.
+part proofs/order
+
 import ./lockouts {
   Intrusion, Lockout, are_the_lockouts, callers_are_silent, find_intrusions, intrusion_is_ruled_out,
-  is_ruled_out, is_undisturbed, lockouts_are_exact, lockouts_of,
+  is_ruled_out, lockouts_are_exact, lockouts_of,
 }
 import ./outline { Event, Link }
 import ./plan { Plan, has_its_causes, is_kept }
 import ./precedence { Precedence, leads_to }
-import ./rules { Rules, is_forced, is_run, keeps_order }
+import ./rules { Rules, is_forced, is_run }
 
 pub type Order {
   pub readonly rules: Rules,
@@ -29,12 +31,6 @@ pub type Order {
   }
   claim every event, row in @needed { marks_what_is_forced(@chains.links, event, row) }
 
-spec fn marks_what_is_forced(links: [Link], event: Int, row: [Bool]) -> Bool {
-  row.size == 2 * links.size and every other, is_marked in row {
-    (is_marked and other != event) == is_forced(:six, links, other, event)
-  }
-}
-
 // Whether this is a run whose events are numbered from 0.
 pub spec fn is_counted_run(links: [Link], times: [Int]) -> Bool {
   is_run(:six, links, times) and every time in times { 0 <= time < times.size }
@@ -45,18 +41,6 @@ pub fn Order.links(self) -> [Link] { @chains.links }
 pub fn Order.must_precede(self, earlier: Event, later: Event) -> Bool {
   if @needed.is_empty() { return @chains.must_precede(earlier, later) }
   earlier != later and @needed[later][earlier]
-}
-
-// One event is said to have to precede another exactly when it does in every run.
-pub proof fn order_is_exact(order: Order) {
-  claim is_exact(order)
-
-  precedence.order_is_exact(order.chains)
-  prove every times: List<Int> {
-    if order.rules is :six and order.needed.is_empty() and is_run(:five, order.links(), times) {
-      is_run(:six, order.links(), times)
-    }
-  }
 }
 
 pub spec fn is_exact(order: Order) -> Bool {

@@ -127,6 +127,14 @@ spec fn is_redrawn_as(
     and other.messages.get(swapped.second) == loser
 }
 
+spec fn keeps_answers(links: [Link], moved: [Message]) -> Bool {
+  moved.size == links.size and every at, call in links {
+    if call.reply is some(reply) {
+      reply < moved.size and answers(moved, moved[reply], moved[at])
+    }
+  }
+}
+
 spec fn are_the_same(a: [Message], b: [Message]) -> Bool {
   a.size == b.size
     and (every message in a { b.has(message) })
@@ -161,14 +169,6 @@ fn with_messages(drawn: Chart, messages: [Message]) -> Chart {
   redrawn
 }
 
-spec fn have_own_rows(messages: [Message]) -> Bool {
-  every i, a in messages {
-    every j, b in messages {
-      i == j or not (a.uses_row(b.send_row) or a.uses_row(b.arrival_row))
-    }
-  }
-}
-
 // Each event gets the next row, except that an arrival straight after its send shares a row with
 // it.
 fn rows_for(times: [Int]) -> List<Row> {
@@ -187,33 +187,4 @@ fn rows_for(times: [Int]) -> List<Row> {
   }
 
   rows
-}
-
-spec fn keeps_times(times: [Int], rows: [Row]) -> Bool {
-  rows.size == times.size and every a, s in times {
-    every b, t in times {
-      if s < t { is_no_lower(rows, a, b) }
-    }
-  }
-}
-
-// Whether event a is above b, or is level with it and part of the same message.
-spec fn is_no_lower(rows: [Row], a: Int, b: Int) -> Bool {
-  0 <= a < rows.size
-    and 0 <= b < rows.size
-    and (rows[a] < rows[b] or (rows[a] == rows[b] and a / 2 == b / 2))
-}
-
-proof fn page_keeps_run(rules: Rules, links: [Link], times: [Int], rows: [Row], moved: [Message]) {
-  require is_run(rules, links, times), keeps_times(times, rows), moved.size == links.size
-  require every at, message in moved {
-    message.send_row == rows[2 * at] and message.arrival_row == rows[2 * at + 1]
-  }
-
-  claim is_run(rules, links, down_the_page(moved))
-
-  spec page = down_the_page(moved)
-  prove every a, s in times {
-    every b, t in times { (s < t) == (page[a] < page[b]) }
-  }
 }

@@ -1,4 +1,6 @@
 // How far each process has got down its line.
+part proofs/lines
+
 import ./as_drawn { is_above, line_of, place_of, unreached }
 import ./chart { ProcessId }
 import ./outline { Event, Link, Outline }
@@ -110,20 +112,4 @@ pub fn Lines.pass(edit self, event: Event) {
     @remaining.get(@outline.process_of(event)) else panic("a process with an event has a line")
   _ = line.pop()
   @is_past[event] = true
-}
-
-// Whether these events are on the process's line, each above the one before.
-spec fn climbs_line(links: [Link], process: Int, line: [Event]) -> Bool {
-  (every event in line { event < 2 * links.size and line_of(links, event) == process })
-    and every i, lower in line {
-      every j, upper in line {
-        if i < j { is_above(links, upper, lower) }
-      }
-    }
-}
-
-spec fn is_listed(links: [Link], remaining: Map<ProcessId, List<Event>>, event: Int) -> Bool {
-  0 <= event < 2 * links.size
-    and remaining.get(line_of(links, event)) is some(line)
-    and any listed in line { listed == event }
 }

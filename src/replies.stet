@@ -1,4 +1,6 @@
 // Which call a reply answers. Rows are only compared on the line of the process that's called.
+part proofs/replies
+
 import ./chart { Chart, Message, differ_only_in_layout }
 
 // A reply answers the nearest call that arrived above it from the process that it goes to, unless a
@@ -48,22 +50,6 @@ spec fn is_in_order_of_sends(messages: [Message]) -> Bool {
   every i, a in messages {
     every j, b in messages {
       if i < j { a.send_row < b.send_row }
-    }
-  }
-}
-
-pub proof fn answers_ignore_layout(a: Chart, b: Chart) {
-  require differ_only_in_layout(a, b)
-  claim every at, call in a.messages {
-    reply_to(a.messages, call) == reply_to(b.messages, b.messages[at])
-  }
-
-  prove every i, x in a.messages {
-    every j, y in a.messages {
-      could_answer(x, y) == could_answer(b.messages[i], b.messages[j])
-        and (x.to != y.to
-          or (x.arrival_row < y.arrival_row)
-            == (b.messages[i].arrival_row < b.messages[j].arrival_row))
     }
   }
 }

@@ -1,13 +1,5 @@
-// Why each reply of an alternative answers the same call as before.
+// Why an alternative is a run when it's read down the page, and its replies answer the same calls.
 part of alternative
-
-pub spec fn keeps_answers(links: [Link], moved: [Message]) -> Bool {
-  moved.size == links.size and every at, call in links {
-    if call.reply is some(reply) {
-      reply < moved.size and answers(moved, moved[reply], moved[at])
-    }
-  }
-}
 
 // A caller makes one call at a time, so no other call of its own, or reply to one, can come between
 // a call and its reply.
@@ -47,4 +39,41 @@ proof fn run_keeps_answers(links: [Link], moved: [Message]) {
   } by {
     prove is_unbroken(links, j)
   }
+}
+
+proof fn page_keeps_run(rules: Rules, links: [Link], times: [Int], rows: [Row], moved: [Message]) {
+  require is_run(rules, links, times), keeps_times(times, rows), moved.size == links.size
+  require every at, message in moved {
+    message.send_row == rows[2 * at] and message.arrival_row == rows[2 * at + 1]
+  }
+
+  claim is_run(rules, links, down_the_page(moved))
+
+  spec page = down_the_page(moved)
+  prove every a, s in times {
+    every b, t in times { (s < t) == (page[a] < page[b]) }
+  }
+}
+
+spec fn have_own_rows(messages: [Message]) -> Bool {
+  every i, a in messages {
+    every j, b in messages {
+      i == j or not (a.uses_row(b.send_row) or a.uses_row(b.arrival_row))
+    }
+  }
+}
+
+spec fn keeps_times(times: [Int], rows: [Row]) -> Bool {
+  rows.size == times.size and every a, s in times {
+    every b, t in times {
+      if s < t { is_no_lower(rows, a, b) }
+    }
+  }
+}
+
+// Whether event a is above b, or is level with it and part of the same message.
+spec fn is_no_lower(rows: [Row], a: Int, b: Int) -> Bool {
+  0 <= a < rows.size
+    and 0 <= b < rows.size
+    and (rows[a] < rows[b] or (rows[a] == rows[b] and a / 2 == b / 2))
 }

@@ -1,4 +1,4 @@
-// The terms that describe a run while it is being made.
+// The terms that describe a run while it's being made.
 part of reorder
 
 // Whether these times keep the five rules, with each arrival before all that the plan has after it.

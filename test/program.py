@@ -19,8 +19,8 @@ def write_chart(path, drawn):
         json.dump(drawn, file)
 
 
-def output_of(arguments, folder=".", timeout=60):
-    return subprocess.check_output([PROGRAM, *arguments], cwd=folder, timeout=timeout).decode()
+def output_of(arguments, timeout=60):
+    return subprocess.check_output([PROGRAM, *arguments], timeout=timeout).decode()
 
 
 def printed(drawn, *options, timeout=60):
